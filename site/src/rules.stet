@@ -1,0 +1,33 @@
+// The rules that the operations manager can change.
+
+pub type ShortFareMiles = Int where 0 <= it <= 12
+pub type TopUpDollars = Int where 0 <= it <= 20
+pub type CallAheadMinutes = Int where 0 <= it <= 20
+pub type SendBackMinutes = Int where 1 <= it <= 15
+
+pub data Rules {
+  // A fare of this many miles or fewer is short.
+  short_fare_miles: ShortFareMiles = 5,
+  gives_passes: Bool = true,
+  // Whether a short fare that was reached with a pass earns a new one.
+  repeats_passes: Bool = true,
+  // What the company adds to a short fare.
+  top_up_dollars: TopUpDollars = 0,
+  // A car is called for each request that's forecast this far ahead.
+  call_ahead_minutes: CallAheadMinutes = 11,
+  // How long a car that isn't needed may stay at the terminal.
+  send_back_minutes: SendBackMinutes = 5,
+  // Whether drivers are told if their wait is worthwhile.
+  sends_advice: Bool = true,
+}
+
+pub fn Rules.earns_pass(self, miles: Int, used_pass: Bool) -> Bool {
+  @gives_passes and miles <= @short_fare_miles and (@repeats_passes or not used_pass)
+}
+
+pub fn Rules.top_up_cents(self, miles: Int) -> Int {
+  if miles <= @short_fare_miles { @top_up_dollars * 100 } else { 0 }
+}
+
+expect Rules { top_up_dollars: 8 }.top_up_cents(5) == 800
+expect Rules { top_up_dollars: 8 }.top_up_cents(6) == 0

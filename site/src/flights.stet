@@ -1,0 +1,45 @@
+// A flight, and how its passengers make their way to the curb.
+import ./clock { minute }
+
+pub const riding_percent = 10
+pub const carry_on_percent = 40
+
+// The first passenger reaches baggage claim this long after landing, and the rest trickle after.
+pub const walk_time = 7 * minute
+pub const trickle_time = 12 * minute
+pub const usual_bag_time = 18 * minute
+
+// The airline announces a delay this long before the flight was due.
+const delay_notice = 40 * minute
+
+pub data Flight { code: Text, origin: Text, passengers: Int, due: Int, lands: Int, bags_start: Int }
+
+pub table Stage | label: Str {
+  on_time       | "On time"
+  delayed       | "Delayed"
+  landed        | "Landed"
+  bags_late     | "Bags late"
+  bags_out      | "Bags out"
+  cleared       | "Cleared"
+}
+
+// The console can't see the future. It learns of a delay when that's announced, and of late bags
+// only when they fail to appear, after which it expects them at any moment.
+pub fn Flight.as_known_at(self, now: Int) -> Flight {
+  lands = if now >= @due - delay_notice { @lands } else { @due }
+  bags_start = if now >= @bags_start {
+    @bags_start
+  } else {
+    max(lands + usual_bag_time, now + 5 * minute)
+  }
+
+  Flight { ..self, lands, bags_start }
+}
+
+pub fn Flight.stage_at(self, now: Int) -> Stage {
+  if now >= @bags_start + trickle_time { return :cleared }
+  if now >= @bags_start { return :bags_out }
+  if now >= @lands + usual_bag_time { return :bags_late }
+  if now >= @lands { return :landed }
+  if @as_known_at(now).lands > @due { :delayed } else { :on_time }
+}

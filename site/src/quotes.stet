@@ -1,0 +1,66 @@
+// The wait that's quoted for a place in line.
+import ./line { Line, Place, is_entitled_before }
+
+// The drivers who go first, by their reason.
+pub data Ahead { forward: Int = 0, with_pass: Int = 0, returning: Int = 0, queued: Int = 0 }
+
+pub fn Ahead.total(self) -> Int { @forward + @with_pass + @returning + @queued }
+
+// `minutes` is the wait for a rider, or none if no rider is in sight for this place.
+pub data Quote { ahead: Ahead, minutes: Int? }
+
+// `turns[m]` is how many of the line should have a rider within m minutes, and `soonest` is how
+// many minutes this driver needs to reach the curb.
+pub fn quote(line: Line, position: Int, turns: [Int], soonest: Size) -> Quote {
+  require 0 <= position < line.places.size
+  spec entitled = line.places.count(other => is_entitled_before(other, line.places[position]))
+  claim result.ahead.total() == entitled
+
+  // The wait is the shortest that has a rider for each of them, and then one for this driver.
+  claim if result.minutes is some(wait) { soonest <= wait < turns.size and turns[wait] > entitled }
+  claim every wait in soonest..(result.minutes else turns.size) { turns[wait] <= entitled }
+
+  // The entitled drivers are everyone in front of this place, and nobody else.
+  spec place = line.places[position]
+  prove line.places[..position].count(other => is_entitled_before(other, place)) == position
+  prove line.places[position..].count(other => is_entitled_before(other, place)) == 0
+  ahead = count_ahead(line.places[..position])
+  for wait in soonest..turns.size {
+    if turns[wait] > ahead.total() { return Quote { ahead, minutes: wait } }
+  }
+
+  Quote { ahead, minutes: none }
+}
+
+// Nobody is promised a rider sooner than someone who goes first, unless they're nearer the curb.
+pub proof fn no_quote_overtakes(
+  line: Line,
+  first: Int,
+  second: Int,
+  turns: [Int],
+  near: Size,
+  far: Size,
+) {
+  require 0 <= first < second < line.places.size and near <= far
+  claim if quote(line, second, turns, far).minutes is some(later) {
+    quote(line, first, turns, near).minutes is some(sooner) and sooner <= later
+  }
+}
+
+fn count_ahead(places: [Place]) -> Ahead {
+  claim result.total() == places.size
+
+  var ahead = Ahead {}
+  for at, place in places {
+    invariant ahead.total() == at
+
+    match place.standing {
+      :called | :sent_back => ahead.forward += 1
+      :priority => ahead.with_pass += 1
+      :returning => ahead.returning += 1
+      :queued => ahead.queued += 1
+    }
+  }
+
+  ahead
+}

@@ -1,0 +1,90 @@
+// A car that's at the airport, or out on one of its fares.
+import ./evening { Rider }
+import ./vehicles { Class }
+
+pub type Spot =
+  | lot
+  | to_curb
+  | to_lot
+  | circling
+  | idling(space: Int)
+  | loading(space: Int)
+  | on_trip
+  | returning
+
+pub data Car {
+  driver: Int,
+  class: Class,
+  spot: Spot = :lot,
+  // When the car entered its spot, and when it's due to move on.
+  from: Int = 0,
+  until: Int = 0,
+  rider: Rider? = none,
+  reached_lot: Int = 0,
+  reached_terminal: Int = 0,
+  // The time since this moment is charged against the driver's next fare.
+  unpaid_since: Int = 0,
+  // When the driver was told to expect a rider, on joining the line.
+  promised: Int? = none,
+  // Whether the driver's first fare went somewhere nearby, once they've had one.
+  drew_nearby: Bool? = none,
+}
+
+pub fn Car.go(edit self, spot: Spot, now: Int, duration: Int = 0) {
+  @spot = spot
+  @from = now
+  @until = now + duration
+}
+
+// A car that's on its way back to the lot turns round where it is.
+pub fn Car.head_for_curb(edit self, now: Int) {
+  covered = if @spot == :to_lot { @until - now } else { 0 }
+  @go(:to_curb, now - covered, duration: vehicles.curb_drive)
+}
+
+pub fn Car.space(self) -> Int? {
+  match @spot {
+    :idling(space) | :loading(space) => space
+    else => none
+  }
+}
+
+pub fn Car.is_at_terminal(self) -> Bool { @spot is :circling | :idling(_) | :loading(_) }
+
+// How long the car needs to reach the curb for its next rider, if it's called at the first chance.
+pub fn Car.time_to_curb(self, now: Int) -> Int {
+  left = max(@until - now, 0)
+  if @rider is some(rider) {
+    trip = vehicles.trip_time(rider.miles)
+    return left + (if @spot == :on_trip { trip } else { 2 * trip }) + vehicles.curb_drive
+  }
+
+  match @spot {
+    :to_curb => left
+    :to_lot => now - @from
+    :lot | :on_trip | :returning => left + vehicles.curb_drive
+    :circling | :idling(_) | :loading(_) => 0
+  }
+}
+
+test "a car that's recalled three minutes after it was sent back is three minutes away" {
+  var car = Car { driver: 1, class: :xl }
+  expect car.time_to_curb(1000) == 600
+  car.go(:to_lot, 1000, duration: 600)
+  expect car.time_to_curb(1180) == 180
+  car.head_for_curb(1180)
+  expect car.spot == :to_curb and car.until == 1360
+}
+
+test "a car on a fare has to finish it, return to the lot and drive to the curb" {
+  var car = Car {
+    driver: 1,
+    class: :xl,
+    rider: Rider { requests: 0, class: :xl, miles: 2, flight: 0 },
+  }
+
+  car.go(:loading(0), 0, duration: 90)
+  expect car.time_to_curb(30) == 60 + 480 + 480 + 600
+  car.go(:on_trip, 90, duration: 480)
+  expect car.time_to_curb(190) == 380 + 480 + 600
+}

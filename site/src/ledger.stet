@@ -1,0 +1,50 @@
+// What has happened so far, and the figures that are worked out from it.
+import ./clock { hour, minute }
+import ./curb
+
+// A quote counts as kept if the rider comes no more than this much later.
+pub const quote_grace = 10 * minute
+
+pub data Earnings { cents: Int = 0, seconds: Int = 0 }
+
+pub fn Earnings.hourly_cents(self) -> Int? {
+  if @seconds == 0 { none } else { @cents * hour / @seconds }
+}
+
+// The terminal at the end of one minute.
+pub data Sample { cars: Int, riders: Int }
+
+pub data Ledger {
+  samples: List<Sample> = [],
+  rider_waits: List<Int> = [],
+  driver_waits: List<Int> = [],
+  // How much later than their quote each driver got a rider.
+  quote_errors: List<Int> = [],
+  everyone: Earnings = Earnings {},
+  // The drivers whose first fare went somewhere nearby, over all of their fares.
+  unlucky: Earnings = Earnings {},
+  sent_back: Int = 0,
+  left_without_fare: Int = 0,
+  top_up_cents: Int = 0,
+}
+
+pub fn Ledger.record_work(edit self, cents: Int, seconds: Int, is_unlucky: Bool) {
+  @everyone.cents += cents
+  @everyone.seconds += seconds
+  if not is_unlucky { return }
+  @unlucky.cents += cents
+  @unlucky.seconds += seconds
+}
+
+// The minutes in which the terminal had more cars than spaces.
+pub fn Ledger.overflow_minutes(self) -> Int { @samples.count(sample => sample.cars > curb.spaces) }
+
+pub fn Ledger.peak_cars(self) -> Int { @samples.map(sample => sample.cars).max() else 0 }
+
+pub fn Ledger.quotes_kept_percent(self) -> Int? {
+  mean(@quote_errors.map(error => if error <= quote_grace { 100 } else { 0 }))
+}
+
+pub fn mean(numbers: [Int]) -> Int? {
+  if numbers.is_empty() { none } else { numbers.sum() / numbers.size }
+}

@@ -1,0 +1,20 @@
+test "an empty ledger has no averages" {
+  ledger = Ledger {}
+  expect ledger.everyone.hourly_cents() is none and ledger.quotes_kept_percent() is none
+  expect ledger.peak_cars() == 0
+}
+
+test "hourly earnings count the time of drivers who got no fare" {
+  var ledger = Ledger {}
+  ledger.record_work(3000, hour, false)
+  ledger.record_work(1000, hour / 2, true)
+  ledger.record_work(0, hour, false)
+  expect ledger.everyone.hourly_cents() == 1600 and ledger.unlucky.hourly_cents() == 2000
+}
+
+test "a curb that's exactly full hasn't overflowed" {
+  ledger = Ledger { samples: [6, 7, 11, 2].map(cars => Sample { cars, riders: 20 }) }
+  expect ledger.overflow_minutes() == 2 and ledger.peak_cars() == 11
+}
+
+expect Ledger { quote_errors: [-900, 0, 600, 601] }.quotes_kept_percent() == 75

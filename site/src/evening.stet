@@ -30,12 +30,12 @@ pub const nearby_miles = 5
 const longest_miles = 26
 
 // Flights are scheduled in banks round these minutes, which is what makes the crowds.
-const banks = [28, 115, 205, 295]
+const banks = [28, 120, 220, 316]
 const last_landing = 345 * minute
 
 const drivers_at_opening = 58
-const later_drivers = 400
-const last_arrival = 11 * hour / 2
+const later_drivers = 430
+const last_arrival = 6 * hour
 
 const airlines = ["KS", "NW", "TR", "PA", "BL"]
 

@@ -14,9 +14,9 @@ pub data Rules {
   // What the company adds to a short fare.
   top_up_dollars: TopUpDollars = 0,
   // A car is called for each request that's forecast this far ahead.
-  call_ahead_minutes: CallAheadMinutes = 11,
+  call_ahead_minutes: CallAheadMinutes = 10,
   // How long a car that isn't needed may stay at the terminal.
-  send_back_minutes: SendBackMinutes = 5,
+  send_back_minutes: SendBackMinutes = 3,
   // Whether drivers are told if their wait is worthwhile.
   sends_advice: Bool = true,
 }

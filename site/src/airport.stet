@@ -1,0 +1,79 @@
+// The whole airport at one moment. traffic.stet and dispatch.stet move it along.
+import ./advice { Advice }
+import ./cars { Car }
+import ./clock { minute }
+import ./evening { Evening, Rider }
+import ./forecast { Forecast }
+import ./ledger { Ledger }
+import ./line { Line }
+import ./quotes { Quote }
+import ./rules { Rules }
+import ./vehicles { Class }
+
+pub data Airport {
+  evening: Frozen<Evening>,
+  rules: Rules,
+  forecast: Forecast,
+  now: Int = 0,
+  lines: Map<Class, Line> = Map.of(Class.all, class => (class, Line())),
+  cars: Map<Int, Car> = Map(),
+  // Riders who have asked for a car, and haven't been given a driver.
+  requests: List<Rider> = [],
+  ledger: Ledger = Ledger {},
+  // How many of the evening's riders and visitors have appeared.
+  riders_seen: Int = 0,
+  visitors_seen: Int = 0,
+}
+
+pub fn Airport.new(evening: Frozen<Evening>, rules: Rules) -> Airport {
+  Airport { evening, rules, forecast: Forecast(evening.flights, 0) }
+}
+
+pub fn Airport.requests_for(self, class: Class) -> Int {
+  @requests.count(rider => rider.class == class)
+}
+
+// The console wants a car forward for each request that it has, and each that it soon expects.
+pub fn Airport.cars_wanted(self, class: Class) -> Int {
+  @requests_for(class) + @forecast.requests_within(@rules.call_ahead_minutes, class)
+}
+
+// The riders who are standing at the curb, whether or not they have a driver yet.
+pub fn Airport.waiting_riders(self) -> List<Rider> {
+  var waiting = copy @requests
+  for _, car in @cars {
+    if car.spot is :circling | :idling(_) and car.rider is some(rider) { waiting.push(rider) }
+  }
+
+  waiting
+}
+
+// A rider who's still waiting counts too, so that stranding people can't improve the figure.
+pub fn Airport.mean_rider_wait(self) -> Int? {
+  ledger.mean(@ledger.rider_waits + @waiting_riders().map(rider => @now - rider.requests))
+}
+
+pub fn Airport.cars_at_terminal(self) -> Int { @cars.count((_, car) => car.is_at_terminal()) }
+
+pub fn Airport.turns(self, class: Class) -> List<Int> {
+  short_percent = @evening.scenario.percent_within(@rules.short_fare_miles)
+  @forecast.turns(class, @requests_for(class), if @rules.gives_passes { short_percent } else { 0 })
+}
+
+// `turns` is passed in because it's the same for the whole line.
+pub fn Airport.quote(self, class: Class, position: Int, turns: [Int]) -> Quote {
+  car = @cars[@lines[class].places[position].driver]
+  quotes.quote(@lines[class], position, turns, car.time_to_curb(@now).ceil_div(minute))
+}
+
+pub fn Airport.advise(self, class: Class, quote: Quote) -> Advice {
+  advice.advise(class, quote.minutes, @evening.scenario.typical_miles())
+}
+
+// The driver goes to work in town, and any time since their last fare was unpaid.
+pub fn Airport.depart(edit self, driver: Int) {
+  car = @cars.swap_remove(driver) else panic("only a car that's here can depart")
+  @lines[car.class].leave(driver)
+  @ledger.record_work(0, @now - car.unpaid_since, car.drew_nearby == true)
+  if car.drew_nearby is none { @ledger.left_without_fare += 1 }
+}

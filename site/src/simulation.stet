@@ -1,0 +1,28 @@
+import ./airport { Airport }
+import ./clock { minute }
+import ./dispatch
+import ./forecast { Forecast }
+import ./ledger { Sample }
+import ./traffic
+
+// Runs the airport up to a time, or to closing if that's sooner.
+pub fn run_until(edit airport: Airport, time: Int) {
+  while airport.now < min(time, clock.closing) { step(edit airport) }
+}
+
+pub fn step(edit airport: Airport) {
+  airport.now += clock.tick
+  is_new_minute = airport.now % minute == 0
+  if is_new_minute {
+    airport.forecast = Forecast(airport.evening.flights, airport.now)
+  }
+
+  traffic.move(edit airport)
+  dispatch.run(edit airport)
+  traffic.board(edit airport)
+
+  if is_new_minute {
+    sample = Sample { cars: airport.cars_at_terminal(), riders: airport.waiting_riders().size }
+    airport.ledger.samples.push(sample)
+  }
+}

@@ -1,0 +1,53 @@
+// The manager's evening: the airport, and what she has done to it, so that it can be rewound.
+import ./airport { Airport }
+import ./dispatch
+import ./evening { Evening }
+import ./rules { Rules }
+import ./simulation
+import ./vehicles { Class }
+
+type Order = set_rules(Rules) | call(Class)
+
+pub type Shift { pub readonly airport: Airport, orders: List<(Int, Order)> }
+
+pub fn Shift.new(evening: Frozen<Evening>, rules: Rules) -> Shift {
+  Shift { airport: Airport(evening, rules), orders: [(0, :set_rules(rules))] }
+}
+
+pub fn Shift.set_rules(edit self, rules: Rules) {
+  if rules == @airport.rules { return }
+  @airport.rules = rules
+  @orders.push((@airport.now, :set_rules(rules)))
+}
+
+// Calls one more driver than the console would have, and returns who that is.
+pub fn Shift.call(edit self, class: Class) -> Int? {
+  @orders.push((@airport.now, :call(class)))
+  dispatch.call(edit @airport, class)
+}
+
+// Going back forgets the later orders, but keeps the latest rules, so that they can be tried on a
+// crowd that has been seen already.
+pub fn Shift.go_to(edit self, time: Int) {
+  if time < @airport.now {
+    rules = copy @airport.rules
+    @orders.retain(((at, _)) => at <= time)
+    @airport = replay(Airport(@airport.evening, rules), @orders)
+    simulation.run_until(edit @airport, time)
+    @set_rules(rules)
+  } else {
+    simulation.run_until(edit @airport, time)
+  }
+}
+
+fn replay(take airport: Airport, orders: [(Int, Order)]) -> Airport {
+  for (at, order) in orders {
+    simulation.run_until(edit airport, at)
+    match order {
+      :set_rules(rules) => airport.rules = rules
+      :call(class) => _ = dispatch.call(edit airport, class)
+    }
+  }
+
+  airport
+}

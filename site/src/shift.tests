@@ -1,0 +1,29 @@
+import ./clock { hour }
+
+const eager = Rules { call_ahead_minutes: 20, gives_passes: false }
+
+fn friday(rules: Rules) -> Shift { Shift(Frozen.of(Evening(:friday, 1)), rules) }
+
+test "rewinding gives back the airport as it was, with the orders given until then" {
+  var shift = friday(Rules {})
+  shift.go_to(hour / 2)
+  _ = shift.call(:xl)
+  shift.set_rules(eager)
+  shift.go_to(hour)
+  seen = copy shift.airport
+  shift.go_to(2 * hour)
+  _ = shift.call(:standard)
+  shift.go_to(hour)
+  expect shift.airport == seen
+}
+
+test "rewinding to the start plays the whole evening under the latest rules" {
+  var shift = friday(Rules {}), fresh = friday(eager)
+  shift.go_to(hour)
+  shift.set_rules(eager)
+  shift.go_to(0)
+  shift.go_to(3 * hour)
+  shift.go_to(2 * hour)
+  fresh.go_to(2 * hour)
+  expect shift.airport == fresh.airport
+}

@@ -3,7 +3,6 @@ import ./evening { Evening, Rider, Scenario, Visitor }
 import ./flights { Flight }
 import ./ledger { Earnings }
 import ./rules { Rules }
-import ./vehicles { Class }
 
 // Its 300 passengers make for a forecast of 22 standard requests, from minute 27 to minute 50.
 const flight = Flight {

@@ -1,0 +1,26 @@
+import test_tabs { css }
+import ../helpers { friday_at, open_paused }
+
+fn mean_minutes(seconds: [Int]) -> Text {
+  "{(F64(seconds.sum()) / F64(seconds.size) / 60.0).to_fixed(1)} min"
+}
+
+test "the figures match the evening's records" with test_tabs {
+  airport = friday_at(48)
+  books = airport.ledger
+  standing = airport.waiting_riders().map(rider => 48 * 60 - rider.requests)
+  kept = 100 * books.quote_errors.count(error => error <= 600) / books.quote_errors.size
+  tab = open_paused()
+  expect tab.texts(css(".figure")) == [
+    mean_minutes(books.rider_waits + standing),
+    "{books.samples.count(sample => sample.cars >= 7)} min",
+    mean_minutes(books.driver_waits),
+    wording.dollars(books.everyone.cents * 3600 / books.everyone.seconds),
+  ]
+  expect tab.texts(css(".figures .note")) == [
+    "{books.samples[47].riders} at the curb now",
+    "{books.samples[47].cars} cars for 6 spaces now",
+    "Quotes kept: {kept}%",
+    "After a short first fare: {wording.dollars(books.unlucky.cents * 3600 / books.unlucky.seconds)}",
+  ]
+}

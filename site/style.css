@@ -22,3 +22,24 @@ body { background: var(--night); font-variant-numeric: tabular-nums }
 .top h1 svg { color: var(--amber) }
 
 .panel { min-width: 0; background: var(--panel); border: 1px solid var(--edge); border-radius: 12px }
+
+/* A thing has the same color wherever it's shown. */
+.class-standard { --tone: #dbe6f5 }
+.class-xl { --tone: var(--sky) }
+.class-premium { --tone: #c59bff }
+.verdict-stay { --tone: var(--mint) }
+.verdict-close { --tone: #b9bfa0 }
+.verdict-leave { --tone: var(--coral) }
+.with-pass { --tone: var(--amber) }
+
+.legend { display: flex; flex-wrap: wrap; gap: 2px 16px; margin: 0; list-style: none; font-size: 0.8rem; color: var(--muted-foreground) }
+.legend li { display: flex; align-items: center; gap: 6px; margin: 0 }
+.legend li::before { content: ""; width: 14px; height: 8px; border-radius: 3px; background: var(--tone) }
+.legend .hollow::before { width: 9px; height: 13px; background: none; border: 1px dashed var(--tone) }
+.legend .square::before { width: 9px; height: 13px; opacity: 0.6 }
+
+/* These are shared by the drawings. */
+.building { fill: #151f2e; stroke: #34425a }
+.place-name { fill: #93a3bc; font-size: 11px; font-weight: 700; letter-spacing: 0.1em }
+.caption { fill: #93a3bc; font-size: 11px }
+.middle { text-anchor: middle }

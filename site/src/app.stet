@@ -1,4 +1,5 @@
 import icons { Icon }
+import ./map/airport_map { AirportMap }
 import ./views/figures { Figures }
 import ./views/playback { EveningPicker, Playback }
 
@@ -11,6 +12,7 @@ view Page() {
     <main>
       <section class="panel">
         <Figures/>
+        <AirportMap/>
         <Playback/>
       </section>
     </main>

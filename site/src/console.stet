@@ -1,8 +1,10 @@
 // The state of the console: which evening is playing, how far it has got, and under what rules.
 import ./clock { minute }
 import ./evening { Evening, Scenario }
+import ./roster
 import ./rules { Rules }
 import ./shift { Shift }
+import ./vehicles { Class }
 
 // The airport moves on by `ticks` at each beat.
 pub table Speed | label: Str | ticks: Int | beat_ms: Int {
@@ -23,6 +25,7 @@ var is_paused = false
 pub live airport = @shift.airport
 pub live now = @shift.airport.now
 pub live rules = @shift.airport.rules
+pub live rosters = Map.of(Class.all, class => (class, roster.entries(@airport, class)))
 pub live is_over = @now >= clock.closing
 pub live is_playing = not @is_paused and not @is_over
 

@@ -1,0 +1,128 @@
+// The airport from above.
+import ../advice { Verdict }
+import ../console
+import ../curb
+import ../vehicles { Class }
+import ./layout { Marker }
+import ./route { Pose }
+
+pub view AirportMap() {
+  live markers = layout.markers(console.airport, console.rosters)
+  live glide_ms = if console.is_playing { console.speed.beat_ms } else { 0 }
+
+  <div class="map" style.--glide="{@glide_ms}ms">
+    <svg viewBox="0 0 {layout.width} {layout.height}" role="img" aria-label="Map of the airport">
+      <Roads/>
+      <Curb/>
+      <Lot/>
+      for marker in @markers { <CarMarker marker={marker}/> }
+    </svg>
+  </div>
+  <Legend/>
+}
+
+// A matrix makes the browser turn the short way round, which an angle wouldn't.
+pub view Placed(pose: Pose, children: view()) {
+  <g
+    class="placed"
+    style.transform="matrix({pose.dx}, {pose.dy}, {-pose.dy}, {pose.dx}, {pose.x}, {pose.y})"
+  >
+    children()
+  </g>
+}
+
+view Roads() {
+  live roads = [
+    layout.to_curb,
+    layout.lap,
+    layout.to_lot,
+    layout.to_hotels,
+    layout.from_hotels,
+    layout.to_city,
+  ]
+    .map(road => road.path())
+    .join(" ")
+
+  <path class="verge" d={@roads}/>
+  <path class="road" d={@roads}/>
+  <path class="lane-line" d={layout.to_curb.path()}/>
+  <text class="place-name" x="12" y="314">"← CITY"</text>
+  <text class="place-name" x="634" y="169">"10 MIN DRIVE"</text>
+  <text class="place-name" x="580" y="409">"BACK TO THE LOT →"</text>
+  <rect class="building" x="966" y="378" width="120" height="74" rx="8"/>
+  <path class="windows" d="M982 394 h90 M982 404 h90"/>
+  <text class="place-name middle" x="1026" y="426">"HOTELS"</text>
+  <text class="caption middle" x="1026" y="441">"short fares"</text>
+}
+
+view Curb() {
+  live circling = console.airport.cars.count((_, car) => car.spot == :circling)
+
+  <rect class="pavement" x="156" y="292" width="288" height="32"/>
+  for number in 0..curb.spaces {
+    pose = layout.curb_space(number)
+    <rect class="space" x={pose.x - 20.0} y={pose.y - 11.0} width="40" height="22" rx="3"/>
+  }
+  <g class="crowding" class.crowded={@circling > 0}>
+    <text class="count middle" x="300" y="384">"{@circling} circling"</text>
+    <text class="caption middle" x="300" y="402">"The curb has {curb.spaces} spaces"</text>
+  </g>
+}
+
+view Lot() {
+  <rect class="building" x="738" y="76" width="348" height="284" rx="10"/>
+  <text class="place-name" x="752" y="95">"HOLDING LOT"</text>
+  for class in Class.all {
+    entries = console.rosters[class]
+    <text class="caption lane-name" x="752" y={layout.lane_top(class) - 6.0}>
+      "{class.label} · {entries.size} in line, {entries.count(entry => entry.is_forward())} called"
+    </text>
+    for number in 0..class.stalls { <Stall pose={layout.stall(class, number)} class="vacant"/> }
+    for number, entry in layout.stall_holders(entries) key number {
+      <Stall
+        pose={layout.stall(class, number)}
+        class="kept verdict-{entry.advice.verdict.name}"
+        class.held={entry.status == :returning}
+      />
+    }
+  }
+}
+
+view Stall(pose: Pose, ...rect) {
+  <rect x={pose.x - 9.0} y={pose.y - 14.0} width="18" height="28" rx="3" .../>
+}
+
+view CarMarker(marker: Marker) {
+  <Placed pose={marker.pose}>
+    <g
+      class="car class-{marker.class.name}"
+      class.with-pass={marker.has_pass}
+      data-driver={marker.driver}
+    >
+      <rect
+        class="body"
+        x="-10.5"
+        y="-5.5"
+        width="21"
+        height="11"
+        rx={if marker.class == :xl { 2 } else { 4 }}
+      />
+      <path
+        class="glass"
+        d="M2 -4 l3.5 -0.5 q1.5 4.5 0 9 l-3.5 -0.5 z M-6 -3.6 l-2 -0.4 v8 l2 -0.4 z"
+      />
+      if marker.has_rider { <circle class="glass" cx="-2" r="2"/> }
+    </g>
+  </Placed>
+}
+
+view Legend() {
+  <ul class="legend">
+    for class in Class.all { <li class="class-{class.name}">{class.label}</li> }
+    <li class="with-pass">"Has a pass"</li>
+    <li class="with-pass hollow">"Held for a returning pass"</li>
+    for verdict in Verdict.all {
+      <li class="verdict-{verdict.name} square">{verdict.label}</li>
+    }
+  </ul>
+}

@@ -1,0 +1,58 @@
+// A line as people see it: each place with its driver, quote and advice.
+import ./advice { Advice }
+import ./airport { Airport }
+import ./cars { Car }
+import ./line { Standing }
+import ./quotes { Quote }
+import ./vehicles { Class }
+
+pub table Status | label: Str {
+  at_curb        | "At the curb"
+  circling       | "Circling"
+  called         | "Called forward"
+  sent_back      | "Sent back, place kept"
+  returning      | "Returning"
+  parked         | "In the lot"
+}
+
+// `place` counts from 1.
+pub data Entry {
+  key driver: Int,
+  name: Text,
+  place: Int,
+  status: Status,
+  has_pass: Bool,
+  quote: Quote,
+  advice: Advice,
+}
+
+pub fn entries(airport: Airport, class: Class) -> List<Entry> {
+  turns = airport.turns(class)
+  places = airport.lines[class].places
+  List.filled_by(places.size, position => {
+    place = places[position]
+    quote = airport.quote(class, position, turns)
+    Entry {
+      driver: place.driver,
+      name: airport.evening.visitors[place.driver].name,
+      place: position + 1,
+      status: status_of(place.standing, airport.cars[place.driver]),
+      has_pass: place.has_pass,
+      quote,
+      advice: airport.advise(class, quote),
+    }
+  })
+}
+
+pub fn Entry.is_forward(self) -> Bool { @status is :at_curb | :circling | :called }
+
+fn status_of(standing: Standing, car: Car) -> Status {
+  match standing {
+    :called if car.spot == :to_curb => :called
+    :called if car.spot == :circling => :circling
+    :called => :at_curb
+    :sent_back => :sent_back
+    :returning => :returning
+    :priority | :queued => :parked
+  }
+}

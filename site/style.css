@@ -30,6 +30,10 @@ body { background: var(--night); font-variant-numeric: tabular-nums }
 .verdict-stay { --tone: var(--mint) }
 .verdict-close { --tone: #b9bfa0 }
 .verdict-leave { --tone: var(--coral) }
+.stage-on_time, .stage-cleared { --tone: #93a3bc }
+.stage-delayed, .stage-bags_late { --tone: var(--coral) }
+.stage-landed { --tone: var(--sky) }
+.stage-bags_out { --tone: var(--mint) }
 .with-pass { --tone: var(--amber) }
 
 .legend { display: flex; flex-wrap: wrap; gap: 2px 16px; margin: 0; list-style: none; font-size: 0.8rem; color: var(--muted-foreground) }

@@ -35,7 +35,8 @@ pub fn Airport.requests_for(self, class: Class) -> Int {
 
 // The console wants a car forward for each request that it has, and each that it soon expects.
 pub fn Airport.cars_wanted(self, class: Class) -> Int {
-  @requests_for(class) + @forecast.requests_within(@rules.call_ahead_minutes, class)
+  @requests_for(class)
+    + @forecast.requests_within(@rules.call_ahead_minutes, class, seconds: @now % minute)
 }
 
 // The riders who are standing at the curb, whether or not they have a driver yet.

@@ -34,10 +34,17 @@ fn add_trickle(edit by_minute: List<Int>, start: Int, requests: Int) {
   for at in first..min(first + minutes, by_minute.size) { by_minute[at] += requests / minutes }
 }
 
-// The requests expected for one class over the coming minutes, to the nearest one.
-pub fn Forecast.requests_within(self, minutes: Int, class: Class) -> Int {
-  end = min(@made_in + minutes, @by_minute.size)
-  nearest_whole(@by_minute[@made_in..end].sum() * class.share / 100)
+// The requests expected for one class over the coming minutes, to the nearest one. The window
+// slides with the `seconds` since the forecast was made, so that cars aren't called in clumps.
+pub fn Forecast.requests_within(self, minutes: Int, class: Class, seconds: Int = 0) -> Int {
+  this_window = @total_from(@made_in, minutes)
+  next_window = @total_from(@made_in + 1, minutes)
+  expected = this_window + (next_window - this_window) * seconds / minute
+  nearest_whole(expected * class.share / 100)
+}
+
+pub fn Forecast.total_from(self, first: Int, minutes: Int) -> Int {
+  @by_minute[min(first, @by_minute.size)..].first_items(minutes).sum()
 }
 
 // For each minute from now, how many of the drivers who are now in line should have a rider by

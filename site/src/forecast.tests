@@ -42,3 +42,9 @@ test "waiting riders are turns now, and passes yet to be earned take some of the
 test "nothing more is expected at closing" {
   expect Forecast([jumbo(78)], clock.closing).turns(:xl, 0, 25) == [0]
 }
+
+test "the window slides between one minute and the next" {
+  surge = Forecast { made_in: 0, by_minute: [0, 0, 50 * one_request] }
+  expect [0, 15, 30].map(seconds => surge.requests_within(2, :standard, seconds: seconds))
+    == [0, 9, 18]
+}

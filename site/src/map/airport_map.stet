@@ -5,6 +5,7 @@ import ../curb
 import ../vehicles { Class }
 import ./layout { Marker }
 import ./route { Pose }
+import ./terminal { Airfield, Terminal }
 
 pub view AirportMap() {
   live markers = layout.markers(console.airport, console.rosters)
@@ -12,6 +13,8 @@ pub view AirportMap() {
 
   <div class="map" style.--glide="{@glide_ms}ms">
     <svg viewBox="0 0 {layout.width} {layout.height}" role="img" aria-label="Map of the airport">
+      <Airfield/>
+      <Terminal/>
       <Roads/>
       <Curb/>
       <Lot/>

@@ -19,7 +19,8 @@ test "each car is drawn where it is, and no two share a stall or a space" {
     expect match car.spot {
       :lot => x > 750.0 and layout.lane_top(car.class) < y < 350.0
       :to_curb => 469.0 < x < 750.0
-      :circling => x < 511.0 and y > 335.0
+      // A lane is 5.5 to either side of the middle of the road.
+      :circling => x <= 515.5 and y >= 330.5
       else => y == 307.0
     }
 
@@ -40,4 +41,17 @@ test "the map counts the lines, the passes and the circling cars" {
   expect tab.count(css(".kept.held")) == places.count(place => place.standing == :returning)
   expect tab.texts(css(".crowding .count"))
     == ["{airport.cars.count((_, car) => car.spot == :circling)} circling"]
+}
+
+test "the terminal shows the flights that have landed, and their riders inside and out" {
+  airport = friday_at(48)
+  (schedule, now) = (airport.evening.flights, airport.now)
+  at_belts = schedule.filter(flight => flight.lands <= now < flight.bags_start + 720)
+  inside =
+    airport.evening.riders.count(rider => schedule[rider.flight].lands <= now < rider.requests)
+  tab = open_paused()
+  expect tab.texts(css(".claim .code")).sorted() == at_belts.map(flight => flight.code).sorted()
+  expect tab.count(css(".passenger")) == inside and inside > 0
+  expect tab.count(css(".rider")) == airport.waiting_riders().size
+  expect tab.count(css(".plane")) == schedule.count(flight => 16 * 60 < flight.lands <= 50 * 60)
 }

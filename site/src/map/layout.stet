@@ -11,7 +11,7 @@ pub const width = 1100
 pub const height = 470
 
 pub const to_curb = Route([
-  (744, 130), (608, 130), (608, 200), (692, 200), (692, 270), (608, 270), (608, 336), (470, 336),
+  (738, 130), (608, 130), (608, 200), (692, 200), (692, 270), (608, 270), (608, 336), (470, 336),
 ])
 
 pub const lap = Route([(470, 336), (96, 336), (96, 430), (510, 430), (510, 336), (470, 336)])
@@ -52,7 +52,7 @@ pub fn markers(airport: Airport, rosters: Map<Class, List<Entry>>) -> List<Marke
   airport.cars.values().sorted_by(car => car.driver).filter_map(car => {
     entries = rosters[car.class]
     has_pass = entries.any(entry => entry.driver == car.driver and entry.has_pass)
-    pose = try pose_of(car, airport.now, entries)
+    pose = (try pose_of(car, airport.now, entries)).moved_right(lane_offset(car))
     Marker {
       driver: car.driver,
       class: car.class,
@@ -61,6 +61,12 @@ pub fn markers(airport: Airport, rosters: Map<Class, List<Entry>>) -> List<Marke
       has_rider: car.spot is :loading(_) | :on_trip,
     }
   })
+}
+
+// The roads have two lanes, so that cars that set off together are less likely to hide each other.
+fn lane_offset(car: Car) -> F64 {
+  if car.spot == :lot or car.space() is not none { return 0.0 }
+  if car.driver % 2 == 0 { 5.5 } else { -5.5 }
 }
 
 fn pose_of(car: Car, now: Int, entries: [Entry]) -> Pose? {

@@ -5,6 +5,10 @@ pub type Point = (F64, F64)
 // A position, and the unit vector that something there is facing along.
 pub data Pose { x: F64, y: F64, dx: F64, dy: F64 }
 
+pub fn Pose.moved_right(self, by: F64) -> Pose {
+  Pose { ..self, x: @x - @dy * by, y: @y + @dx * by }
+}
+
 pub type Route { points: List<Point> }
 
 const corner_radius = 34.0

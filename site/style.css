@@ -22,6 +22,7 @@ body { background: var(--night); font-variant-numeric: tabular-nums }
 .top h1 svg { color: var(--amber) }
 
 .panel { min-width: 0; background: var(--panel); border: 1px solid var(--edge); border-radius: 12px }
+.transport { display: flex; flex-wrap: wrap; justify-content: center; gap: 12px; padding: 12px 18px; border-top: 1px solid var(--edge) }
 
 /* A thing has the same color wherever it's shown. */
 .class-standard { --tone: #dbe6f5 }

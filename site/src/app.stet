@@ -2,6 +2,7 @@ import icons { Icon }
 import ./map/airport_map { AirportMap }
 import ./views/figures { Figures }
 import ./views/playback { EveningPicker, Playback }
+import ./views/timeline { Timeline }
 
 view Page() {
   <div class="console dark">
@@ -13,7 +14,7 @@ view Page() {
       <section class="panel">
         <Figures/>
         <AirportMap/>
-        <Playback/>
+        <div class="transport"><Playback/><Timeline/></div>
       </section>
     </main>
   </div>

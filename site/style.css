@@ -21,8 +21,14 @@ body { background: var(--night); font-variant-numeric: tabular-nums }
 .top h1 { display: flex; align-items: center; gap: 10px; margin: 0; font-size: 1.2rem }
 .top h1 svg { color: var(--amber) }
 
+main { display: grid; grid-template-columns: minmax(0, 1fr) 300px; gap: 14px }
+.panel h2 { margin: 0; font-size: 1rem }
 .panel { min-width: 0; background: var(--panel); border: 1px solid var(--edge); border-radius: 12px }
 .transport { display: flex; flex-wrap: wrap; justify-content: center; gap: 12px; padding: 12px 18px; border-top: 1px solid var(--edge) }
+
+@media (width < 1100px) {
+  main { grid-template-columns: minmax(0, 1fr) }
+}
 
 /* A thing has the same color wherever it's shown. */
 .class-standard { --tone: #dbe6f5 }

@@ -2,6 +2,7 @@ import icons { Icon }
 import ./map/airport_map { AirportMap }
 import ./views/figures { Figures }
 import ./views/playback { EveningPicker, Playback }
+import ./views/rules_panel { RulesPanel }
 import ./views/timeline { Timeline }
 
 view Page() {
@@ -16,6 +17,7 @@ view Page() {
         <AirportMap/>
         <div class="transport"><Playback/><Timeline/></div>
       </section>
+      <RulesPanel/>
     </main>
   </div>
 }

@@ -1,5 +1,4 @@
 .timeline { flex: 1 1 300px; min-width: 0; padding-inline: 12px }
-h2 { margin: 0; font-size: 0.9rem }
 .row { gap: 2px 16px }
 .chart { position: relative; height: 74px; margin-top: 4px; border-bottom: 1px solid var(--edge) }
 .chart:has(:focus-visible) { outline: 2px solid var(--ring); outline-offset: 2px }

@@ -1,0 +1,7 @@
+aside { display: grid; grid-template-columns: repeat(auto-fit, minmax(240px, 1fr)); gap: 24px; align-content: start; padding: 16px 18px }
+aside > button { grid-column: 1 / -1 }
+.group { display: grid; gap: 16px; align-content: start }
+.setting { display: grid; grid-template-columns: 1fr auto; gap: 0 8px }
+.slider, .setting small { grid-column: 1 / -1 }
+.setting strong { color: var(--amber) }
+input[type="range"] { display: block; width: 100%; margin: 0 }

@@ -1,0 +1,113 @@
+// The controls for the rules. A change takes effect at once.
+import ../console
+import ../rules { Rules }
+
+pub view RulesPanel() {
+  live current = console.rules
+
+  <aside class="panel" aria-label="Rules">
+    <div class="group">
+      <h2>"Fairness"</h2>
+      <Setting
+        label="A fare is short up to"
+        shown={@current.short_fare_miles.with_noun("mile", "miles")}
+        hint="The hotels are 2 to 5 miles away."
+      >
+        <input
+          type="range"
+          aria-label="A fare is short up to"
+          min="0"
+          max="12"
+          value={@current.short_fare_miles}
+          on.input={console.set_rules(Rules { ..@current, short_fare_miles: value })}
+        />
+      </Setting>
+      <Switch
+        label="A short fare earns a pass"
+        is_on={@current.gives_passes}
+        on.flip={console.set_rules(Rules { ..@current, gives_passes: value })}
+      />
+      <Switch
+        label="A pass trip can earn a new one"
+        is_on={@current.repeats_passes}
+        is_disabled={not @current.gives_passes}
+        on.flip={console.set_rules(Rules { ..@current, repeats_passes: value })}
+      />
+      <Setting
+        label="Top up short fares by"
+        shown="${@current.top_up_dollars}"
+        hint="The company pays, and nobody moves up."
+      >
+        <input
+          type="range"
+          aria-label="Top up short fares by"
+          min="0"
+          max="20"
+          value={@current.top_up_dollars}
+          on.input={console.set_rules(Rules { ..@current, top_up_dollars: value })}
+        />
+      </Setting>
+      <Switch
+        label="Tell drivers if waiting pays"
+        is_on={@current.sends_advice}
+        on.flip={console.set_rules(Rules { ..@current, sends_advice: value })}
+      />
+    </div>
+    <div class="group">
+      <h2>"Calling forward"</h2>
+      <Setting
+        label="Call ahead by"
+        shown="{@current.call_ahead_minutes} min"
+        hint="The curb is a 10 minute drive away."
+      >
+        <input
+          type="range"
+          aria-label="Call ahead by"
+          min="0"
+          max="20"
+          value={@current.call_ahead_minutes}
+          on.input={console.set_rules(Rules { ..@current, call_ahead_minutes: value })}
+        />
+      </Setting>
+      <Setting
+        label="Send spare cars back after"
+        shown="{@current.send_back_minutes} min"
+        hint="They keep their place in line."
+      >
+        <input
+          type="range"
+          aria-label="Send spare cars back after"
+          min="1"
+          max="15"
+          value={@current.send_back_minutes}
+          on.input={console.set_rules(Rules { ..@current, send_back_minutes: value })}
+        />
+      </Setting>
+    </div>
+    <button disabled={@current == Rules {}} on.click={console.set_rules(Rules {})}>
+      "Back to the house rules"
+    </button>
+  </aside>
+}
+
+view Setting(label: Str, shown: Str, hint: Str, children: view()) {
+  <div class="setting">
+    <span>{label}</span>
+    <strong>{shown}</strong>
+    <div class="slider">children()</div>
+    <small class="muted">{hint}</small>
+  </div>
+}
+
+view Switch(label: Str, is_on: Bool, is_disabled: Bool = false, on.flip: Bool) {
+  <label>
+    <input
+      type="checkbox"
+      role="switch"
+      checked={is_on}
+      disabled={is_disabled}
+      on.change={on.flip(checked)}
+    />
+    {label}
+  </label>
+}

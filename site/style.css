@@ -24,10 +24,16 @@ body { background: var(--night); font-variant-numeric: tabular-nums }
 main { display: grid; grid-template-columns: minmax(0, 1fr) 300px; gap: 14px }
 .panel h2 { margin: 0; font-size: 1rem }
 .panel { min-width: 0; background: var(--panel); border: 1px solid var(--edge); border-radius: 12px }
+.padded { display: grid; grid-template-columns: minmax(0, 1fr); gap: 10px; align-content: start; padding: 16px 18px }
+.boards { display: grid; grid-template-columns: 350px minmax(0, 1fr); gap: 14px }
 .transport { display: flex; flex-wrap: wrap; justify-content: center; gap: 12px; padding: 12px 18px; border-top: 1px solid var(--edge) }
 
 @media (width < 1100px) {
   main { grid-template-columns: minmax(0, 1fr) }
+}
+
+@media (width < 900px) {
+  .boards { grid-template-columns: minmax(0, 1fr) }
 }
 
 /* A thing has the same color wherever it's shown. */
@@ -42,6 +48,8 @@ main { display: grid; grid-template-columns: minmax(0, 1fr) 300px; gap: 14px }
 .stage-landed { --tone: var(--sky) }
 .stage-bags_out { --tone: var(--mint) }
 .with-pass { --tone: var(--amber) }
+.toned { color: var(--tone) }
+.pass { margin-left: 8px; padding: 1px 7px; border-radius: 4px; background: var(--amber); color: var(--night); font-size: 0.75rem; font-weight: 700 }
 
 .legend { display: flex; flex-wrap: wrap; gap: 2px 16px; margin: 0; list-style: none; font-size: 0.8rem; color: var(--muted-foreground) }
 .legend li { display: flex; align-items: center; gap: 6px; margin: 0 }

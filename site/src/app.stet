@@ -1,6 +1,9 @@
 import icons { Icon }
+import widgets/toasts
 import ./map/airport_map { AirportMap }
+import ./views/arrivals { Arrivals }
 import ./views/figures { Figures }
+import ./views/line_table { Lines }
 import ./views/playback { EveningPicker, Playback }
 import ./views/rules_panel { RulesPanel }
 import ./views/timeline { Timeline }
@@ -18,6 +21,8 @@ view Page() {
         <div class="transport"><Playback/><Timeline/></div>
       </section>
       <RulesPanel/>
+      <div class="boards"><Arrivals/><Lines/></div>
     </main>
+    <toasts.ToastList/>
   </div>
 }

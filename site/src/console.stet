@@ -50,6 +50,8 @@ pub fn set_speed(chosen: Speed) { @speed = chosen }
 
 pub fn set_rules(chosen: Rules) { @shift.set_rules(chosen) }
 
+pub fn call(class: Class) -> Int? { @shift.call(class) }
+
 pub fn choose_scenario(scenario: Scenario) {
   @tonight = Frozen.of(Evening(scenario, @seed))
   @shift = open_shift(@tonight, @rules)

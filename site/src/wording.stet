@@ -15,5 +15,7 @@ pub fn minutes(seconds: Int?) -> Text {
 
 pub fn percent(number: Int?) -> Text { number.map(whole => "{whole}%") else dash }
 
+pub fn quoted_wait(wait: Int?) -> Text { wait.map(whole => "{whole} min") else "None in sight" }
+
 expect dollars(120_905) == "$1,209.05" and dollars(none) == dash
 expect minutes(145) == "2.4 min" and minutes(598) == "10.0 min" and minutes(none) == dash

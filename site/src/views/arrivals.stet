@@ -1,0 +1,54 @@
+// The flights that the forecast is made from.
+import fields
+import extra/data_table { column }
+import ../clock
+import ../console
+import ../flights { Flight, Stage }
+
+pub data Arrival { lands: Int, code: Text, origin: Text, passengers: Int, stage: Stage }
+pub Arrival is fields.Fields
+
+fn arrival_of(flight: Flight, now: Int) -> Arrival {
+  Arrival {
+    lands: flight.as_known_at(now).lands,
+    code: flight.code,
+    origin: flight.origin,
+    passengers: flight.passengers,
+    stage: flight.stage_at(now),
+  }
+}
+
+pub view Arrivals() {
+  live columns = [
+    column("lands", "Lands", sortable: false),
+    column("origin", "From", sortable: false),
+    column("stage", "Status", sortable: false),
+  ]
+  live arrivals = console.tonight.flights
+    .map(flight => arrival_of(flight, console.now))
+    .filter(arrival => arrival.stage != :cleared)
+    .sorted_by(arrival => arrival.lands)
+  live table = data_table.table(@arrivals, arrival => arrival.code, @columns, is_paged: false)
+
+  <section class="panel padded arrivals">
+    <h2>"Arrivals"</h2>
+    <data_table.Table
+      table={@table}
+      label="Arrivals"
+      empty="No more flights tonight."
+      cards={false}
+      style.max-height="460px"
+    >
+      view cell(arrival, field) {
+        match field {
+          "lands" => <span class="lands">{clock.time_of_day(arrival.lands)}</span>
+          "origin" => {
+            {arrival.origin}
+            <small class="muted">"{arrival.code} · {arrival.passengers} aboard"</small>
+          }
+          else => <span class="toned stage-{arrival.stage.name}">{arrival.stage.label}</span>
+        }
+      }
+    </data_table.Table>
+  </section>
+}

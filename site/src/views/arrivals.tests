@@ -1,0 +1,17 @@
+import test_tabs { css }
+import ../evening { Evening }
+import ../helpers { open_paused }
+
+test "the board shows a delay only once it's announced, and drops cleared flights" with test_tabs {
+  now = 270 * 60
+  coming = Evening(:storm, 1).flights.filter(flight => now < flight.bags_start + 720)
+  expect coming.any(flight => flight.lands > flight.due > now + 2400)
+  times = coming.map(flight => if flight.due > now + 2400 { flight.due } else { flight.lands })
+
+  tab = open_paused()
+  tab.type("Evening", "Thunderstorms")
+  tab.type("Time", "270")
+  expect tab.texts(css(".lands")) == times.sorted().map(clock.time_of_day)
+  tab.type("Time", "420")
+  expect tab.is_visible("No more flights tonight.")
+}

@@ -1,0 +1,47 @@
+import test_tabs { css }
+import ../helpers { friday_at, open_paused }
+import ../line { Standing }
+
+with test_tabs
+
+test "a line is listed in order, and each quote has a rider for everyone above it" {
+  airport = friday_at(48)
+  line = airport.lines[:xl]
+  tab = open_paused()
+  tab.click("XL")
+  expect tab.texts(css(".lines td:nth-child(2)")) == line.places.map(place => {
+    airport.evening.visitors[place.driver].name + (if place.has_pass { "Pass" } else { "" })
+  })
+
+  expect tab.texts(css(".tally"))
+    == ["Passes: {line.passes_earned} earned, {line.passes_spent} spent"]
+
+  (waits, verdicts) =
+    (tab.texts(css(".lines td:nth-child(4)")), tab.texts(css(".lines td:nth-child(5)")))
+  expect line.places.last()?.standing == Standing.queued
+  for ahead, place in line.places {
+    if place.standing != :queued { continue }
+    wait = max(airport.turns(:xl).find_where(turns => turns > ahead) else panic("no rider"), 10)
+    expect waits[ahead] == "{wait} min"
+
+    // A typical XL fare is $36.58 for 25 minutes, and the town pays $27 an hour.
+    expect (verdicts[ahead] == "Not worth it") == (wait > 56)
+  }
+}
+
+test "calling by hand takes the next driver who's there, until nobody is left" {
+  airport = friday_at(48)
+  callable = airport.lines[:premium].places.filter(place => place.standing.can_be_called)
+  tab = open_paused()
+  tab.click("Premium")
+  tab.click("Call next driver")
+  expect tab.is_visible("{airport.evening.visitors[callable[0].driver].name} is called to the curb")
+  for _ in 1..callable.size { tab.click("Call next driver") }
+  expect tab.is_disabled("Call next driver")
+}
+
+test "an empty line says so" {
+  tab = open_paused()
+  tab.type("Time", "0")
+  expect tab.is_visible("Nobody is in this line.") and tab.is_disabled("Call next driver")
+}

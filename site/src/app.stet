@@ -4,6 +4,7 @@ import ./map/airport_map { AirportMap }
 import ./views/arrivals { Arrivals }
 import ./views/figures { Figures }
 import ./views/line_table { Lines }
+import ./views/phone { Phone }
 import ./views/playback { EveningPicker, Playback }
 import ./views/rules_panel { RulesPanel }
 import ./views/timeline { Timeline }
@@ -22,6 +23,7 @@ view Page() {
       </section>
       <RulesPanel/>
       <div class="boards"><Arrivals/><Lines/></div>
+      <Phone/>
     </main>
     <toasts.ToastList/>
   </div>

@@ -16,6 +16,11 @@ svg { display: block; width: 100%; min-width: 760px; user-select: none }
 .kept { fill: var(--tone); fill-opacity: 0.32; stroke: var(--tone); stroke-opacity: 0.5 }
 .held { stroke: var(--amber); stroke-opacity: 1; stroke-width: 1.5; stroke-dasharray: 3 2.5 }
 
+.car { cursor: pointer }
+.car:hover .body { stroke: white; stroke-width: 2.5 }
+.callout { fill: white; pointer-events: none }
+.callout circle { fill: none; stroke: white; stroke-width: 2 }
+.callout text { fill: var(--night); font-size: 12px; font-weight: 700 }
 .body { fill: var(--tone); stroke: var(--night); stroke-width: 0.8 }
 .glass { fill: #101826 }
 .legend { padding: 8px 18px }

@@ -2,7 +2,9 @@
 import ../advice { Verdict }
 import ../console
 import ../curb
+import ../following
 import ../vehicles { Class }
+import ../wording
 import ./layout { Marker }
 import ./route { Pose }
 import ./terminal { Airfield, Terminal }
@@ -19,6 +21,9 @@ pub view AirportMap() {
       <Curb/>
       <Lot/>
       for marker in @markers { <CarMarker marker={marker}/> }
+      for marker in @markers {
+        if following.is_chosen and marker.driver == following.driver { <Callout marker={marker}/> }
+      }
     </svg>
   </div>
   <Legend/>
@@ -101,6 +106,7 @@ view CarMarker(marker: Marker) {
       class="car class-{marker.class.name}"
       class.with-pass={marker.has_pass}
       data-driver={marker.driver}
+      on.pointerdown={following.follow(marker.driver)}
     >
       <rect
         class="body"
@@ -115,6 +121,25 @@ view CarMarker(marker: Marker) {
         d="M2 -4 l3.5 -0.5 q1.5 4.5 0 9 l-3.5 -0.5 z M-6 -3.6 l-2 -0.4 v8 l2 -0.4 z"
       />
       if marker.has_rider { <circle class="glass" cx="-2" r="2"/> }
+    </g>
+  </Placed>
+}
+
+view Callout(marker: Marker) {
+  live label = console.tonight.visitors[marker.driver].name
+    + (following.entry.map(
+      entry => " · #{entry.place} · {wording.quoted_wait(entry.quote.minutes)}"
+    ) else "")
+  live half = F64(@label.char_count()) * 3.3 + 8.0
+
+  // The label stays on the map when its car is near an edge.
+  live shift = marker.pose.x.clamp(@half, F64(layout.width) - @half) - marker.pose.x
+
+  <Placed pose={Pose { ..marker.pose, dx: 1, dy: 0 }}>
+    <g class="callout">
+      <circle r="15"/>
+      <rect x={@shift - @half} y="-40" width={2.0 * @half} height="22" rx="11"/>
+      <text class="middle" x={@shift} y="-25">{@label}</text>
     </g>
   </Placed>
 }

@@ -6,6 +6,7 @@ import widgets/tabs
 import widgets/toasts
 import ../advice { Verdict }
 import ../console
+import ../following
 import ../roster { Entry }
 import ../vehicles { Class }
 import ../wording
@@ -95,7 +96,13 @@ view LineTable(entries: List<Entry>) {
     view cell(row, field) {
       match field {
         "name" => {
-          {row.name}
+          <button
+            class="link row-link"
+            aria-current={row.driver == following.driver}
+            on.click={following.follow(row.driver)}
+          >
+            {row.name}
+          </button>
           if row.has_pass { <span class="pass">"Pass"</span> }
         }
         "verdict" => <span class="toned verdict-{row.verdict.name}">{row.verdict.label}</span>

@@ -1,0 +1,92 @@
+// What one driver sees.
+import ../advice { Advice }
+import ../clock
+import ../console
+import ../following
+import ../quotes { Ahead }
+import ../roster { Entry, Status }
+import ../vehicles { Class }
+import ../wording
+
+table instruction(status: Status) -> Str {
+  :at_curb   => "Wait at the curb for your rider."
+  :circling  => "The curb is full. Go round again."
+  :called    => "You're called. Drive to the curb."
+  :sent_back => "No rider yet. Wait in the lot. You keep your place."
+  :returning => "That's a short fare, so a place is held for you."
+  :parked    => "Stay in the lot until you're called."
+}
+
+pub view Phone() {
+  <aside class="phone" aria-label="Driver's phone">
+    <p class="top-bar">
+      <span>{clock.time_of_day(console.now)}</span><span>"Driver's phone"</span>
+    </p>
+    if following.driver is some(driver) {
+      visitor = console.tonight.visitors[driver]
+      <h2>
+        "{visitor.name} "
+        <small class="muted">{visitor.class.label}</small>
+        if following.entry?.has_pass == true { <span class="pass">"Pass"</span> }
+      </h2>
+      if following.entry is some(entry) {
+        <PlaceInLine entry={entry} class={visitor.class}/>
+      } else {
+        <p class="message">{whereabouts(driver)}</p>
+      }
+    } else {
+      <p class="message">"Nobody is in the Standard line."</p>
+    }
+    <div class="foot">
+      if following.is_chosen {
+        <button class="small" on.click={following.follow(none)}>"Stop following"</button>
+      } else {
+        <small class="muted">"Pick a car or a name to follow that driver."</small>
+      }
+    </div>
+  </aside>
+}
+
+fn whereabouts(driver: Int) -> Str {
+  car = console.airport.cars.get(driver) else return "You're working in town."
+  if car.rider is none {
+    "You'll join the back of the line at the lot."
+  } else {
+    "You have a rider. Drive safely."
+  }
+}
+
+view PlaceInLine(entry: Entry, class: Class) {
+  <p class="message">{instruction(entry.status)}</p>
+  <p class="quote">
+    <small class="muted">"Your wait for a rider, from place {entry.place}"</small>
+    <strong>{wording.quoted_wait(entry.quote.minutes)}</strong>
+  </p>
+  <GoingFirst ahead={entry.quote.ahead}/>
+  if console.rules.sends_advice { <AdviceCard advice={entry.advice} class={class}/> }
+}
+
+view GoingFirst(ahead: Ahead) {
+  <dl class="ahead">
+    <dt>"Already called"</dt><dd>{ahead.forward}</dd>
+    <dt>"In the lot with a pass"</dt><dd>{ahead.with_pass}</dd>
+    <dt>"Returning with a pass"</dt><dd>{ahead.returning}</dd>
+    <dt>"Joined before you"</dt><dd>{ahead.queued}</dd>
+    <dt class="total">"Going before you"</dt><dd class="total">{ahead.total()}</dd>
+  </dl>
+}
+
+view AdviceCard(advice: Advice, class: Class) {
+  <p class="advice verdict-{advice.verdict.name}">
+    <strong class="toned">{advice.verdict.label}</strong>
+    <span>
+      if advice.hourly_cents == 0 {
+        "The forecast has no rider for your place. "
+      } else {
+        "A typical {wording.dollars(advice.fare_cents)} fare, over this wait and a {advice.trip_minutes} min trip, "
+        "makes {wording.dollars(advice.hourly_cents)} an hour. "
+      }
+      "Town pays {wording.dollars(class.town_cents)} an hour."
+    </span>
+  </p>
+}

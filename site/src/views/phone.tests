@@ -1,0 +1,48 @@
+import test_tabs { css }
+import ../helpers { friday_at, open_paused }
+import ../line { Standing }
+
+with test_tabs
+
+test "the phone counts everyone who goes first, and works out what the wait pays" {
+  airport = friday_at(48)
+  places = airport.lines[:standard].places
+  (before, name) = (places[..30], airport.evening.visitors[places[30].driver].name)
+  counts = [Standing.called, Standing.priority, Standing.returning, Standing.queued].map(
+    standing => before.count(place => place.standing == standing)
+  )
+  wait = airport.turns(:standard).find_where(turns => turns >= 31) else panic("no rider")
+  expect counts[2] > 0 and wait > 10
+
+  tab = open_paused()
+  tab.click(css("[data-driver='{places[30].driver}']"))
+  expect tab.texts(css(".phone h2")) == ["{name} Standard"]
+  expect tab.texts(css(".ahead dd")) == (counts + [30]).map(count => "{count}")
+  expect tab.texts(css(".quote strong")) == ["{wait} min"]
+  expect tab.texts(css(".callout text")) == ["{name} · #31 · {wait} min"]
+  expect tab.has_text(css(".advice"), "makes {wording.dollars(2710 * 60 / (wait + 25))} an hour")
+}
+
+test "a driver is followed from the table until the manager stops, or changes the evening" {
+  airport = friday_at(48)
+  name = airport.evening.visitors[airport.lines[:standard].places[0].driver].name
+  tab = open_paused()
+  newest = tab.texts(css(".phone h2"))
+  tab.click(name)
+  expect tab.texts(css(".phone h2")) == ["{name} Standard"]
+  tab.click("Stop following")
+  expect tab.texts(css(".phone h2")) == newest
+
+  tab.click(name)
+  tab.type("Time", "0")
+  expect tab.is_visible("You're working in town.")
+  tab.click("New flights")
+  expect not tab.is_visible("Stop following")
+}
+
+test "with advice off, a driver gets a quote but no verdict" {
+  tab = open_paused()
+  expect tab.count(css(".advice")) == 1
+  tab.click("Tell drivers if waiting pays")
+  expect tab.count(css(".advice")) == 0 and tab.count(css(".quote")) == 1
+}

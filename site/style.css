@@ -16,6 +16,7 @@
 
 body { background: var(--night); font-variant-numeric: tabular-nums }
 
+.console { --background: var(--panel); --card: var(--panel); --popover: #1b2738; --muted: #1b2738; --secondary: #243044; --accent: #2c3a52; --border: var(--edge) }
 .console { max-width: 1560px; margin: 0 auto; padding: 0 16px 32px; background: none }
 .top { display: flex; flex-wrap: wrap; align-items: center; gap: 8px 24px; padding: 12px 0 }
 .top h1 { display: flex; align-items: center; gap: 10px; margin: 0; font-size: 1.2rem }

@@ -9,7 +9,7 @@ path { fill: none }
 
 .hall { fill: #1b2738 }
 .sidewalk { fill: #2a374b }
-.belt { fill: none; stroke: #34425a; stroke-width: 7 }
+.belt { fill: #34425a; stroke: #101826; stroke-width: 7 }
 .bags { fill: none; stroke: #d99a62; stroke-width: 4; stroke-dasharray: 5 4 3 7 }
 .code { fill: var(--foreground); font: 700 11px var(--font-board) }
 .stage { fill: var(--tone); font-size: 10px }

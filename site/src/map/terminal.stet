@@ -48,18 +48,18 @@ pub view Terminal() {
 }
 
 view BaggageBelt(belt: Belt?) {
-  <rect class="belt" x="-10" y="-17" width="20" height="34" rx="10"/>
+  <rect class="belt" x="-12" y="-15" width="24" height="30" rx="7"/>
   if belt is some(busy) {
     <g class="claim stage-{busy.stage.name}">
       <text class="code middle" y="-37">{busy.code}</text>
       if busy.stage == :bags_out {
         <rect
           class="bags"
-          x="-10"
-          y="-17"
-          width="20"
-          height="34"
-          rx="10"
+          x="-12"
+          y="-15"
+          width="24"
+          height="30"
+          rx="7"
           stroke-dashoffset={console.now / 5}
         />
       }
@@ -68,7 +68,7 @@ view BaggageBelt(belt: Belt?) {
         angle = tau * (F64(number * 5) + ring / 2.0) / F64(people_in_ring)
         <circle
           class="passenger"
-          cx={(19.0 + 6.0 * ring) * angle.cos()}
+          cx={(21.0 + 5.0 * ring) * angle.cos()}
           cy={(25.0 + 4.0 * ring) * angle.sin()}
           r="2.4"
         />

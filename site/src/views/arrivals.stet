@@ -5,12 +5,12 @@ import ../clock
 import ../console
 import ../flights { Flight, Stage }
 
-pub data Arrival { lands: Int, code: Text, origin: Text, passengers: Int, stage: Stage }
+pub data Arrival { time: Text, code: Text, origin: Text, passengers: Int, stage: Stage }
 pub Arrival is fields.Fields
 
 fn arrival_of(flight: Flight, now: Int) -> Arrival {
   Arrival {
-    lands: flight.as_known_at(now).lands,
+    time: clock.time_of_day(flight.as_known_at(now).lands),
     code: flight.code,
     origin: flight.origin,
     passengers: flight.passengers,
@@ -20,14 +20,14 @@ fn arrival_of(flight: Flight, now: Int) -> Arrival {
 
 pub view Arrivals() {
   live columns = [
-    column("lands", "Lands", sortable: false),
-    column("origin", "From", sortable: false),
-    column("stage", "Status", sortable: false),
+    column("time", "Lands", sortable: false, width: 68),
+    column("origin", "From", sortable: false, width: 155),
+    column("stage", "Status", sortable: false, width: 88),
   ]
   live arrivals = console.tonight.flights
+    .sorted_by(flight => flight.as_known_at(console.now).lands)
     .map(flight => arrival_of(flight, console.now))
     .filter(arrival => arrival.stage != :cleared)
-    .sorted_by(arrival => arrival.lands)
   live table = data_table.table(@arrivals, arrival => arrival.code, @columns, is_paged: false)
 
   <section class="panel padded arrivals">
@@ -41,7 +41,7 @@ pub view Arrivals() {
     >
       view cell(arrival, field) {
         match field {
-          "lands" => <span class="lands">{clock.time_of_day(arrival.lands)}</span>
+          "time" => <span class="lands">{arrival.time}</span>
           "origin" => {
             {arrival.origin}
             <small class="muted">"{arrival.code} · {arrival.passengers} aboard"</small>

@@ -78,10 +78,10 @@ pub view Lines() {
 view LineTable(entries: List<Entry>) {
   live columns = [
     column("place", "Place", sortable: false, width: 60),
-    column("name", "Driver", sortable: false),
-    column("status", "Status", sortable: false),
-    column("wait", "Quote", sortable: false, numeric: true),
-    column("verdict", "Outlook", sortable: false),
+    column("name", "Driver", sortable: false, width: 160),
+    column("status", "Status", sortable: false, width: 165),
+    column("wait", "Quote", sortable: false, width: 115),
+    column("verdict", "Outlook", sortable: false, width: 120),
   ]
   live table =
     data_table.table(entries.map(row_for), row => "{row.driver}", @columns, is_paged: false)

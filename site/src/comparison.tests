@@ -1,0 +1,49 @@
+test "each preset makes the trade that its name promises" {
+  evening = Frozen.of(Evening(:friday, each(1, 2, 3)))
+  [house, no_console, strict, cash, _, clear_curb] =
+    presets.map(plan => Trial(evening, plan).outcome) else panic("six presets")
+  expect Metric.rider_wait.compare(house, no_console).0 == :better
+  expect Metric.hourly.compare(house, no_console).0 == :better
+  expect Metric.unlucky_hourly.compare(strict, house).0 == :worse
+  expect Metric.overflow.compare(clear_curb, house).0 == :better
+  expect Metric.rider_wait.compare(clear_curb, house).0 == :worse
+
+  // Cash changes what's earned, and nothing else.
+  expect cash.top_ups == 800 * evening.riders.count(rider => rider.miles <= 5)
+  expect Metric.unlucky_hourly.compare(cash, strict).0 == :better
+  expect cash.driver_wait == strict.driver_wait
+}
+
+test "a difference is better or worse according to what's measured" {
+  ours = Outcome {
+    rider_wait: 120,
+    overflow: 50,
+    driver_wait: 601,
+    hourly: 2500,
+    unlucky_hourly: 1900,
+    top_ups: 800,
+  }
+
+  theirs = Outcome {
+    rider_wait: 210,
+    overflow: 10,
+    driver_wait: 600,
+    hourly: 2150,
+    unlucky_hourly: 2000,
+    top_ups: 0,
+  }
+
+  expect Metric.all.map(metric => metric.compare(ours, theirs)) == [
+    (:better, "1.5 min less"), (:worse, "40 min more"), (:same, "The same"),
+    (:better, "$3.50 more"), (:worse, "$1.00 less"), (:worse, "$8.00 more"),
+  ]
+}
+
+expect describe(presets[1].rules) == "no passes, no advice, call 0 min ahead"
+
+expect describe(Rules {
+  short_fare_miles: 3,
+  repeats_passes: false,
+  top_up_dollars: 2,
+  send_back_minutes: 9,
+}) == "short is 3 mi, no repeat passes, $2 top-up, back after 9 min"

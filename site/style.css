@@ -14,15 +14,27 @@
   --coral: #ff7a6b;
 }
 
+/* The console is always dark, and its controls and tables take the panels' blue. */
+:root:has(.console), .console {
+  --background: var(--panel);
+  --card: var(--panel);
+  --popover: #1b2738;
+  --muted: #1b2738;
+  --secondary: var(--edge);
+  --accent: #2c3a52;
+  --border: var(--edge);
+}
+
 body { background: var(--night); font-variant-numeric: tabular-nums }
 
-.console { --background: var(--panel); --card: var(--panel); --popover: #1b2738; --muted: #1b2738; --secondary: #243044; --accent: #2c3a52; --border: var(--edge) }
 .console { max-width: 1560px; margin: 0 auto; padding: 0 16px 32px; background: none }
 .top { display: flex; flex-wrap: wrap; align-items: center; gap: 8px 24px; padding: 12px 0 }
 .top h1 { display: flex; align-items: center; gap: 10px; margin: 0; font-size: 1.2rem }
 .top h1 svg { color: var(--amber) }
 
 main { display: grid; grid-template-columns: minmax(0, 1fr) 300px; gap: 14px }
+.full-width { grid-column: 1 / -1 }
+.console > [role="tabpanel"] { margin: 0; padding: 0 }
 .panel h2 { margin: 0; font-size: 1rem }
 .panel { min-width: 0; background: var(--panel); border: 1px solid var(--edge); border-radius: 12px }
 .padded { display: grid; grid-template-columns: minmax(0, 1fr); gap: 10px; align-content: start; padding: 16px 18px }

@@ -1,7 +1,10 @@
 import icons { Icon }
+import widgets/tabs
 import widgets/toasts
+import ./console { Screen }
 import ./map/airport_map { AirportMap }
 import ./views/arrivals { Arrivals }
+import ./views/compare { Compare }
 import ./views/figures { Figures }
 import ./views/line_table { Lines }
 import ./views/phone { Phone }
@@ -13,18 +16,36 @@ view Page() {
   <div class="console dark">
     <header class="top">
       <h1><Icon name={icons.plane_landing}/>"The Holding Lot"</h1>
+      <tabs.Tabs
+        id="screens"
+        aria-label="Screens"
+        items={Screen.all}
+        selected={console.screen}
+        on.select={console.show(value)}
+      >
+        view label(screen) { {screen.label} }
+      </tabs.Tabs>
       <EveningPicker/>
     </header>
-    <main>
-      <section class="panel">
-        <Figures/>
-        <AirportMap/>
-        <div class="transport"><Playback/><Timeline/></div>
-      </section>
-      <RulesPanel/>
-      <div class="boards"><Arrivals/><Lines/></div>
-      <Phone/>
-    </main>
+    <tabs.Panel id="screens">
+      <main>
+        match console.screen {
+          :watch => <Watch/>
+          :compare => <Compare/>
+        }
+        <RulesPanel/>
+      </main>
+    </tabs.Panel>
     <toasts.ToastList/>
   </div>
+}
+
+view Watch() {
+  <section class="panel">
+    <Figures/>
+    <AirportMap/>
+    <div class="transport"><Playback/><Timeline/></div>
+  </section>
+  <div class="boards"><Arrivals/><Lines/></div>
+  <Phone/>
 }

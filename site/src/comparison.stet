@@ -1,4 +1,6 @@
 // Plays one evening under several sets of rules, to see what each would do.
+import fields
+import json { Json }
 import ./airport { Airport }
 import ./clock
 import ./evening { Evening }
@@ -8,6 +10,7 @@ import ./simulation
 import ./wording
 
 pub data Plan { key name: Text, rules: Rules }
+pub Plan is Json
 
 pub const presets: List<Plan> = [
   Plan { name: "House rules", rules: Rules {} },
@@ -30,6 +33,8 @@ pub data Outcome {
   unlucky_hourly: Int?,
   top_ups: Int,
 }
+
+pub Outcome is fields.Fields
 
 pub data Trial { plan: Plan, outcome: Outcome, samples: List<Sample> }
 

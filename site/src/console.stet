@@ -13,9 +13,15 @@ pub table Speed | label: Str | ticks: Int | beat_ms: Int {
   fast          | "600×"     | 4          | 100
 }
 
+pub table Screen | label: Str {
+  watch          | "Watch the evening"
+  compare        | "Compare rules"
+}
+
 // An evening opens in the middle of its first crowd, so that there's something to see.
 const first_view = 48 * minute
 
+pub var screen = Screen.watch
 var seed = 1
 pub var tonight = Frozen.of(Evening(:friday, @seed))
 var shift = open_shift(@tonight, Rules {})
@@ -30,7 +36,7 @@ pub live is_over = @now >= clock.closing
 pub live is_playing = not @is_paused and not @is_over
 
 task play {
-  run while @is_playing
+  run while @is_playing and @screen == :watch
   restart on @speed
 
   loop {
@@ -45,6 +51,8 @@ pub fn toggle_play() {
   @is_paused = @is_playing
   if @is_over { go_to(0) }
 }
+
+pub fn show(chosen: Screen) { @screen = chosen }
 
 pub fn set_speed(chosen: Speed) { @speed = chosen }
 

@@ -1,4 +1,5 @@
 // The rules that the operations manager can change.
+import json { Json }
 
 pub type ShortFareMiles = Int where 0 <= it <= 12
 pub type TopUpDollars = Int where 0 <= it <= 20
@@ -20,6 +21,8 @@ pub data Rules {
   // Whether drivers are told if their wait is worthwhile.
   sends_advice: Bool = true,
 }
+
+pub Rules is Json
 
 pub fn Rules.earns_pass(self, miles: Int, used_pass: Bool) -> Bool {
   @gives_passes and miles <= @short_fare_miles and (@repeats_passes or not used_pass)

@@ -5,3 +5,10 @@ aside > button { grid-column: 1 / -1 }
 .slider, .setting small { grid-column: 1 / -1 }
 .setting strong { color: var(--amber) }
 input[type="range"] { display: block; width: 100%; margin: 0 }
+
+/* The rules come beside a screen's first panel, or straight after it if there's no room. */
+aside { grid-area: 1 / 2 }
+
+@media (width < 1100px) {
+  aside { grid-area: 2 / 1 }
+}

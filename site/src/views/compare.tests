@@ -1,0 +1,91 @@
+import test_tabs { BrowserTab, css, open_tab, wait }
+import ../helpers { friday_at, open_paused }
+import ../rules { Rules }
+import ../wording
+
+with test_tabs
+
+fn open_comparison() -> BrowserTab {
+  tab = open_paused()
+  tab.click("Compare rules")
+  tab
+}
+
+test "the comparison gives the figures that watching the whole evening does" {
+  tab = open_comparison()
+  tab.click("Use Clear curb")
+  expect tab.value("Call ahead by") == "7"
+  compared = tab.texts(css(".amount"))
+  expect tab.texts(css(".score")).first_items(6) == compared
+  expect tab.texts(css(".score")).last_items(6) == compared
+
+  tab.click("Watch the evening")
+  tab.type("Time", "0")
+  tab.type("Time", "420")
+  expect tab.texts(css(".figure")) == compared[..4]
+  expect tab.is_visible("After a short first fare: {compared[4]}")
+}
+
+test "the differences and the charts are between her rules and the chosen plan" {
+  (ours, rival) =
+    (friday_at(420).ledger, friday_at(420, rules: Rules { gives_passes: false }).ledger)
+  gain = (ours.everyone.hourly_cents() else 0) - (rival.everyone.hourly_cents() else 0)
+  tab = open_comparison()
+  tab.type("Compare against", "Strict order")
+  expect tab.texts(css(".gap"))[3] == "{wording.dollars(gain)} more"
+  expect tab.texts(css("figcaption"))[0]
+    == "Cars at the terminal Peak of {ours.peak_cars()}, against {rival.peak_cars()}"
+  for (side, books) in [("ours", ours), ("rival", rival)] {
+    expect tab.attribute(css("[aria-label='Cars at the terminal'] .{side}"), "d")
+      == charts.steps_path(books.samples.map(sample => sample.cars))
+    expect tab.attribute(css("[aria-label='Riders waiting'] .{side}"), "d")
+      == charts.steps_path(books.samples.map(sample => sample.riders))
+  }
+}
+
+test "the shortest wait and the highest pay are marked as best" {
+  tab = open_comparison()
+  tab.type("Call ahead by", "3")
+  expect tab.texts(css("td:nth-child(4) .best")).first()
+    == tab.texts(css("td:nth-child(4) .score")).min()
+  expect tab.texts(css("td:nth-child(5) .best")).first()
+    == tab.texts(css("td:nth-child(5) .score")).max()
+}
+
+test "a plan is kept once, outlasts a reload, and can be removed while it's being compared" {
+  tab = open_comparison()
+  expect tab.is_disabled("Keep my rules as a plan")
+  tab.type("Top up short fares by", "3")
+  tab.click("Keep my rules as a plan")
+  expect tab.is_disabled("Keep my rules as a plan")
+
+  tab.reload()
+  tab.click("Compare rules")
+  tab.click("Use Plan 1")
+  expect tab.value("Top up short fares by") == "3"
+  tab.type("Compare against", "Plan 1")
+  expect tab.texts(css(".gap")) == List.filled(6, "The same")
+  tab.click("Remove Plan 1")
+  expect tab.value("Compare against") == "House rules"
+}
+
+test "a saved plan with impossible rules is ignored" {
+  tab = open_comparison()
+  tab.store(:local, "kept-plans", `{"plans":[{"name":"Plan 1","rules":{"call_ahead_minutes":4}}]}`)
+  expect tab.is_visible("Use Plan 1")
+  tab.store(:local, "kept-plans", `{"plans":[{"name":"Plan 1","rules":{"call_ahead_minutes":-4}}]}`)
+
+  // An open page keeps the last plans that it could read, and a new one starts without any.
+  expect tab.is_visible("call 4 min ahead")
+  tab.reload()
+  tab.click("Compare rules")
+  expect not tab.is_visible("Use Plan 1")
+}
+
+test "the evening waits while she compares" {
+  tab = open_tab("/")
+  tab.click("Compare rules")
+  wait(10s)
+  tab.click("Watch the evening")
+  expect tab.texts(css("time")) == ["4:48"] and tab.is_visible("Pause")
+}

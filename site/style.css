@@ -35,6 +35,7 @@ body { background: var(--night); font-variant-numeric: tabular-nums }
 main { display: grid; grid-template-columns: minmax(0, 1fr) 300px; gap: 14px }
 .full-width { grid-column: 1 / -1 }
 .console > [role="tabpanel"] { margin: 0; padding: 0 }
+dialog h2:focus { outline: none }
 .panel h2 { margin: 0; font-size: 1rem }
 .panel { min-width: 0; background: var(--panel); border: 1px solid var(--edge); border-radius: 12px }
 .padded { display: grid; grid-template-columns: minmax(0, 1fr); gap: 10px; align-content: start; padding: 16px 18px }

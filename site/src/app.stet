@@ -6,6 +6,7 @@ import ./map/airport_map { AirportMap }
 import ./views/arrivals { Arrivals }
 import ./views/compare { Compare }
 import ./views/figures { Figures }
+import ./views/help { Help }
 import ./views/line_table { Lines }
 import ./views/phone { Phone }
 import ./views/playback { EveningPicker, Playback }
@@ -26,6 +27,7 @@ view Page() {
         view label(screen) { {screen.label} }
       </tabs.Tabs>
       <EveningPicker/>
+      <Help/>
     </header>
     <tabs.Panel id="screens">
       <main>

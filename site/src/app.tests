@@ -26,3 +26,24 @@ test "each evening has its own figures, and coming back to one repeats it" {
   tab.click("New flights")
   expect tab.texts(css(".figure")) != friday
 }
+
+test "the guide opens and closes" {
+  tab = open_paused()
+  tab.click("How it works")
+  expect tab.is_visible("You run the airport queue")
+  tab.click("Got it")
+  expect not tab.is_visible("You run the airport queue")
+}
+
+test "both screens fit a phone" {
+  tab = open_paused()
+  tab.resize(390, 800)
+  expect not tab.overflows_horizontally(css("html"))
+  tab.click("Compare rules")
+  expect not tab.overflows_horizontally(css("html"))
+}
+
+test "random use doesn't break the page" {
+  set_time_limit(120s)
+  open_paused().run_random_steps(60)
+}

@@ -23,7 +23,7 @@ test "the comparison gives the figures that watching the whole evening does" {
   tab.type("Time", "0")
   tab.type("Time", "420")
   expect tab.texts(css(".figure")) == compared[..4]
-  expect tab.is_visible("After a short first fare: {compared[4]}")
+  expect tab.is_visible("After short fare: {compared[4]}")
 }
 
 test "the differences and the charts are between her rules and the chosen plan" {

@@ -11,14 +11,14 @@ pub view Figures() {
     <Figure label="Rider wait" figure={wording.minutes(console.airport.mean_rider_wait())}>
       "{console.airport.waiting_riders().size} at the curb now"
     </Figure>
-    <Figure label="Curb overflowing" figure="{@books.overflow_minutes()} min">
+    <Figure label="Curb overflow" figure="{@books.overflow_minutes()} min">
       "{console.airport.cars_at_terminal().with_noun("car", "cars")} for {curb.spaces} spaces now"
     </Figure>
     <Figure label="Driver wait" figure={wording.minutes(ledger.mean(@books.driver_waits))}>
       "Quotes kept: {wording.percent(@books.quotes_kept_percent())}"
     </Figure>
-    <Figure label="Hourly earnings" figure={wording.dollars(@books.everyone.hourly_cents())}>
-      "After a short first fare: {wording.dollars(@books.unlucky.hourly_cents())}"
+    <Figure label="Hourly pay" figure={wording.dollars(@books.everyone.hourly_cents())}>
+      "After short fare: {wording.dollars(@books.unlucky.hourly_cents())}"
     </Figure>
   </dl>
 }

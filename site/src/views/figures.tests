@@ -21,6 +21,6 @@ test "the figures match the evening's records" with test_tabs {
     "{books.samples[47].riders} at the curb now",
     "{books.samples[47].cars} cars for 6 spaces now",
     "Quotes kept: {kept}%",
-    "After a short first fare: {wording.dollars(books.unlucky.cents * 3600 / books.unlucky.seconds)}",
+    "After short fare: {wording.dollars(books.unlucky.cents * 3600 / books.unlucky.seconds)}",
   ]
 }

@@ -1,0 +1,50 @@
+// What the page is for, and what its figures mean.
+import icons { Icon }
+import widgets/dialog
+
+pub view Help() {
+  var is_open = false
+
+  <button class="ghost" on.click={@is_open = true}><Icon name={icons.info}/>"How it works"</button>
+  if @is_open {
+    <dialog.Dialog aria-label="Guide" on.close={@is_open = false}>
+      <div class="stack">
+        <h2 tabindex="-1" autofocus>"You run the airport queue"</h2>
+        <p>
+          "Drivers wait ten minutes from a curb with six spaces. Call them late, and riders stand "
+          "about. Call them early, and they circle the terminal. The console calls them from its "
+          "forecast, by the rules that you set."
+        </p>
+        <Promises/>
+        <Glossary/>
+        <button class="primary" on.click={@is_open = false}>"Got it"</button>
+      </div>
+    </dialog.Dialog>
+  }
+}
+
+view Promises() {
+  <h3>"Whatever rules you choose"</h3>
+  <ul>
+    <li>"Each class is called in order. Only an earned pass goes ahead, and it works once."</li>
+    <li>"A driver who's called and gets no rider keeps their place."</li>
+    <li>"A quote counts everyone who goes first, even those still out on a short fare."</li>
+  </ul>
+}
+
+view Glossary() {
+  <h3>"The figures"</h3>
+  <ul>
+    <li><b>"Rider wait"</b>" is the mean time from asking for a car to getting in."</li>
+    <li><b>"Curb overflow"</b>" is the time with more cars at the terminal than spaces."</li>
+    <li><b>"Driver wait"</b>" is the mean time from reaching the lot to getting a rider."</li>
+    <li>
+      <b>"A quote is kept"</b>
+      " if the rider comes at most 10 minutes after the time given on joining."
+    </li>
+    <li><b>"Hourly pay"</b>" counts waiting too, even by drivers who leave with no fare."</li>
+    <li>
+      <b>"After short fare"</b>" is the hourly pay of those whose first fare was 5 miles or less."
+    </li>
+  </ul>
+}

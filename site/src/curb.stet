@@ -1,9 +1,8 @@
 // The curb has only a few spaces, and a car that can't have one drives round the terminal.
 import ./cars { Car }
-import ./clock { minute }
+import ./clock { minute, tick }
 
 pub const spaces = 6
-pub const lap_time = 3 * minute
 pub const loading_time = 75
 
 // A car has come up to the curb. If it's full, one that has a rider takes the space of the car that
@@ -12,9 +11,13 @@ pub fn pull_in(edit cars: Map<Int, Car>, driver: Int, now: Int) {
   if cars[driver].rider is not none and free_space(cars) is none { wave_on(edit cars, now) }
   match free_space(cars) {
     some(space) => cars[driver].go(:idling(space), now)
-    none => cars[driver].go(:circling, now, duration: lap_time)
+    none => cars[driver].go(:circling, now, duration: lap_time(driver))
   }
 }
+
+// A lap takes about three minutes. If it were the same for everyone, cars that arrived together
+// would keep coming round together, and the curb would stand empty in between.
+fn lap_time(driver: Int) -> Int { 3 * minute + (driver % 5 - 2) * tick }
 
 fn free_space(cars: Map<Int, Car>) -> Int? {
   var is_taken = [false; spaces]
@@ -28,5 +31,5 @@ fn free_space(cars: Map<Int, Car>) -> Int? {
 fn wave_on(edit cars: Map<Int, Car>, now: Int) {
   idle = cars.values().filter(car => car.spot is :idling(_) and car.rider is none)
   longest = idle.min_by(car => car.from) else return
-  cars[longest.driver].go(:circling, now, duration: lap_time)
+  cars[longest.driver].go(:circling, now, duration: lap_time(longest.driver))
 }

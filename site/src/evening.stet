@@ -104,7 +104,9 @@ fn draw_flight(edit rng: Rng, scenario: Scenario, number: Int) -> Flight {
   due = (banks[number % banks.size] + rng.between(-26, 26)) * minute
   delay = if happens(edit rng, scenario.delays) { rng.between(10, 55) * minute } else { 0 }
   bag_delay = if happens(edit rng, scenario.late_bags) { rng.between(8, 22) * minute } else { 0 }
-  lands = min(due + delay, last_landing)
+
+  // A late flight's delay is cut short, so that its riders are home before the lot closes.
+  lands = due + min(delay, (last_landing - due) / minute / 2 * minute)
   Flight {
     code: "{airlines[rng.below(airlines.size)]} {100 + number * 25 + rng.below(25)}",
     origin: origins[rng.below(origins.size)],

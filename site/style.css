@@ -40,6 +40,7 @@ dialog h2:focus { outline: none }
 .panel { min-width: 0; background: var(--panel); border: 1px solid var(--edge); border-radius: 12px }
 .padded { display: grid; grid-template-columns: minmax(0, 1fr); gap: 10px; align-content: start; padding: 16px 18px }
 .boards { display: grid; grid-template-columns: 350px minmax(0, 1fr); gap: 14px }
+.scene { position: relative }
 .transport { display: flex; flex-wrap: wrap; justify-content: center; gap: 12px; padding: 12px 18px; border-top: 1px solid var(--edge) }
 
 @media (width < 1100px) {

@@ -4,6 +4,7 @@ import widgets/toasts
 import ./console { Screen }
 import ./map/airport_map { AirportMap }
 import ./views/arrivals { Arrivals }
+import ./views/closing { Closing }
 import ./views/compare { Compare }
 import ./views/figures { Figures }
 import ./views/help { Help }
@@ -45,7 +46,10 @@ view Page() {
 view Watch() {
   <section class="panel">
     <Figures/>
-    <AirportMap/>
+    <div class="scene">
+      <AirportMap/>
+      if console.is_over { <Closing/> }
+    </div>
     <div class="transport"><Playback/><Timeline/></div>
   </section>
   <div class="boards"><Arrivals/><Lines/></div>

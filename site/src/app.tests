@@ -1,5 +1,5 @@
 import test_tabs { css, open_tab, wait }
-import ./helpers { open_paused }
+import ./helpers { friday_at, open_paused }
 
 with test_tabs
 
@@ -46,4 +46,22 @@ test "both screens fit a phone" {
 test "random use doesn't break the page" {
   set_time_limit(120s)
   open_paused().run_random_steps(60)
+}
+
+test "the end of the evening is summed up, and leads to the comparison" {
+  airport = friday_at(420)
+  books = airport.ledger
+  tab = open_paused()
+  expect not tab.is_visible("The lot is closed")
+  tab.type("Time", "420")
+  expect tab.is_visible("The lot is closed")
+  counts = [
+    airport.evening.riders.size,
+    books.peak_cars(),
+    books.sent_back,
+    books.left_without_fare,
+  ]
+  expect tab.texts(css(".closing b")) == counts.map(count => "{count}")
+  tab.click("See how other rules would have done")
+  expect tab.is_visible("All the plans")
 }

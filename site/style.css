@@ -35,20 +35,46 @@ body { background: var(--night); font-variant-numeric: tabular-nums }
 main { display: grid; grid-template-columns: minmax(0, 1fr) 300px; gap: 14px }
 .full-width { grid-column: 1 / -1 }
 .console > [role="tabpanel"] { margin: 0; padding: 0 }
+dialog { width: 40rem }
 dialog h2:focus { outline: none }
 .panel h2 { margin: 0; font-size: 1rem }
-.panel { min-width: 0; background: var(--panel); border: 1px solid var(--edge); border-radius: 12px }
-.padded { display: grid; grid-template-columns: minmax(0, 1fr); gap: 10px; align-content: start; padding: 16px 18px }
+.panel {
+  min-width: 0;
+  background: var(--panel);
+  border: 1px solid var(--edge);
+  border-radius: 12px;
+}
+.padded {
+  display: grid;
+  grid-template-columns: minmax(0, 1fr);
+  gap: 10px;
+  align-content: start;
+  padding: 16px 18px;
+}
 .boards { display: grid; grid-template-columns: 350px minmax(0, 1fr); gap: 14px }
+.arrivals { order: -1 }
 .scene { position: relative }
-.transport { display: flex; flex-wrap: wrap; justify-content: center; gap: 12px; padding: 12px 18px; border-top: 1px solid var(--edge) }
+.transport {
+  display: flex;
+  flex-wrap: wrap;
+  justify-content: center;
+  gap: 12px;
+  padding: 12px 18px;
+  border-top: 1px solid var(--edge);
+}
 
 @media (width < 1100px) {
   main { grid-template-columns: minmax(0, 1fr) }
 }
 
-@media (width < 900px) {
+@media (width < 1380px) {
   .boards { grid-template-columns: minmax(0, 1fr) }
+  .arrivals { order: 0 }
+}
+
+@media (width < 900px) {
+  .top { justify-content: space-between }
+  .top > div { order: 1; margin: 0 }
 }
 
 /* A thing has the same color wherever it's shown. */
@@ -64,12 +90,39 @@ dialog h2:focus { outline: none }
 .stage-bags_out { --tone: var(--mint) }
 .with-pass { --tone: var(--amber) }
 .toned { color: var(--tone) }
-.pass { margin-left: 8px; padding: 1px 7px; border-radius: 4px; background: var(--amber); color: var(--night); font-size: 0.75rem; font-weight: 700 }
+.pass {
+  margin-left: 8px;
+  padding: 1px 7px;
+  border-radius: 4px;
+  background: var(--amber);
+  color: var(--night);
+  font-size: 0.75rem;
+  font-weight: 700;
+}
 
-.legend { display: flex; flex-wrap: wrap; gap: 2px 16px; margin: 0; list-style: none; font-size: 0.8rem; color: var(--muted-foreground) }
+.legend {
+  display: flex;
+  flex-wrap: wrap;
+  gap: 2px 16px;
+  margin: 0;
+  list-style: none;
+  font-size: 0.8rem;
+  color: var(--muted-foreground);
+}
 .legend li { display: flex; align-items: center; gap: 6px; margin: 0 }
-.legend li::before { content: ""; width: 14px; height: 8px; border-radius: 3px; background: var(--tone) }
-.legend .hollow::before { width: 9px; height: 13px; background: none; border: 1px dashed var(--tone) }
+.legend li::before {
+  content: "";
+  width: 14px;
+  height: 8px;
+  border-radius: 3px;
+  background: var(--tone);
+}
+.legend .hollow::before {
+  width: 9px;
+  height: 13px;
+  background: none;
+  border: 1px dashed var(--tone);
+}
 .legend .square::before { width: 9px; height: 13px; opacity: 0.6 }
 
 /* These are shared by the drawings. */

@@ -52,6 +52,6 @@ view Watch() {
     </div>
     <div class="transport"><Playback/><Timeline/></div>
   </section>
-  <div class="boards"><Arrivals/><Lines/></div>
+  <div class="boards"><Lines/><Arrivals/></div>
   <Phone/>
 }

@@ -1,4 +1,8 @@
-.map { overflow-x: auto; background: radial-gradient(ellipse at 30% 55%, #15222e, #0b131d 75%); border-block: 1px solid var(--edge) }
+.map {
+  overflow-x: auto;
+  background: radial-gradient(ellipse at 30% 55%, #15222e, #0b131d 75%);
+  border-block: 1px solid var(--edge);
+}
 svg { display: block; width: 100%; min-width: 760px; user-select: none }
 .placed { transition: transform var(--glide) linear }
 
@@ -23,6 +27,7 @@ svg { display: block; width: 100%; min-width: 760px; user-select: none }
 .callout text { fill: var(--night); font-size: 12px; font-weight: 700 }
 .body { fill: var(--tone); stroke: var(--night); stroke-width: 0.8 }
 .glass { fill: #101826 }
+small { padding: 8px 18px 0 }
 .legend { padding: 8px 18px }
 
 @media (prefers-reduced-motion: reduce) {

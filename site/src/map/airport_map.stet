@@ -26,6 +26,7 @@ pub view AirportMap() {
       }
     </svg>
   </div>
+  <small class="narrow-only muted">"Swipe the map to see the lot →"</small>
   <Legend/>
 }
 

@@ -16,8 +16,8 @@ pub const to_curb = Route([
 
 pub const lap = Route([(470, 336), (96, 336), (96, 430), (510, 430), (510, 336), (470, 336)])
 pub const to_lot = Route([(170, 336), (96, 336), (96, 430), (790, 430), (790, 356)])
-pub const to_hotels = Route([(170, 336), (96, 336), (96, 430), (980, 430)])
-pub const from_hotels = Route([(980, 398), (850, 398), (850, 356)])
+pub const to_hotels = Route([(170, 336), (96, 336), (96, 430), (966, 430)])
+pub const from_hotels = Route([(966, 398), (850, 398), (850, 356)])
 pub const to_city = Route([(170, 336), (-30, 336)])
 
 const time_to_leave_map = 2 * minute

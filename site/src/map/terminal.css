@@ -3,7 +3,13 @@ path { fill: none }
 .taxiway { stroke: #182231; stroke-width: 18; stroke-linecap: round }
 .runway-line { stroke: #66758d; stroke-width: 1.5; stroke-dasharray: 22 16 }
 .threshold { stroke: #66758d; stroke-width: 26; stroke-dasharray: 2.5 3 }
-.runway-lights { stroke: #ffe6a8; stroke-width: 2.5; stroke-linecap: round; stroke-dasharray: 0 29.5; opacity: 0.75 }
+.runway-lights {
+  stroke: #ffe6a8;
+  stroke-width: 2.5;
+  stroke-linecap: round;
+  stroke-dasharray: 0 29.5;
+  opacity: 0.75;
+}
 .lead-in { stroke: var(--amber); opacity: 0.25 }
 .plane { fill: #c6d3e6; stroke: var(--night) }
 

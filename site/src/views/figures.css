@@ -1,4 +1,10 @@
-.figures { display: grid; grid-template-columns: repeat(4, 1fr); gap: 12px; margin: 0; padding: 12px 18px }
+.figures {
+  display: grid;
+  grid-template-columns: repeat(4, 1fr);
+  gap: 12px;
+  margin: 0;
+  padding: 12px 18px;
+}
 .figures div { display: block }
 dt, .note { color: var(--muted-foreground); font-size: 0.8rem }
 dd { margin: 0 }

@@ -1,5 +1,11 @@
-aside { display: grid; grid-template-columns: repeat(auto-fit, minmax(240px, 1fr)); gap: 24px; align-content: start; padding: 16px 18px }
-aside > button { grid-column: 1 / -1 }
+aside {
+  display: grid;
+  grid-template-columns: repeat(auto-fit, minmax(240px, 1fr));
+  gap: 24px;
+  align-content: start;
+  padding: 16px 18px;
+}
+aside > button, aside > small { grid-column: 1 / -1 }
 .group { display: grid; gap: 16px; align-content: start }
 .setting { display: grid; grid-template-columns: 1fr auto; gap: 0 8px }
 .slider, .setting small { grid-column: 1 / -1 }

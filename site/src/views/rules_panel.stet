@@ -87,6 +87,11 @@ pub view RulesPanel() {
     <button disabled={@current == Rules {}} on.click={console.set_rules(Rules {})}>
       "Back to the house rules"
     </button>
+    if console.screen == :watch {
+      <small class="muted">
+        "A change applies from now on. Rewind to try it on a crowd that you've seen."
+      </small>
+    }
   </aside>
 }
 

@@ -10,9 +10,24 @@ rect { fill: var(--tone) }
 .playhead { --tone: var(--amber) }
 
 /* The slider lies unseen over the chart. Its thumb has no width, so that the two line up. */
-input { position: absolute; inset: 0; width: 100%; height: 100%; margin: 0; padding: 0; opacity: 0; appearance: none; cursor: ew-resize }
+input {
+  position: absolute;
+  inset: 0;
+  width: 100%;
+  height: 100%;
+  margin: 0;
+  padding: 0;
+  opacity: 0;
+  appearance: none;
+  cursor: ew-resize;
+}
 input::-webkit-slider-thumb { appearance: none; width: 1px; height: 74px; border: 0 }
 input::-moz-range-thumb { width: 1px; border: 0 }
 
-.hours { display: flex; justify-content: space-between; font-size: 0.75rem; color: var(--muted-foreground) }
+.hours {
+  display: flex;
+  justify-content: space-between;
+  font-size: 0.75rem;
+  color: var(--muted-foreground);
+}
 .hours span { display: flex; justify-content: center; width: 0; white-space: nowrap }

@@ -81,7 +81,9 @@ pub fn Line.call_next(edit self) -> Place? {
   }
 
   claim if result is some(chosen) {
-    any place in @places { place.driver == chosen.driver and place.standing == :called }
+    any place in @places {
+      place == Place { ..chosen, ticket: place.ticket, standing: :called }
+    }
   }
 
   claim every other in old @places { result == other or @places.has(other) }
@@ -127,6 +129,7 @@ pub fn Line.give_fare(edit self, miles: Int, rules: Rules) {
     and (if served.has_pass { rules.repeats_passes })
   claim @passes_spent == old @passes_spent + (if served.has_pass { 1 } else { 0 })
   claim @passes_earned == old @passes_earned + (if is_earned { 1 } else { 0 })
+  claim @places.size == old @places.size - (if is_earned { 0 } else { 1 })
   claim is_earned == any place in @places { place.driver == served.driver }
   claim every place in @places {
     if place.driver == served.driver { place.standing == :returning }
@@ -173,4 +176,14 @@ pub fn Line.leave(edit self, driver: Int) {
 
 fn end_of_tier(places: [Place], tier: Int) -> Int {
   places.find_where(place => place.standing.tier > tier) else places.size
+}
+
+// A wasted call costs a driver nothing: whoever has just been sent back is the next to be called.
+pub proof fn sent_back_goes_next(line: Line) { claim is_recalled_first(line) }
+
+spec fn is_recalled_first(line: Line) -> Bool {
+  var later = copy line
+  sent = later.send_back()
+  next = later.call_next()
+  sent is none or next?.driver == sent
 }

@@ -24,7 +24,7 @@ pub view Arrivals() {
     column("origin", "From", sortable: false, width: 155),
     column("stage", "Status", sortable: false, width: 88),
   ]
-  live arrivals = console.tonight.flights
+  live arrivals = (copy console.tonight.flights)
     .sorted_by(flight => flight.as_known_at(console.now).lands)
     .map(flight => arrival_of(flight, console.now))
     .filter(arrival => arrival.stage != :cleared)

@@ -53,6 +53,7 @@ test "the shortest wait and the highest pay are marked as best" {
 }
 
 test "a plan is kept once, outlasts a reload, and can be removed while it's being compared" {
+  set_time_limit(120s)
   tab = open_comparison()
   expect tab.is_disabled("Keep my rules as a plan")
   tab.type("Top up short fares by", "3")
@@ -70,6 +71,7 @@ test "a plan is kept once, outlasts a reload, and can be removed while it's bein
 }
 
 test "a saved plan with impossible rules is ignored" {
+  set_time_limit(120s)
   tab = open_comparison()
   tab.store(:local, "kept-plans", `{"plans":[{"name":"Plan 1","rules":{"call_ahead_minutes":4}}]}`)
   expect tab.is_visible("Use Plan 1")

@@ -96,6 +96,28 @@ test "a rider who finds the lot empty gets a driver from town" {
   expect airport.ledger.rider_waits == [600, 1200]
 }
 
+test "a car that isn't needed is sent back when its time at the terminal is up" {
+  var airport = small_airport(1, [(90, 10)], Rules { ..on_request, send_back_minutes: 5 })
+  run_until(edit airport, minute)
+  expect dispatch.call(edit airport, :standard) == 0
+  run_until(edit airport, 16 * minute - clock.tick)
+  expect airport.cars[0].spot == :idling(0)
+  step(edit airport)
+  expect airport.cars[0].spot == :to_lot
+}
+
+test "quotes allow for passes yet to be earned, unless there are no passes" {
+  // Of the 21.6 requests that are expected, 24% are short.
+  expect small_airport(1, [], Rules {}).turns(:standard).last() == 16
+  expect small_airport(1, [], Rules { gives_passes: false }).turns(:standard).last() == 22
+}
+
+test "the first driver in the lot is quoted the drive, even in the thick of a crowd" {
+  var airport = small_airport(1, [(90, 10)], on_request)
+  run_until(edit airport, 35 * minute)
+  expect airport.quote(:standard, 0, airport.turns(:standard)).minutes == 10
+}
+
 // The line's claims can't see the cars, so this checks that the two tell the same story.
 fn expect_consistent(airport: Airport) {
   for class, line in airport.lines {

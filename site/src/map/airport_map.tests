@@ -1,5 +1,6 @@
 import test_tabs { BrowserTab, css }
 import ../helpers { friday_at, open_paused }
+import ../roster
 
 with test_tabs
 
@@ -54,4 +55,17 @@ test "the terminal shows the flights that have landed, and their riders inside a
   expect tab.count(css(".passenger")) == inside and inside > 0
   expect tab.count(css(".rider")) == airport.waiting_riders().size
   expect tab.count(css(".plane")) == schedule.count(flight => 16 * 60 < flight.lands <= 50 * 60)
+}
+
+test "each stall is colored by its driver's outlook" {
+  airport = friday_at(48)
+  waiting = Class.all
+    .flat_map(class => roster.entries(airport, class))
+    .filter(entry => entry.status is :parked | :returning | :sent_back)
+  tab = open_paused()
+  expect tab.count(css(".kept.verdict-leave")) > 0
+  for verdict in Verdict.all {
+    expect tab.count(css(".kept.verdict-{verdict.name}"))
+      == waiting.count(entry => entry.advice.verdict == verdict)
+  }
 }

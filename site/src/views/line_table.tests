@@ -9,6 +9,8 @@ test "a line is listed in order, and each quote has a rider for everyone above i
   line = airport.lines[:xl]
   tab = open_paused()
   tab.click("XL")
+  expect tab.texts(css(".lines td:nth-child(1)")).filter(text => not text.is_empty())
+    == List.filled_by(line.places.size, ahead => "{ahead + 1}")
   expect tab.texts(css(".lines td:nth-child(2)")) == line.places.map(place => {
     airport.evening.visitors[place.driver].name + (if place.has_pass { "Pass" } else { "" })
   })

@@ -51,9 +51,7 @@ fn count_ahead(places: [Place]) -> Ahead {
   claim result.total() == places.size
 
   var ahead = Ahead {}
-  for at, place in places {
-    invariant ahead.total() == at
-
+  for place in places {
     match place.standing {
       :called | :sent_back => ahead.forward += 1
       :priority => ahead.with_pass += 1

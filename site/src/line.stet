@@ -46,6 +46,25 @@ pub type Line {
   // Every pass that was earned is either held by one driver, or spent.
   claim @passes_earned == @places.count(place => place.has_pass) + @passes_spent
   claim every place in @places { place.ticket < @next_ticket }
+  // Whatever happens to the line, nobody new gets ahead of a driver who's at the airport.
+  claim every method { is_nobody_overtaken(old @places, @places) }
+
+// Whoever is ahead of a driver was ahead of them before, unless that driver is out on a short fare.
+pub spec fn is_nobody_overtaken(before: [Place], after: [Place]) -> Bool {
+  every place in after {
+    every was in before {
+      if was.driver == place.driver and place.standing != :returning {
+        every other in after {
+          if is_entitled_before(other, place) {
+            any earlier in before {
+              earlier.driver == other.driver and is_entitled_before(earlier, was)
+            }
+          }
+        }
+      }
+    }
+  }
+}
 
 pub fn Line.new() -> Line { Line {} }
 
@@ -86,6 +105,15 @@ pub fn Line.call_next(edit self) -> Place? {
     }
   }
 
+  // The driver goes behind everyone who was already called.
+  claim every place in @places {
+    every other in old @places {
+      if place.driver == result?.driver and other.standing == :called {
+        is_entitled_before(other, place)
+      }
+    }
+  }
+
   claim every other in old @places { result == other or @places.has(other) }
   claim @places.size == old @places.size and @passes_earned == old @passes_earned
 
@@ -106,6 +134,7 @@ pub fn Line.call_next(edit self) -> Place? {
 // Sends the last of the called drivers back without a passenger, and returns who that is.
 pub fn Line.send_back(edit self) -> Int? {
   claim (result is none) == every place in old @places { place.standing != :called }
+  claim result == (old @places).last_where(place => place.standing == :called)?.driver
 
   // Everyone keeps their position, their ticket and any pass, and the driver can be called again.
   claim @places.size == old @places.size and @passes_earned == old @passes_earned
@@ -133,6 +162,15 @@ pub fn Line.give_fare(edit self, miles: Int, rules: Rules) {
   claim is_earned == any place in @places { place.driver == served.driver }
   claim every place in @places {
     if place.driver == served.driver { place.standing == :returning }
+  }
+
+  // The new pass goes behind every older one, and ahead of the queue alone.
+  claim every place in @places {
+    every other in @places {
+      if place.driver == served.driver and other != place {
+        is_entitled_before(place, other) == (other.standing == :queued)
+      }
+    }
   }
 
   claim every other in old @places { other == served or @places.has(other) }
@@ -176,6 +214,22 @@ pub fn Line.leave(edit self, driver: Int) {
 
 fn end_of_tier(places: [Place], tier: Int) -> Int {
   places.find_where(place => place.standing.tier > tier) else places.size
+}
+
+// The other claims rely on the Standing table, so this says what its numbers have to mean: those
+// who've been called go first, then the passes, and then the queue.
+pub proof fn standings_are_in_order(first: Place, second: Place) {
+  claim if first.standing is :called | :sent_back and second.standing is not :called | :sent_back {
+    is_entitled_before(first, second)
+  }
+
+  claim if first.standing != :queued and second.standing == :queued {
+    is_entitled_before(first, second)
+  }
+
+  // Passes go by their tickets alone, whether their drivers are back or not.
+  claim Standing.priority.tier == Standing.returning.tier
+  claim first.standing.can_be_called == (first.standing is not :called | :returning)
 }
 
 // A wasted call costs a driver nothing: whoever has just been sent back is the next to be called.

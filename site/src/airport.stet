@@ -1,11 +1,10 @@
 // The whole airport at one moment. traffic.stet and dispatch.stet move it along.
 import ./advice { Advice }
-import ./cars { Car }
 import ./clock { minute }
 import ./evening { Evening, Rider }
+import ./fleet { Fleet }
 import ./forecast { Forecast }
 import ./ledger { Ledger }
-import ./line { Line }
 import ./quotes { Quote }
 import ./rules { Rules }
 import ./vehicles { Class }
@@ -15,8 +14,7 @@ pub data Airport {
   rules: Rules,
   forecast: Forecast,
   now: Int = 0,
-  lines: Map<Class, Line> = Map.of(Class.all, class => (class, Line())),
-  cars: Map<Int, Car> = Map(),
+  fleet: Fleet = Fleet(),
   // Riders who have asked for a car, and haven't been given a driver.
   requests: List<Rider> = [],
   ledger: Ledger = Ledger {},
@@ -42,7 +40,7 @@ pub fn Airport.cars_wanted(self, class: Class) -> Int {
 // The riders who are standing at the curb, whether or not they have a driver yet.
 pub fn Airport.waiting_riders(self) -> List<Rider> {
   var waiting = copy @requests
-  for _, car in @cars {
+  for _, car in @fleet.cars {
     if car.spot is :circling | :idling(_) and car.rider is some(rider) { waiting.push(rider) }
   }
 
@@ -54,7 +52,7 @@ pub fn Airport.mean_rider_wait(self) -> Int? {
   ledger.mean(@ledger.rider_waits + @waiting_riders().map(rider => @now - rider.requests))
 }
 
-pub fn Airport.cars_at_terminal(self) -> Int { @cars.count((_, car) => car.is_at_terminal()) }
+pub fn Airport.cars_at_terminal(self) -> Int { @fleet.cars.count((_, car) => car.is_at_terminal()) }
 
 pub fn Airport.turns(self, class: Class) -> List<Int> {
   short_percent = @evening.scenario.percent_within(@rules.short_fare_miles)
@@ -63,8 +61,8 @@ pub fn Airport.turns(self, class: Class) -> List<Int> {
 
 // `turns` is passed in because it's the same for the whole line.
 pub fn Airport.quote(self, class: Class, position: Int, turns: [Int]) -> Quote {
-  car = @cars[@lines[class].places[position].driver]
-  quotes.quote(@lines[class], position, turns, car.time_to_curb(@now).ceil_div(minute))
+  car = @fleet.cars[@fleet.lines[class].places[position].driver]
+  quotes.quote(@fleet.lines[class], position, turns, car.time_to_curb(@now).ceil_div(minute))
 }
 
 pub fn Airport.advise(self, class: Class, quote: Quote) -> Advice {
@@ -73,8 +71,7 @@ pub fn Airport.advise(self, class: Class, quote: Quote) -> Advice {
 
 // The driver goes to work in town, and any time since their last fare was unpaid.
 pub fn Airport.depart(edit self, driver: Int) {
-  car = @cars.swap_remove(driver) else panic("only a car that's here can depart")
-  @lines[car.class].leave(driver)
+  car = @fleet.remove(driver)
   @ledger.record_work(0, @now - car.unpaid_since, car.drew_nearby == true)
   if car.drew_nearby is none { @ledger.left_without_fare += 1 }
 }

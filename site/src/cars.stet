@@ -49,6 +49,8 @@ pub fn Car.space(self) -> Int? {
   }
 }
 
+pub fn Car.trip_miles(self) -> Int { @rider?.miles else panic("a car on a fare has a rider") }
+
 pub fn Car.is_at_terminal(self) -> Bool { @spot is :circling | :idling(_) | :loading(_) }
 
 // How long the car needs to reach the curb for its next rider, if it's called at the first chance.

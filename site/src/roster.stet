@@ -28,7 +28,7 @@ pub data Entry {
 
 pub fn entries(airport: Airport, class: Class) -> List<Entry> {
   turns = airport.turns(class)
-  places = airport.lines[class].places
+  places = airport.fleet.lines[class].places
   List.filled_by(places.size, position => {
     place = places[position]
     quote = airport.quote(class, position, turns)
@@ -36,7 +36,7 @@ pub fn entries(airport: Airport, class: Class) -> List<Entry> {
       driver: place.driver,
       name: airport.evening.visitors[place.driver].name,
       place: position + 1,
-      status: status_of(place.standing, airport.cars[place.driver]),
+      status: status_of(place.standing, airport.fleet.cars[place.driver]),
       has_pass: place.has_pass,
       quote,
       advice: airport.advise(class, quote),

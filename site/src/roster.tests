@@ -7,10 +7,10 @@ test "no more of the line is served before a driver than their quote counted" {
   quoted = entries(airport, :standard)
   var served = List<Int>()
   while airport.now < clock.closing {
-    front = airport.lines[:standard].places.filter(place => place.standing == :called)
+    front = airport.fleet.lines[:standard].places.filter(place => place.standing == :called)
     simulation.step(edit airport)
     for place in front {
-      if airport.cars[place.driver].rider is not none { served.push_unique(place.driver) }
+      if airport.fleet.cars[place.driver].rider is not none { served.push_unique(place.driver) }
     }
   }
 
@@ -29,7 +29,7 @@ test "each status agrees with where the car is" {
   while airport.now < clock.closing {
     simulation.run_until(edit airport, airport.now + 5 * clock.minute)
     for entry in entries(airport, :standard) {
-      car = airport.cars[entry.driver]
+      car = airport.fleet.cars[entry.driver]
       seen.add(entry.status)
       expect match entry.status {
         :at_curb => car.spot is :idling(_)

@@ -46,7 +46,7 @@ test "one fare, worked out by hand" {
   expect airport.ledger.rider_waits == [600] and airport.ledger.driver_waits == [2385]
   expect airport.ledger.everyone == Earnings { cents: 2200, seconds: 2385 + 75 + 1200 }
   expect airport.ledger.quote_errors == [2385 - 28 * minute]
-  expect airport.ledger.left_without_fare == 0 and airport.cars.size == 0
+  expect airport.ledger.left_without_fare == 0 and airport.fleet.cars.size == 0
 }
 
 test "calling ahead has a car at the curb before its rider" {
@@ -59,7 +59,7 @@ test "a driver who's back from a short fare goes first only with a pass" {
   gives_passes = each(true, false)
   var airport = small_airport(2, [(30, 2), (70, 10)], Rules { ..on_request, gives_passes })
   run_until(edit airport, 80 * minute)
-  expect airport.cars[if gives_passes { 0 } else { 1 }].spot is :loading(_)
+  expect airport.fleet.cars[if gives_passes { 0 } else { 1 }].spot is :loading(_)
 }
 
 test "an unlucky driver's earnings have the top-up, the drive back and the next fare" {
@@ -72,10 +72,10 @@ test "an unlucky driver's earnings have the top-up, the drive back and the next 
 test "drivers called for a crowd that doesn't come go back, and are first for the next rider" {
   var airport = small_airport(3, [(90, 10)], Rules { sends_advice: false })
   run_until(edit airport, 80 * minute)
-  expect airport.ledger.sent_back == 3 and airport.cars.all((_, car) => car.spot == :lot)
-  expect airport.lines[:standard].places.map(place => place.driver) == [0, 1, 2]
+  expect airport.ledger.sent_back == 3 and airport.fleet.cars.all((_, car) => car.spot == :lot)
+  expect airport.fleet.lines[:standard].places.map(place => place.driver) == [0, 1, 2]
   run_until(edit airport, 100 * minute)
-  expect airport.cars[0].spot is :loading(_)
+  expect airport.fleet.cars[0].spot is :loading(_)
 }
 
 test "advice sends away the drivers for whom no rider is forecast" {
@@ -83,7 +83,7 @@ test "advice sends away the drivers for whom no rider is forecast" {
   step(edit airport)
 
   // A typical fare pays for a wait of 48 minutes, by when 72% of 27 requests are expected.
-  expect airport.lines[:standard].places.size == 19 and airport.ledger.left_without_fare == 11
+  expect airport.fleet.lines[:standard].places.size == 19 and airport.ledger.left_without_fare == 11
 }
 
 test "a rider who finds the lot empty gets a driver from town" {
@@ -101,9 +101,9 @@ test "a car that isn't needed is sent back when its time at the terminal is up" 
   run_until(edit airport, minute)
   expect dispatch.call(edit airport, :standard) == 0
   run_until(edit airport, 16 * minute - clock.tick)
-  expect airport.cars[0].spot == :idling(0)
+  expect airport.fleet.cars[0].spot == :idling(0)
   step(edit airport)
-  expect airport.cars[0].spot == :to_lot
+  expect airport.fleet.cars[0].spot == :to_lot
 }
 
 test "quotes allow for passes yet to be earned, unless there are no passes" {
@@ -120,10 +120,10 @@ test "the first driver in the lot is quoted the drive, even in the thick of a cr
 
 // The line's claims can't see the cars, so this checks that the two tell the same story.
 fn expect_consistent(airport: Airport) {
-  for class, line in airport.lines {
+  for class, line in airport.fleet.lines {
     expect line.places.size <= class.stalls
     for place in line.places {
-      car = airport.cars[place.driver]
+      car = airport.fleet.cars[place.driver]
       expect car.class == class
       expect match place.standing {
         :called => car.rider is none and car.spot is :to_curb | :circling | :idling(_)
@@ -135,7 +135,7 @@ fn expect_consistent(airport: Airport) {
   }
 
   var taken = Set<Int>()
-  for _, car in airport.cars {
+  for _, car in airport.fleet.cars {
     if car.rider is some(rider) { expect rider.class == car.class }
     space = car.space() else continue
     expect 0 <= space < curb.spaces and not taken.has(space)

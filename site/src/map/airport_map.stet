@@ -65,7 +65,7 @@ view Roads() {
 }
 
 view Curb() {
-  live circling = console.airport.cars.count((_, car) => car.spot == :circling)
+  live circling = console.airport.fleet.cars.count((_, car) => car.spot == :circling)
 
   <rect class="pavement" x="156" y="292" width="288" height="32"/>
   for number in 0..curb.spaces {

@@ -14,7 +14,7 @@ fn center(tab: BrowserTab, driver: Int) -> (F64, F64) {
 test "each car is drawn where it is, and no two share a stall or a space" {
   tab = open_paused()
   var parked = Set<Text>()
-  for driver, car in friday_at(48).cars {
+  for driver, car in friday_at(48).fleet.cars {
     if car.spot is :on_trip | :returning | :to_lot { continue }
     (x, y) = center(tab, driver)
     expect match car.spot {
@@ -33,15 +33,15 @@ test "each car is drawn where it is, and no two share a stall or a space" {
 
 test "the map counts the lines, the passes and the circling cars" {
   airport = friday_at(48)
-  places = airport.lines.values().flat_map(line => line.places)
+  places = airport.fleet.lines.values().flat_map(line => line.places)
   tab = open_paused()
-  expect tab.texts(css(".lane-name")) == airport.lines.map(
+  expect tab.texts(css(".lane-name")) == airport.fleet.lines.map(
     (class, line) => "{class.label} · {line.places.size} in line, {line.called_count()} called"
   )
   expect tab.count(css(".car.with-pass")) == places.count(place => place.has_pass)
   expect tab.count(css(".kept.held")) == places.count(place => place.standing == :returning)
   expect tab.texts(css(".crowding .count"))
-    == ["{airport.cars.count((_, car) => car.spot == :circling)} circling"]
+    == ["{airport.fleet.cars.count((_, car) => car.spot == :circling)} circling"]
 }
 
 test "the terminal shows the flights that have landed, and their riders inside and out" {

@@ -49,7 +49,7 @@ pub data Marker { key driver: Int, class: Class, pose: Pose, has_pass: Bool, has
 
 // These are in a steady order, since moving an element in the page would cut its animation short.
 pub fn markers(airport: Airport, rosters: Map<Class, List<Entry>>) -> List<Marker> {
-  airport.cars.values().sorted_by(car => car.driver).filter_map(car => {
+  airport.fleet.cars.values().sorted_by(car => car.driver).filter_map(car => {
     entries = rosters[car.class]
     has_pass = entries.any(entry => entry.driver == car.driver and entry.has_pass)
     pose = (try pose_of(car, airport.now, entries)).moved_right(lane_offset(car))

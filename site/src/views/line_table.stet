@@ -37,7 +37,7 @@ fn row_for(entry: Entry) -> LineRow {
 
 pub view Lines() {
   var class = Class.standard
-  live line = console.airport.lines[@class]
+  live line = console.airport.fleet.lines[@class]
 
   fn call_next() {
     driver = console.call(@class) else return

@@ -6,7 +6,7 @@ with test_tabs
 
 test "a line is listed in order, and each quote has a rider for everyone above it" {
   airport = friday_at(48)
-  line = airport.lines[:xl]
+  line = airport.fleet.lines[:xl]
   tab = open_paused()
   tab.click("XL")
   expect tab.texts(css(".lines td:nth-child(1)")).filter(text => not text.is_empty())
@@ -33,7 +33,7 @@ test "a line is listed in order, and each quote has a rider for everyone above i
 
 test "calling by hand takes the next driver who's there, until nobody is left" {
   airport = friday_at(48)
-  callable = airport.lines[:premium].places.filter(place => place.standing.can_be_called)
+  callable = airport.fleet.lines[:premium].places.filter(place => place.standing.can_be_called)
   tab = open_paused()
   tab.click("Premium")
   tab.click("Call next driver")

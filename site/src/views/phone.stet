@@ -48,7 +48,7 @@ pub view Phone() {
 }
 
 fn whereabouts(driver: Int) -> Str {
-  car = console.airport.cars.get(driver) else return "You're working in town."
+  car = console.airport.fleet.cars.get(driver) else return "You're working in town."
   if car.rider is none {
     "You'll join the back of the line at the lot."
   } else {

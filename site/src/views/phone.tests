@@ -6,7 +6,7 @@ with test_tabs
 
 test "the phone counts everyone who goes first, and works out what the wait pays" {
   airport = friday_at(48)
-  places = airport.lines[:standard].places
+  places = airport.fleet.lines[:standard].places
   (before, name) = (places[..30], airport.evening.visitors[places[30].driver].name)
   counts = [Standing.called, Standing.priority, Standing.returning, Standing.queued].map(
     standing => before.count(place => place.standing == standing)
@@ -25,7 +25,7 @@ test "the phone counts everyone who goes first, and works out what the wait pays
 
 test "a driver is followed from the table until the manager stops, or changes the evening" {
   airport = friday_at(48)
-  name = airport.evening.visitors[airport.lines[:standard].places[0].driver].name
+  name = airport.evening.visitors[airport.fleet.lines[:standard].places[0].driver].name
   tab = open_paused()
   newest = tab.texts(css(".phone h2"))
   tab.click(name)

@@ -1,0 +1,117 @@
+// The cars, and the lines that they stand in. Only this file can change either, so that it can keep
+// the two in step.
+import ./cars { Car }
+import ./curb
+import ./evening { Rider }
+import ./line { Line }
+import ./rules { Rules }
+import ./vehicles { Class }
+
+pub type Fleet {
+  pub readonly lines: Map<Class, Line> = Map.of(Class.all, class => (class, Line())),
+  pub readonly cars: Map<Int, Car> = Map(),
+}
+
+pub fn Fleet.new() -> Fleet { Fleet {} }
+
+pub fn Fleet.has_place(self, driver: Int) -> Bool {
+  @lines[@cars[driver].class].position_of(driver) is not none
+}
+
+// A driver sets out from town, and takes `drive` seconds to reach the lot.
+pub fn Fleet.add(edit self, driver: Int, class: Class, now: Int, drive: Int = 0) {
+  require not @cars.has(driver)
+
+  var car = Car { driver, class, unpaid_since: now }
+  car.go(:returning, now, duration: drive)
+  @cars[driver] = car
+}
+
+// A driver who reaches the lot takes the place that was held for them, or else joins the back.
+pub fn Fleet.enter_lot(edit self, driver: Int, now: Int) {
+  require @cars[driver].spot == :returning
+
+  edit car = @cars[driver]
+  car.go(:lot, now)
+  car.reached_lot = now
+  edit line = @lines[car.class]
+  if line.position_of(driver) is none { line.join(driver) } else { line.check_in(driver) }
+}
+
+// Calls the next driver of a class forward, and returns who that is.
+pub fn Fleet.call(edit self, class: Class, now: Int) -> Int? {
+  place = try @lines[class].call_next()
+  @cars[place.driver].head_for_curb(now)
+  place.driver
+}
+
+// A car comes up to the curb, from the lot or from a lap of the terminal.
+pub fn Fleet.pull_in(edit self, driver: Int, now: Int) {
+  require @cars[driver].spot is :to_curb | :circling
+
+  if @cars[driver].spot == :to_curb { @cars[driver].reached_terminal = now }
+  curb.pull_in(edit @cars, driver, now)
+}
+
+// Sends the last of a class's called drivers back to the lot, and returns who that is.
+pub fn Fleet.send_back(edit self, class: Class, now: Int) -> Int? {
+  driver = try @lines[class].send_back()
+  @cars[driver].go(:to_lot, now, duration: vehicles.curb_drive)
+  driver
+}
+
+// A car that was sent back has reached the lot.
+pub fn Fleet.park(edit self, driver: Int, now: Int) {
+  require @cars[driver].spot == :to_lot
+
+  @cars[driver].go(:lot, now)
+}
+
+// A rider goes to the driver at the front of their class, once that driver is at the terminal.
+// Returns who that is.
+pub fn Fleet.give_rider(edit self, rider: Rider, rules: Rules) -> Int? {
+  front = copy (try @lines[rider.class].places.first())
+  if front.standing != :called or not @cars[front.driver].is_at_terminal() { return none }
+
+  @lines[rider.class].give_fare(rider.miles, rules)
+  @cars[front.driver].rider = rider
+  front.driver
+}
+
+// A rider starts to get into a car that has a space.
+pub fn Fleet.load(edit self, driver: Int, now: Int) {
+  require @cars[driver].spot is :idling(_) and @cars[driver].rider is not none
+
+  space = @cars[driver].space() else panic("a car that's idling has a space")
+  @cars[driver].go(:loading(space), now, duration: curb.loading_time)
+}
+
+pub fn Fleet.start_trip(edit self, driver: Int, now: Int) {
+  require @cars[driver].spot is :loading(_)
+
+  edit car = @cars[driver]
+  car.go(:on_trip, now, duration: vehicles.trip_time(car.trip_miles()))
+}
+
+// The rider gets out, and the car heads back to the lot.
+pub fn Fleet.end_trip(edit self, driver: Int, now: Int) {
+  require @cars[driver].spot == :on_trip
+
+  edit car = @cars[driver]
+  car.go(:returning, now, duration: vehicles.trip_time(car.trip_miles()))
+  car.rider = none
+}
+
+// A driver goes to work in town, and gives up any place. Returns their car as it was.
+pub fn Fleet.remove(edit self, driver: Int) -> Car {
+  car = @cars.swap_remove(driver) else panic("only a car that's here can depart")
+  @lines[car.class].leave(driver)
+  car
+}
+
+pub fn Fleet.set_promise(edit self, driver: Int, time: Int?) { @cars[driver].promised = time }
+
+pub fn Fleet.set_paid(edit self, driver: Int, until: Int, drew_nearby: Bool) {
+  @cars[driver].unpaid_since = until
+  @cars[driver].drew_nearby = drew_nearby
+}

@@ -3,13 +3,52 @@
 import ./cars { Car }
 import ./curb
 import ./evening { Rider }
-import ./line { Line }
+import ./line { Line, Standing }
 import ./rules { Rules }
 import ./vehicles { Class }
 
 pub type Fleet {
   pub readonly lines: Map<Class, Line> = Map.of(Class.all, class => (class, Line())),
   pub readonly cars: Map<Int, Car> = Map(),
+}
+  claim every class: Class { @lines.has(class) }
+  claim every driver, car in @cars { car.driver == driver }
+  // Everyone in a line has a car of that class, which is doing what the line says.
+  claim every class, line in @lines {
+    every place in line.places {
+      @cars.get(place.driver) is some(car) and car.class == class and obeys(car, place.standing)
+    }
+  }
+  // Every car that's waiting for a rider has a place. So none is at the curb without being called.
+  claim every driver, car in @cars {
+    if is_waiting(car) {
+      any place in @lines[car.class].places { place.driver == driver }
+    }
+  }
+  // A rider is in a car of their own class, and no car loads or leaves on a trip without one.
+  claim every _, car in @cars {
+    if car.rider is some(rider) {
+      rider.class == car.class and car.spot is :circling | :idling(_) | :loading(_) | :on_trip
+    } else {
+      car.spot is not :loading(_) | :on_trip
+    }
+  }
+  claim curb.has_no_clash(@cars)
+
+// The car is at the terminal or on its way there, and has no rider yet.
+pub spec fn is_forward(car: Car) -> Bool {
+  car.rider is none and car.spot is :to_curb | :circling | :idling(_)
+}
+
+pub spec fn is_waiting(car: Car) -> Bool { is_forward(car) or car.spot is :lot | :to_lot }
+
+spec fn obeys(car: Car, standing: Standing) -> Bool {
+  match standing {
+    :called => is_forward(car)
+    :sent_back => car.spot is :to_lot | :lot
+    :returning => car.rider is not none or car.spot == :returning
+    :priority | :queued => car.spot == :lot
+  }
 }
 
 pub fn Fleet.new() -> Fleet { Fleet {} }

@@ -115,6 +115,14 @@ pub fn Line.call_next(edit self) -> Place? {
   }
 
   claim every other in old @places { result == other or @places.has(other) }
+  claim every place in @places {
+    if place.driver == result?.driver {
+      place.standing == :called
+    } else {
+      (old @places).has(place)
+    }
+  }
+
   claim @places.size == old @places.size and @passes_earned == old @passes_earned
 
   from = try @places.find_where(place => place.standing.can_be_called)

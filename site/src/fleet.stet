@@ -3,7 +3,7 @@
 import ./cars { Car }
 import ./curb
 import ./evening { Rider }
-import ./line { Line, Standing }
+import ./line { Line, Standing, is_nobody_overtaken }
 import ./rules { Rules }
 import ./vehicles { Class }
 
@@ -34,6 +34,43 @@ pub type Fleet {
     }
   }
   claim curb.has_no_clash(@cars)
+  claim every method {
+    every class, line in @lines { is_nobody_overtaken((old @lines)[class].places, line.places) }
+  }
+  // Only a call sends a car to the curb.
+  claim every method except [call] {
+    every driver, car in @cars {
+      if is_forward(car) { (old @cars).get(driver) is some(was) and is_forward(was) }
+    }
+  }
+  // There's just one way to get a rider, or to earn a pass.
+  claim every method except [give_rider] {
+    every driver, car in @cars {
+      car.rider is none or car.rider == (old @cars).get(driver)?.rider
+    }
+  }
+  claim every method except [give_rider] {
+    every class, line in @lines { line.passes_earned == (old @lines)[class].passes_earned }
+  }
+  // A driver keeps their place and any pass until they get a rider or leave.
+  claim every method except [give_rider, remove] { keeps_places(old self, self, but: none) }
+
+pub spec fn keeps_places(before: Fleet, after: Fleet, but: Int?) -> Bool {
+  every class, line in before.lines {
+    every was in line.places {
+      was.driver == but or any place in after.lines[class].places {
+        place.driver == was.driver and place.has_pass == was.has_pass
+      }
+    }
+  }
+}
+
+// Every car but this driver's is as it was, and so is every other class's line.
+spec fn changes_only(before: Fleet, after: Fleet, driver: Int, class: Class) -> Bool {
+  (every other: Int {
+    other == driver or after.cars.get(other) == before.cars.get(other)
+  }) and every other: Class { other == class or after.lines[other] == before.lines[other] }
+}
 
 // The car is at the terminal or on its way there, and has no rider yet.
 pub spec fn is_forward(car: Car) -> Bool {
@@ -79,6 +116,14 @@ pub fn Fleet.enter_lot(edit self, driver: Int, now: Int) {
 
 // Calls the next driver of a class forward, and returns who that is.
 pub fn Fleet.call(edit self, class: Class, now: Int) -> Int? {
+  claim result
+    == (old @lines)[class].places.first_where(place => place.standing.can_be_called)?.driver
+  claim if result is some(driver) {
+    @cars[driver].spot == :to_curb and changes_only(old self, self, driver, class)
+  } else {
+    identical(self, old self)
+  }
+
   place = try @lines[class].call_next()
   @cars[place.driver].head_for_curb(now)
   place.driver
@@ -94,6 +139,16 @@ pub fn Fleet.pull_in(edit self, driver: Int, now: Int) {
 
 // Sends the last of a class's called drivers back to the lot, and returns who that is.
 pub fn Fleet.send_back(edit self, class: Class, now: Int) -> Int? {
+  claim result == (old @lines)[class].places.last_where(place => place.standing == :called)?.driver
+  claim if result is some(driver) {
+    @cars[driver].spot == :to_lot and changes_only(old self, self, driver, class)
+  } else {
+    identical(self, old self)
+  }
+
+  claim @lines[class].places.map(place => place.driver)
+    == (old @lines)[class].places.map(place => place.driver)
+
   driver = try @lines[class].send_back()
   @cars[driver].go(:to_lot, now, duration: vehicles.curb_drive)
   driver
@@ -107,12 +162,34 @@ pub fn Fleet.park(edit self, driver: Int, now: Int) {
 }
 
 // A rider goes to the driver at the front of their class, once that driver is at the terminal.
-// Returns who that is.
+pub spec fn next_to_serve(fleet: Fleet, class: Class) -> Int? {
+  front = try fleet.lines[class].places.first()
+  car = fleet.cars[front.driver]
+  if car.rider is none and car.spot is :circling | :idling(_) { front.driver } else { none }
+}
+
+// Returns the rider's driver, or none if the rider has to go on waiting.
 pub fn Fleet.give_rider(edit self, rider: Rider, rules: Rules) -> Int? {
+  claim result == next_to_serve(old self, rider.class)
+  claim if result is some(driver) {
+    @cars[driver].rider == rider and changes_only(old self, self, driver, rider.class)
+  } else {
+    identical(self, old self)
+  }
+
+  claim keeps_places(old self, self, but: result)
+
+  // The driver stays in line only if this rider's own trip earns a pass.
+  claim if result is some(driver) {
+    @has_place(driver)
+      == rules.earns_pass(rider.miles, (old @lines)[rider.class].places[0].has_pass)
+  }
+
   front = copy (try @lines[rider.class].places.first())
   if front.standing != :called or not @cars[front.driver].is_at_terminal() { return none }
 
   @lines[rider.class].give_fare(rider.miles, rules)
+  prove is_nobody_overtaken((old @lines)[rider.class].places, @lines[rider.class].places)
   @cars[front.driver].rider = rider
   front.driver
 }
@@ -143,6 +220,8 @@ pub fn Fleet.end_trip(edit self, driver: Int, now: Int) {
 
 // A driver goes to work in town, and gives up any place. Returns their car as it was.
 pub fn Fleet.remove(edit self, driver: Int) -> Car {
+  claim not @cars.has(driver) and keeps_places(old self, self, but: driver)
+
   car = @cars.swap_remove(driver) else panic("only a car that's here can depart")
   @lines[car.class].leave(driver)
   car

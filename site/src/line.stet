@@ -51,6 +51,8 @@ pub type Line {
 
 // Whoever is ahead of a driver was ahead of them before, unless that driver is out on a short fare.
 pub spec fn is_nobody_overtaken(before: [Place], after: [Place]) -> Bool {
+  opaque
+
   every place in after {
     every was in before {
       if was.driver == place.driver and place.standing != :returning {

@@ -61,6 +61,8 @@ pub fn Airport.turns(self, class: Class) -> List<Int> {
 
 // `turns` is passed in because it's the same for the whole line.
 pub fn Airport.quote(self, class: Class, position: Int, turns: [Int]) -> Quote {
+  claim result.ahead.total() == position
+
   car = @fleet.cars[@fleet.lines[class].places[position].driver]
   quotes.quote(@fleet.lines[class], position, turns, car.time_to_curb(@now).ceil_div(minute))
 }

@@ -2,7 +2,10 @@ import icons { Icon }
 import widgets/tabs
 import widgets/toasts
 import ./console { Screen }
+import ./dispatch
+import ./fleet { Fleet }
 import ./map/airport_map { AirportMap }
+import ./simulation
 import ./views/arrivals { Arrivals }
 import ./views/closing { Closing }
 import ./views/compare { Compare }
@@ -13,6 +16,10 @@ import ./views/phone { Phone }
 import ./views/playback { EveningPicker, Playback }
 import ./views/rules_panel { RulesPanel }
 import ./views/timeline { Timeline }
+
+// No control goes around the functions whose claims say who gets a rider, and who leaves a line.
+claim never uses Fleet.give_rider except [dispatch.run]
+claim never uses Fleet.remove except [simulation.step]
 
 view Page() {
   <div class="console dark">

@@ -2,15 +2,17 @@
 import ./airport { Airport }
 import ./clock { minute }
 import ./evening { Rider }
+import ./fleet { Fleet, cars_with, next_to_serve }
 import ./vehicles { Class }
 
 const drive_from_town = 10 * minute
 
 pub fn run(edit airport: Airport) {
-  for rider in airport.requests.take() {
-    if not assign(edit airport, rider) { airport.requests.push(rider) }
-  }
+  // The console never puts a driver out of the line, and passes are earned by the rules in force.
+  claim never uses Fleet.remove
+  claim before Fleet.give_rider(_, _, rules) { rules == old airport.rules }
 
+  assign_riders(edit airport)
   for class in Class.all {
     wanted = airport.cars_wanted(class)
     while airport.fleet.lines[class].called_count() < wanted
@@ -26,8 +28,46 @@ pub fn run(edit airport: Airport) {
 // Calls the next driver of a class forward, and returns who that is.
 pub fn call(edit airport: Airport, class: Class) -> Int? { airport.fleet.call(class, airport.now) }
 
+fn assign_riders(edit airport: Airport) {
+  // Nobody is left waiting while the front driver of their class is there for them.
+  claim every rider in airport.requests { next_to_serve(airport.fleet, rider.class) is none }
+
+  // Each rider is either still waiting or has one car, and never both or neither.
+  claim every rider: Rider {
+    count_rider(airport, rider) == count_rider(old airport, rider)
+  }
+
+  waiting = airport.requests.take()
+  for at, rider in waiting {
+    invariant every one: Rider {
+      count_rider(airport, one) + waiting[at..].count(other => other == one)
+        == count_rider(old airport, one)
+    }
+
+    if not assign(edit airport, rider) { airport.requests.push(rider) }
+  }
+}
+
+// This is a count because two riders can be alike in every way.
+spec fn count_rider(airport: Airport, rider: Rider) -> Int {
+  airport.requests.count(other => other == rider) + cars_with(airport.fleet, rider)
+}
+
 // Returns false if the rider has to go on waiting.
 fn assign(edit airport: Airport, rider: Rider) -> Bool {
+  claim result == (next_to_serve(old airport.fleet, rider.class) is not none)
+  claim every class: Class {
+    if not result or class != rider.class {
+      next_to_serve(airport.fleet, class) == next_to_serve(old airport.fleet, class)
+    }
+  }
+
+  claim airport.requests == old airport.requests
+  claim every one: Rider {
+    count_rider(airport, one)
+      == count_rider(old airport, one) + (if result and one == rider { 1 } else { 0 })
+  }
+
   driver = airport.fleet.give_rider(rider, airport.rules) else return false
   car = airport.fleet.cars[driver]
   airport.ledger.driver_waits.push(airport.now - car.reached_lot)

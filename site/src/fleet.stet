@@ -106,6 +106,10 @@ pub fn Fleet.add(edit self, driver: Int, class: Class, now: Int, drive: Int = 0)
 // A driver who reaches the lot takes the place that was held for them, or else joins the back.
 pub fn Fleet.enter_lot(edit self, driver: Int, now: Int) {
   require @cars[driver].spot == :returning
+  spec class = (old @cars)[driver].class
+  spec held = (old @lines)[class].position_of(driver)
+  claim @cars[driver].spot == :lot and @cars[driver].class == class
+  claim @lines[class].places[held else (old @lines)[class].places.size].driver == driver
 
   edit car = @cars[driver]
   car.go(:lot, now)
@@ -168,6 +172,10 @@ pub spec fn next_to_serve(fleet: Fleet, class: Class) -> Int? {
   if car.rider is none and car.spot is :circling | :idling(_) { front.driver } else { none }
 }
 
+pub spec fn cars_with(fleet: Fleet, rider: Rider) -> Int {
+  fleet.cars.values().count(car => car.rider == rider)
+}
+
 // Returns the rider's driver, or none if the rider has to go on waiting.
 pub fn Fleet.give_rider(edit self, rider: Rider, rules: Rules) -> Int? {
   claim result == next_to_serve(old self, rider.class)
@@ -178,6 +186,10 @@ pub fn Fleet.give_rider(edit self, rider: Rider, rules: Rules) -> Int? {
   }
 
   claim keeps_places(old self, self, but: result)
+  claim every one: Rider {
+    cars_with(self, one)
+      == cars_with(old self, one) + (if result is not none and one == rider { 1 } else { 0 })
+  }
 
   // The driver stays in line only if this rider's own trip earns a pass.
   claim if result is some(driver) {
@@ -227,7 +239,11 @@ pub fn Fleet.remove(edit self, driver: Int) -> Car {
   car
 }
 
-pub fn Fleet.set_promise(edit self, driver: Int, time: Int?) { @cars[driver].promised = time }
+pub fn Fleet.set_promise(edit self, driver: Int, time: Int?) {
+  claim every rider: Rider { cars_with(self, rider) == cars_with(old self, rider) }
+
+  @cars[driver].promised = time
+}
 
 pub fn Fleet.set_paid(edit self, driver: Int, until: Int, drew_nearby: Bool) {
   @cars[driver].unpaid_since = until

@@ -14,7 +14,7 @@ pub data Quote { ahead: Ahead, minutes: Int? }
 pub fn quote(line: Line, position: Int, turns: [Int], soonest: Size) -> Quote {
   require 0 <= position < line.places.size
   spec entitled = line.places.count(other => is_entitled_before(other, line.places[position]))
-  claim result.ahead.total() == entitled
+  claim result.ahead.total() == entitled and entitled == position
 
   // The wait is the shortest that has a rider for each of them, and then one for this driver.
   claim if result.minutes is some(wait) { soonest <= wait < turns.size and turns[wait] > entitled }

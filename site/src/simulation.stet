@@ -1,6 +1,7 @@
 import ./airport { Airport }
 import ./clock { minute }
 import ./dispatch
+import ./fleet { Fleet }
 import ./forecast { Forecast }
 import ./ledger { Sample }
 import ./traffic
@@ -11,6 +12,11 @@ pub fn run_until(edit airport: Airport, time: Int) {
 }
 
 pub fn step(edit airport: Airport) {
+  // A driver is taken out of a line only when they've just chosen to leave.
+  claim before Fleet.remove(cars, driver) {
+    not cars.has_place(driver) or last traffic.gives_up(_, driver, _) returned true
+  }
+
   airport.now += clock.tick
   is_new_minute = airport.now % minute == 0
   if is_new_minute {

@@ -93,6 +93,8 @@ fn reach_lot(edit airport: Airport, driver: Int) {
 }
 
 fn join_line(edit airport: Airport, driver: Int) {
+  proved require airport.fleet.cars.has(driver) and not airport.fleet.has_place(driver)
+
   class = airport.fleet.cars[driver].class
   position = airport.fleet.lines[class].places.size
   if position >= class.stalls { return airport.depart(driver) }
@@ -121,6 +123,22 @@ fn rethink(edit airport: Airport) {
 
 // Nobody leaves as they're about to be called. Without advice, they stay until the last rider goes.
 fn gives_up(airport: Airport, driver: Int, quote: Quote) -> Bool {
+  // The choice is made in the lot, and from the quote for the driver's own place.
+  spec car = airport.fleet.cars[driver]
+  proved require airport.fleet.cars.has(driver) and car.spot == :lot
+  proved require every position, place in airport.fleet.lines[car.class].places {
+    if place.driver == driver { quote.ahead.total() == position }
+  }
+
+  // While riders are still to come, a driver leaves only by taking advice to.
+  spec chooser = airport.evening.visitors.get(driver)
+  claim if result and airport.riders_seen != airport.evening.riders.size {
+    airport.rules.sends_advice
+      and chooser is some(visitor)
+      and visitor.heeds_advice
+      and airport.advise(visitor.class, quote).verdict == :leave
+  }
+
   visitor = airport.evening.visitors[driver]
   if airport.cars_wanted(visitor.class) > airport.fleet.lines[visitor.class].called_count() {
     return false

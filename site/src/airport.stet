@@ -61,7 +61,13 @@ pub fn Airport.turns(self, class: Class) -> List<Int> {
 
 // `turns` is passed in because it's the same for the whole line.
 pub fn Airport.quote(self, class: Class, position: Int, turns: [Int]) -> Quote {
+  spec own_car = @fleet.cars[@fleet.lines[class].places[position].driver]
   claim result.ahead.total() == position
+  claim if result.minutes is some(wait) {
+    0 <= wait < turns.size
+      and turns[wait] > position
+      and wait * minute >= own_car.time_to_curb(@now)
+  }
 
   car = @fleet.cars[@fleet.lines[class].places[position].driver]
   quotes.quote(@fleet.lines[class], position, turns, car.time_to_curb(@now).ceil_div(minute))

@@ -15,6 +15,7 @@ pub fn quote(line: Line, position: Int, turns: [Int], soonest: Size) -> Quote {
   require 0 <= position < line.places.size
   spec entitled = line.places.count(other => is_entitled_before(other, line.places[position]))
   claim result.ahead.total() == entitled and entitled == position
+  claim is_tally_of(result.ahead, line.places[..position])
 
   // The wait is the shortest that has a rider for each of them, and then one for this driver.
   claim if result.minutes is some(wait) { soonest <= wait < turns.size and turns[wait] > entitled }
@@ -47,8 +48,15 @@ pub proof fn no_quote_overtakes(
   }
 }
 
+spec fn is_tally_of(ahead: Ahead, places: [Place]) -> Bool {
+  ahead.forward == places.count(place => place.standing is :called | :sent_back)
+    and ahead.with_pass == places.count(place => place.standing == :priority)
+    and ahead.returning == places.count(place => place.standing == :returning)
+    and ahead.queued == places.count(place => place.standing == :queued)
+}
+
 fn count_ahead(places: [Place]) -> Ahead {
-  claim result.total() == places.size
+  claim result.total() == places.size and is_tally_of(result, places)
 
   var ahead = Ahead {}
   for place in places {

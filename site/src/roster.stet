@@ -2,7 +2,7 @@
 import ./advice { Advice }
 import ./airport { Airport }
 import ./cars { Car }
-import ./line { Standing }
+import ./line { Standing, is_entitled_before }
 import ./quotes { Quote }
 import ./vehicles { Class }
 
@@ -27,6 +27,23 @@ pub data Entry {
 }
 
 pub fn entries(airport: Airport, class: Class) -> List<Entry> {
+  spec line = airport.fleet.lines[class].places
+  claim result.map(entry => entry.driver) == line.map(place => place.driver)
+
+  // Each driver is shown the quote for their own place, in their own class's line and forecast.
+  claim every position, entry in result {
+    entry.place == position + 1
+      and entry.has_pass == line[position].has_pass
+      and entry.quote.ahead.total()
+        == line.count(other => is_entitled_before(other, line[position]))
+      and entry.quote == airport.quote(class, position, airport.turns(class))
+  }
+
+  claim every entry in result {
+    (entry.advice.verdict == :leave)
+      == (entry.quote.minutes is none or entry.advice.hourly_cents < class.town_cents)
+  }
+
   turns = airport.turns(class)
   places = airport.fleet.lines[class].places
   List.filled_by(places.size, position => {

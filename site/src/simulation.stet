@@ -17,6 +17,11 @@ pub fn step(edit airport: Airport) {
     not cars.has_place(driver) or last traffic.gives_up(_, driver, _) returned true
   }
 
+  // A driver comes with a car of their own class, and so joins that class's line.
+  claim before Fleet.add(_, driver, class) {
+    (old airport.evening).visitors.get(driver)?.class == class
+  }
+
   airport.now += clock.tick
   is_new_minute = airport.now % minute == 0
   if is_new_minute {

@@ -1,4 +1,6 @@
-import ./clock { hour }
+import ./clock { hour, minute }
+import ./evening { Scenario }
+import ./helpers { Meddling, meddle }
 
 const eager = Rules { call_ahead_minutes: 20, gives_passes: false }
 
@@ -26,4 +28,23 @@ test "rewinding to the start plays the whole evening under the latest rules" {
   shift.go_to(2 * hour)
   fresh.go_to(2 * hour)
   expect shift.airport == fresh.airport
+}
+
+type Minutes = Int where 0 <= it <= 180
+
+test "rewinding to any minute gives back that minute, with the latest rules" (
+  scenario: Scenario,
+  meddling: List<Meddling>,
+  back_to: Minutes,
+) {
+  var shift = Shift(Frozen.of(Evening(scenario, 1)), Rules {}), seen = List<Airport>()
+  for minutes in 0..=181 {
+    shift.go_to(minutes * minute)
+    meddle(edit shift, meddling)
+    if minutes == back_to { seen.push(shift.airport) }
+  }
+
+  rules = copy shift.airport.rules
+  shift.go_to(back_to * minute)
+  expect [shift.airport] == seen.map(airport => Airport { ..airport, rules })
 }

@@ -1,8 +1,11 @@
 import ./curb
 import ./evening { Evening, Rider, Scenario, Visitor }
 import ./flights { Flight }
+import ./helpers { Meddling, meddle }
 import ./ledger { Earnings }
 import ./rules { Rules }
+import ./shift { Shift }
+import ./vehicles { Class }
 
 // Its 300 passengers make for a forecast of 22 standard requests, from minute 27 to minute 50.
 const flight = Flight {
@@ -118,7 +121,7 @@ test "the first driver in the lot is quoted the drive, even in the thick of a cr
   expect airport.quote(:standard, 0, airport.turns(:standard)).minutes == 10
 }
 
-// The line's claims can't see the cars, so this checks that the two tell the same story.
+// The cars and the lines tell the same story, the lot isn't overfull, and no rider is lost.
 fn expect_consistent(airport: Airport) {
   for class, line in airport.fleet.lines {
     expect line.places.size <= class.stalls
@@ -166,4 +169,26 @@ test "whole evenings stay consistent, and every rider gets home, under extreme r
   }
 
   expect airport.ledger.rider_waits.size == airport.evening.riders.size
+}
+
+test "any evening stays consistent, and the console calls enough cars, whatever the manager does" (
+  scenario: Scenario,
+  seed: u16,
+  rules: Rules,
+  meddling: List<Meddling>,
+) {
+  set_time_limit(120s)
+  var shift = Shift(Frozen.of(Evening(scenario, seed)), rules)
+  while shift.airport.now < clock.closing {
+    meddle(edit shift, meddling)
+    expect_consistent(shift.airport)
+    shift.go_to(shift.airport.now + clock.tick)
+    expect_consistent(shift.airport)
+    for class, line in shift.airport.fleet.lines {
+      expect line.called_count() >= shift.airport.cars_wanted(class)
+        or line.places.all(place => place.standing is :called | :returning)
+    }
+  }
+
+  expect shift.airport.ledger.rider_waits.size == shift.airport.evening.riders.size
 }

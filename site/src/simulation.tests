@@ -3,6 +3,7 @@ import ./evening { Evening, Rider, Scenario, Visitor }
 import ./flights { Flight }
 import ./helpers { Meddling, meddle }
 import ./ledger { Earnings }
+import ./quotes
 import ./rules { Rules }
 import ./shift { Shift }
 import ./vehicles { Class }
@@ -18,21 +19,16 @@ const flight = Flight {
 }
 
 // Each trip is the minute of its request and its miles.
-fn small_airport(drivers: Int, trips: [(Int, Int)], rules: Rules) -> Airport {
+fn small_airport(
+  drivers: Int,
+  trips: [(Int, Int)],
+  rules: Rules,
+  class: Class = :standard,
+) -> Airport {
   evening = Evening {
     flights: [flight],
-    riders: trips.map(((at, miles)) => Rider {
-      requests: at * minute,
-      class: :standard,
-      miles,
-      flight: 0,
-    }),
-    visitors: List.filled(drivers, Visitor {
-      name: "Ann",
-      arrives: 0,
-      class: :standard,
-      heeds_advice: true,
-    }),
+    riders: trips.map(((at, miles)) => Rider { requests: at * minute, class, miles, flight: 0 }),
+    visitors: List.filled(drivers, Visitor { name: "Ann", arrives: 0, class, heeds_advice: true }),
   }
 
   Airport(Frozen.of(evening), rules)
@@ -113,6 +109,89 @@ test "quotes allow for passes yet to be earned, unless there are no passes" {
   // Of the 21.6 requests that are expected, 24% are short.
   expect small_airport(1, [], Rules {}).turns(:standard).last() == 16
   expect small_airport(1, [], Rules { gives_passes: false }).turns(:standard).last() == 22
+
+  // At up to 12 miles, 49% are.
+  expect small_airport(1, [], Rules { short_fare_miles: 12 }).turns(:standard).last() == 11
+}
+
+fn rider_for(class: Class) -> Rider { Rider { requests: 0, class, miles: 10, flight: 0 } }
+
+test "a class's quotes and calls go by its own waiting riders, and its own share of the forecast" {
+  var airport = small_airport(0, [], Rules { gives_passes: false })
+  run_until(edit airport, 30 * minute)
+  airport.requests = [rider_for(:xl), rider_for(:standard), rider_for(:xl)]
+  expect Class.all.map(class => airport.turns(class)[0]) == [1, 2, 0]
+
+  // 27 requests are still to come, 12 of them in ten minutes. The shares are 72%, 17% and 11%.
+  expect Class.all.map(class => airport.turns(class).last() else 0) == [1 + 19, 2 + 5, 3]
+  expect Class.all.map(class => airport.cars_wanted(class)) == [1 + 9, 2 + 2, 1]
+}
+
+test "a rider waits for their own class, even with another at the curb" {
+  var airport = small_airport(2, [(90, 10)], Rules {})
+  run_until(edit airport, 29 * minute)
+  airport.requests = [rider_for(:xl), rider_for(:standard)]
+  step(edit airport)
+  expect airport.requests == [rider_for(:xl)]
+  expect airport.fleet.cars[0].rider == rider_for(:standard) and airport.fleet.cars[1].rider is none
+}
+
+test "drivers are advised from their own class's forecast, as they join or once they're parked" {
+  is_advised_on_joining = each(true, false)
+  rules = Rules { sends_advice: is_advised_on_joining }
+  var airport = small_airport(10, [(90, 10)], rules, class: :xl)
+  step(edit airport)
+
+  // A typical XL fare pays for a wait of 56 minutes, by when 17% of 30 requests are expected.
+  expect airport.fleet.lines[:xl].places.size == if is_advised_on_joining { 5 } else { 10 }
+  airport.rules.sends_advice = true
+  run_until(edit airport, 5 * minute)
+  expect airport.fleet.lines[:xl].places.map(place => place.driver) == [0, 1, 2, 3, 4]
+}
+
+test "advice goes by the evening's own typical fare" {
+  airport = Airport(Frozen.of(Evening { scenario: :convention }), Rules {})
+  quote = quotes.Quote { ahead: quotes.Ahead {}, minutes: 10 }
+  expect airport.advise(:standard, quote).fare_cents == 2200
+}
+
+test "a driver who's sent back stays in line, unless they get to the lot and take advice to leave" {
+  sends_advice = each(true, false)
+  var airport = small_airport(1, [(120, 10)], on_request)
+  run_until(edit airport, 60 * minute)
+  expect dispatch.call(edit airport, :standard) == 0
+  airport.rules.sends_advice = sends_advice
+
+  // They're sent back at minute 73, reach the lot at 83, and next look at their advice at 85.
+  run_until(edit airport, 85 * minute - clock.tick)
+  expect airport.ledger.sent_back == 1 and airport.fleet.has_place(0)
+  run_until(edit airport, 110 * minute)
+  expect airport.fleet.lines[:standard].places.size == if sends_advice { 0 } else { 1 }
+}
+
+test "a car's time at the terminal runs on while it circles" {
+  var airport = small_airport(7, [(90, 10)], Rules { ..on_request, send_back_minutes: 5 })
+  run_until(edit airport, minute)
+  for _ in 0..7 { _ = dispatch.call(edit airport, :standard) }
+  run_until(edit airport, 16 * minute - clock.tick)
+  expect airport.fleet.cars[6].spot == :circling and airport.ledger.sent_back == 0
+  step(edit airport)
+  expect airport.ledger.sent_back == 7
+}
+
+test "without a pass, a driver comes back only from nearby, and joins the back" {
+  miles = each(5, 6)
+  var airport =
+    small_airport(2, [(30, miles), (120, 10)], Rules { ..on_request, gives_passes: false })
+  run_until(edit airport, 90 * minute)
+  drivers = airport.fleet.lines[:standard].places.map(place => place.driver)
+  expect drivers[0] == 1 and drivers.has(0) == (miles == 5)
+}
+
+test "a fare that's reached with a pass isn't scored against the quote for the one before" {
+  var airport = small_airport(1, [(30, 2), (70, 10)], on_request)
+  run_until(edit airport, clock.closing)
+  expect airport.ledger.driver_waits.size == 2 and airport.ledger.quote_errors.size == 1
 }
 
 test "the first driver in the lot is quoted the drive, even in the thick of a crowd" {

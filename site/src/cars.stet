@@ -43,6 +43,10 @@ pub fn Car.head_for_curb(edit self, now: Int) {
 }
 
 pub fn Car.space(self) -> Int? {
+  claim every space: Int {
+    (result == space) == (@spot == :idling(space) or @spot == :loading(space))
+  }
+
   match @spot {
     :idling(space) | :loading(space) => space
     else => none

@@ -55,7 +55,7 @@ pub type Fleet {
   // A driver keeps their place and any pass until they get a rider or leave.
   claim every method except [give_rider, remove] { keeps_places(old self, self, but: none) }
 
-pub spec fn keeps_places(before: Fleet, after: Fleet, but: Int?) -> Bool {
+spec fn keeps_places(before: Fleet, after: Fleet, but: Int?) -> Bool {
   every class, line in before.lines {
     every was in line.places {
       was.driver == but or any place in after.lines[class].places {
@@ -67,17 +67,23 @@ pub spec fn keeps_places(before: Fleet, after: Fleet, but: Int?) -> Bool {
 
 // Every car but this driver's is as it was, and so is every other class's line.
 spec fn changes_only(before: Fleet, after: Fleet, driver: Int, class: Class) -> Bool {
-  (every other: Int {
+  are_cars_same = every other: Int {
     other == driver or after.cars.get(other) == before.cars.get(other)
-  }) and every other: Class { other == class or after.lines[other] == before.lines[other] }
+  }
+
+  are_lines_same = every other: Class {
+    other == class or after.lines[other] == before.lines[other]
+  }
+
+  are_cars_same and are_lines_same
 }
 
 // The car is at the terminal or on its way there, and has no rider yet.
-pub spec fn is_forward(car: Car) -> Bool {
+spec fn is_forward(car: Car) -> Bool {
   car.rider is none and car.spot is :to_curb | :circling | :idling(_)
 }
 
-pub spec fn is_waiting(car: Car) -> Bool { is_forward(car) or car.spot is :lot | :to_lot }
+spec fn is_waiting(car: Car) -> Bool { is_forward(car) or car.spot is :lot | :to_lot }
 
 spec fn obeys(car: Car, standing: Standing) -> Bool {
   match standing {
@@ -91,6 +97,10 @@ spec fn obeys(car: Car, standing: Standing) -> Bool {
 pub fn Fleet.new() -> Fleet { Fleet {} }
 
 pub fn Fleet.has_place(self, driver: Int) -> Bool {
+  claim result == any _, line in @lines {
+    any place in line.places { place.driver == driver }
+  }
+
   @lines[@cars[driver].class].position_of(driver) is not none
 }
 
@@ -154,6 +164,9 @@ pub fn Fleet.send_back(edit self, class: Class, now: Int) -> Int? {
     == (old @lines)[class].places.map(place => place.driver)
 
   driver = try @lines[class].send_back()
+
+  // This is for the claim on every method, which is slow to prove without it.
+  prove is_nobody_overtaken((old @lines)[class].places, @lines[class].places)
   @cars[driver].go(:to_lot, now, duration: vehicles.curb_drive)
   driver
 }
@@ -201,6 +214,8 @@ pub fn Fleet.give_rider(edit self, rider: Rider, rules: Rules) -> Int? {
   if front.standing != :called or not @cars[front.driver].is_at_terminal() { return none }
 
   @lines[rider.class].give_fare(rider.miles, rules)
+
+  // This is for the claim on every method, as in send_back.
   prove is_nobody_overtaken((old @lines)[rider.class].places, @lines[rider.class].places)
   @cars[front.driver].rider = rider
   front.driver

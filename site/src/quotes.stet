@@ -21,9 +21,12 @@ pub fn quote(line: Line, position: Int, turns: [Int], soonest: Size) -> Quote {
   claim if result.minutes is some(wait) { soonest <= wait < turns.size and turns[wait] > entitled }
   claim every wait in soonest..(result.minutes else turns.size) { turns[wait] <= entitled }
 
-  // The entitled drivers are everyone in front of this place, and nobody else.
   spec place = line.places[position]
+
+  // Everyone in front of this place is entitled to go first.
   prove line.places[..position].count(other => is_entitled_before(other, place)) == position
+
+  // Nobody else is.
   prove line.places[position..].count(other => is_entitled_before(other, place)) == 0
   ahead = count_ahead(line.places[..position])
   for wait in soonest..turns.size {

@@ -34,8 +34,12 @@ pub type Fleet {
     }
   }
   claim curb.has_no_clash(@cars)
+  // Each line either stays as it is, or changes in a way that overtakes nobody.
   claim every method {
-    every class, line in @lines { is_nobody_overtaken((old @lines)[class].places, line.places) }
+    every class, line in @lines {
+      identical(line, (old @lines)[class])
+        or is_nobody_overtaken((old @lines)[class].places, line.places)
+    }
   }
   // Only a call sends a car to the curb.
   claim every method except [call] {
@@ -107,6 +111,7 @@ pub fn Fleet.has_place(self, driver: Int) -> Bool {
 // A driver sets out from town, and takes `drive` seconds to reach the lot.
 pub fn Fleet.add(edit self, driver: Int, class: Class, now: Int, drive: Int = 0) {
   require not @cars.has(driver)
+  claim @cars.has(driver) and not @has_place(driver)
 
   var car = Car { driver, class, unpaid_since: now }
   car.go(:returning, now, duration: drive)
@@ -164,9 +169,6 @@ pub fn Fleet.send_back(edit self, class: Class, now: Int) -> Int? {
     == (old @lines)[class].places.map(place => place.driver)
 
   driver = try @lines[class].send_back()
-
-  // This is for the claim on every method, which is slow to prove without it.
-  prove is_nobody_overtaken((old @lines)[class].places, @lines[class].places)
   @cars[driver].go(:to_lot, now, duration: vehicles.curb_drive)
   driver
 }
@@ -214,9 +216,6 @@ pub fn Fleet.give_rider(edit self, rider: Rider, rules: Rules) -> Int? {
   if front.standing != :called or not @cars[front.driver].is_at_terminal() { return none }
 
   @lines[rider.class].give_fare(rider.miles, rules)
-
-  // This is for the claim on every method, as in send_back.
-  prove is_nobody_overtaken((old @lines)[rider.class].places, @lines[rider.class].places)
   @cars[front.driver].rider = rider
   front.driver
 }
@@ -255,7 +254,10 @@ pub fn Fleet.remove(edit self, driver: Int) -> Car {
 }
 
 pub fn Fleet.set_promise(edit self, driver: Int, time: Int?) {
+  claim every class: Class { next_to_serve(self, class) == next_to_serve(old self, class) }
   claim every rider: Rider { cars_with(self, rider) == cars_with(old self, rider) }
+  claim identical(@lines, old @lines)
+    and @cars[driver] == Car { ..(old @cars)[driver], promised: time }
 
   @cars[driver].promised = time
 }

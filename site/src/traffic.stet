@@ -100,7 +100,11 @@ fn join_line(edit airport: Airport, driver: Int) {
   if position >= class.stalls { return airport.depart(driver) }
 
   airport.fleet.enter_lot(driver, airport.now)
+
+  // These two steps show that gives_up gets the quote for the driver's own place.
+  prove airport.fleet.lines[class].places[position].driver == driver
   quote = airport.quote(class, position, airport.turns(class))
+  prove quote.ahead.total() == position
   airport.fleet.set_promise(driver, quote.minutes.map(wait => airport.now + wait * minute))
   if gives_up(airport, driver, quote) { airport.depart(driver) }
 }
@@ -126,8 +130,8 @@ fn gives_up(airport: Airport, driver: Int, quote: Quote) -> Bool {
   // The choice is made in the lot, and from the quote for the driver's own place.
   spec car = airport.fleet.cars[driver]
   proved require airport.fleet.cars.has(driver) and car.spot == :lot
-  proved require every position, place in airport.fleet.lines[car.class].places {
-    if place.driver == driver { quote.ahead.total() == position }
+  proved require any position, place in airport.fleet.lines[car.class].places {
+    place.driver == driver and quote.ahead.total() == position
   }
 
   // While riders are still to come, a driver leaves only by taking advice to.

@@ -24,6 +24,11 @@ test "late bags change the forecast only once they're late" {
   expect Forecast([jumbo(78)], 90 * minute).requests_within(60, :standard) == 0
 }
 
+test "bags that are due in a minute are expected in a minute" {
+  forecast = Forecast([jumbo(78)], 77 * minute)
+  expect [77, 78, 79].map(at => forecast.by_minute[at]) == [1000, 2500, 1500]
+}
+
 test "each class gets its share of the coming requests" {
   forecast = Forecast([jumbo(78)], 67 * minute)
   expect Class.all.map(class => forecast.requests_within(10, class)) == [7, 2, 1]

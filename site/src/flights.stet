@@ -26,6 +26,16 @@ pub table Stage | label: Str {
 // The console can't see the future. It learns of a delay when that's announced, and of late bags
 // only when they fail to appear, after which it expects them at any moment.
 pub fn Flight.as_known_at(self, now: Int) -> Flight {
+  // A flight that keeps to its schedule is never expected to be late.
+  claim if @lands == @due and @bags_start == @lands + usual_bag_time { result == self }
+
+  // Bags are expected at the usual time until that has passed, and never at a time that's gone by.
+  claim if now < @bags_start {
+    result.bags_start > now
+      and (now >= result.lands + usual_bag_time
+        or result.bags_start == result.lands + usual_bag_time)
+  }
+
   lands = if now >= @due - delay_notice { @lands } else { @due }
   bags_start = if now >= @bags_start {
     @bags_start

@@ -39,8 +39,10 @@ pub fn Flight.as_known_at(self, now: Int) -> Flight {
   lands = if now >= @due - delay_notice { @lands } else { @due }
   bags_start = if now >= @bags_start {
     @bags_start
+  } else if now < lands + usual_bag_time {
+    lands + usual_bag_time
   } else {
-    max(lands + usual_bag_time, now + 5 * minute)
+    now + 5 * minute
   }
 
   Flight { ..self, lands, bags_start }

@@ -149,6 +149,17 @@ test "drivers are advised from their own class's forecast, as they join or once 
   expect airport.fleet.lines[:xl].places.map(place => place.driver) == [0, 1, 2, 3, 4]
 }
 
+test "a call for the front of the line doesn't stop those at the back from taking advice" {
+  var airport = small_airport(30, [(10, 10), (90, 10)], Rules { sends_advice: false })
+  run_until(edit airport, 10 * minute - clock.tick)
+  airport.rules.sends_advice = true
+  step(edit airport)
+
+  // One rider is waiting and 21.6 are forecast, less 0.24 for the pass that the first may earn.
+  drivers = airport.fleet.lines[:standard].places.map(place => place.driver)
+  expect drivers == List.filled_by(22, driver => driver)
+}
+
 test "advice goes by the evening's own typical fare" {
   airport = Airport(Frozen.of(Evening { scenario: :convention }), Rules {})
   quote = quotes.Quote { ahead: quotes.Ahead {}, minutes: 10 }

@@ -143,6 +143,15 @@ fn gives_up(airport: Airport, driver: Int, quote: Quote) -> Bool {
       and airport.advise(visitor.class, quote).verdict == :leave
   }
 
+  // One who heeds advice stays against it only if they're among the cars that the console wants
+  // now.
+  spec at_airport_ahead = quote.ahead.forward + quote.ahead.with_pass + quote.ahead.queued
+  claim if not result and airport.rules.sends_advice and chooser is some(visitor) {
+    not visitor.heeds_advice
+      or airport.advise(visitor.class, quote).verdict != :leave
+      or at_airport_ahead < airport.cars_wanted(visitor.class)
+  }
+
   visitor = airport.evening.visitors[driver]
   if airport.cars_wanted(visitor.class) > airport.fleet.lines[visitor.class].called_count() {
     return false

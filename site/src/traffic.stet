@@ -153,7 +153,7 @@ fn gives_up(airport: Airport, driver: Int, quote: Quote) -> Bool {
   }
 
   visitor = airport.evening.visitors[driver]
-  if airport.cars_wanted(visitor.class) > airport.fleet.lines[visitor.class].called_count() {
+  if quote.ahead.total() - quote.ahead.returning < airport.cars_wanted(visitor.class) {
     return false
   }
 

@@ -4,6 +4,7 @@ import ./flights { Flight }
 import ./helpers { Meddling, meddle }
 import ./ledger { Earnings }
 import ./quotes
+import ./roster
 import ./rules { Rules }
 import ./shift { Shift }
 import ./vehicles { Class }
@@ -209,6 +210,16 @@ test "the first driver in the lot is quoted the drive, even in the thick of a cr
   var airport = small_airport(1, [(90, 10)], on_request)
   run_until(edit airport, 35 * minute)
   expect airport.quote(:standard, 0, airport.turns(:standard)).minutes == 10
+}
+
+test "a driver who won't be called until their rider asks is quoted the drive on top" {
+  var airport = small_airport(1, [(28, 10)], on_request)
+  run_until(edit airport, minute)
+
+  // The first request is forecast for minute 28, and the curb is ten minutes from the lot.
+  expect roster.entries(airport, :standard)[0].quote.minutes == 37
+  run_until(edit airport, 38 * minute)
+  expect airport.ledger.rider_waits == [600]
 }
 
 // The cars and the lines tell the same story, the lot isn't overfull, and no rider is lost.

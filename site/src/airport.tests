@@ -1,0 +1,97 @@
+// If the riders come just as they were forecast to, a quote has no excuse for being wrong.
+import ./evening { Visitor }
+import ./flights { Flight }
+import ./roster { Entry }
+import ./simulation
+
+// Of a flight this size, 12 standard riders are forecast with carry-ons, and 18 with bags.
+const passengers = 417
+
+// The time between two landings, in steps of two minutes. At an even minute, a whole number of
+// riders is still to come, so no rounding moves a driver from one crowd to the next.
+type Gap = Int where 12 <= it <= 35
+
+// The riders take the trips in turn, and there are always more drivers than the lot can hold.
+fn punctual_evening(gaps: (Gap, Gap), trips: [Int]) -> Evening {
+  var schedule = List<Flight>(), riders = List<Rider>()
+  for flight, steps in [10, 10 + gaps.0, 10 + gaps.0 + gaps.1] {
+    lands = steps * 2 * minute
+    bags_start = lands + 18 * minute
+    schedule.push(Flight { code: "", origin: "", passengers, due: lands, lands, bags_start })
+    times = List.filled_by(12, i => lands + 7 * minute + 30 + 60 * i)
+      + List.filled_by(18, i => bags_start + 20 + 40 * i)
+    for requests in times.sorted() {
+      riders.push(Rider {
+        requests,
+        class: :standard,
+        miles: trips[riders.size % trips.size],
+        flight,
+      })
+    }
+  }
+
+  visitors = List.filled_by(500, i => Visitor {
+    name: "",
+    arrives: max(i - 64, 0) * 30,
+    class: :standard,
+    heeds_advice: false,
+  })
+
+  Evening { flights: schedule, riders, visitors }
+}
+
+// What a driver was told at some moment, and the fare that they then got, if they did.
+data Told { entry: Entry, at: Int, fare: Fare? = none }
+data Fare { wait: Int, rider: Rider }
+
+// Quotes the whole line every four minutes, and follows each driver until they leave it.
+fn follow(evening: Evening, rules: Rules) -> List<Told> {
+  var airport = Airport(Frozen.of(evening), rules), open = List<Told>(), done = List<Told>()
+  while airport.now < 220 * minute {
+    if airport.now % (4 * minute) == 0 {
+      open.append(roster.entries(airport, :standard).map(entry => Told { entry, at: airport.now }))
+    }
+
+    before = copy airport.fleet
+    simulation.step(edit airport)
+    for told in open.take() {
+      car = airport.fleet.cars.get(told.entry.driver)
+      if car is none {
+        done.push(told)
+      } else if car?.rider is some(rider) and before.cars[told.entry.driver].rider is none {
+        done.push(Told { ..told, fare: Fare { wait: airport.now - told.at, rider } })
+      } else {
+        open.push(told)
+      }
+    }
+  }
+
+  done + open
+}
+
+// A quote is in whole minutes, and the console rounds to the nearest car, which is up to a minute.
+// That can also call one car too many for a crowd, so a flight's first rider may or may not have to
+// wait for one to drive up.
+fn slack(evening: Evening, rules: Rules, rider: Rider) -> Int {
+  is_first = evening.riders.first_where(other => other.flight == rider.flight) == rider
+  (2 + (if is_first { max(10 - rules.call_ahead_minutes, 0) } else { 0 })) * minute
+}
+
+fn expect_as_quoted(told: Told, evening: Evening, rules: Rules) {
+  fare = told.fare else {
+    expect told.entry.quote.minutes is none
+    return
+  }
+
+  quoted = (told.entry.quote.minutes else forecast.horizon_minutes) * minute
+  expect fare.wait >= quoted - slack(evening, rules, fare.rider)
+  if told.entry.quote.minutes is none { return }
+  expect fare.wait <= quoted + slack(evening, rules, fare.rider)
+}
+
+test "without passes, every wait is the one that was quoted" (gaps: (Gap, Gap), rules: Rules) {
+  evening = punctual_evening(gaps, [10])
+  all = follow(evening, Rules { ..rules, gives_passes: false })
+  expect all.count(told => told.fare is not none) > 500
+  for told in all { expect_as_quoted(told, evening, rules) }
+}

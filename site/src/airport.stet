@@ -5,9 +5,12 @@ import ./evening { Evening, Rider }
 import ./fleet { Fleet }
 import ./forecast { Forecast }
 import ./ledger { Ledger }
+import ./line { Standing }
 import ./quotes { Quote }
 import ./rules { Rules }
 import ./vehicles { Class }
+
+const drive_minutes = vehicles.curb_drive / minute
 
 pub data Airport {
   evening: Frozen<Evening>,
@@ -54,23 +57,31 @@ pub fn Airport.mean_rider_wait(self) -> Int? {
 
 pub fn Airport.cars_at_terminal(self) -> Int { @fleet.cars.count((_, car) => car.is_at_terminal()) }
 
-pub fn Airport.turns(self, class: Class) -> List<Int> {
+// For each minute from now, how many of the line should have a rider by then, as it looks from a
+// place with this standing.
+pub fn Airport.turns(self, class: Class, standing: Standing) -> List<Int> {
   short_percent = @evening.scenario.percent_within(@rules.short_fare_miles)
-  @forecast.turns(class, @requests_for(class), if @rules.gives_passes { short_percent } else { 0 })
+  pass_percent = if @rules.gives_passes { short_percent } else { 0 }
+  on_request = @forecast.turns(class, @requests_for(class), pass_percent)
+
+  // A car that's called less than the drive ahead of its rider reaches the curb after them.
+  late_by = if standing == :called { 0 } else { max(drive_minutes - @rules.call_ahead_minutes, 0) }
+  (List.filled(late_by, 0) + on_request).first_items(on_request.size)
 }
 
-// `turns` is passed in because it's the same for the whole line.
-pub fn Airport.quote(self, class: Class, position: Int, turns: [Int]) -> Quote {
-  spec own_car = @fleet.cars[@fleet.lines[class].places[position].driver]
+pub fn Airport.quote(self, class: Class, position: Int) -> Quote {
+  spec own = @fleet.lines[class].places[position]
+  spec own_turns = @turns(class, own.standing)
   claim result.ahead.total() == position
   claim if result.minutes is some(wait) {
-    0 <= wait < turns.size
-      and turns[wait] > position
-      and wait * minute >= own_car.time_to_curb(@now)
+    0 <= wait < own_turns.size
+      and own_turns[wait] > position
+      and wait * minute >= @fleet.cars[own.driver].time_to_curb(@now)
   }
 
-  car = @fleet.cars[@fleet.lines[class].places[position].driver]
-  quotes.quote(@fleet.lines[class], position, turns, car.time_to_curb(@now).ceil_div(minute))
+  place = @fleet.lines[class].places[position]
+  soonest = @fleet.cars[place.driver].time_to_curb(@now).ceil_div(minute)
+  quotes.quote(@fleet.lines[class], position, @turns(class, place.standing), soonest)
 }
 
 pub fn Airport.advise(self, class: Class, quote: Quote) -> Advice {

@@ -36,7 +36,7 @@ pub fn entries(airport: Airport, class: Class) -> List<Entry> {
       and entry.has_pass == line[position].has_pass
       and entry.quote.ahead.total()
         == line.count(other => is_entitled_before(other, line[position]))
-      and entry.quote == airport.quote(class, position, airport.turns(class))
+      and entry.quote == airport.quote(class, position)
   }
 
   claim every entry in result {
@@ -44,11 +44,10 @@ pub fn entries(airport: Airport, class: Class) -> List<Entry> {
       == (entry.quote.minutes is none or entry.advice.hourly_cents < class.town_cents)
   }
 
-  turns = airport.turns(class)
   places = airport.fleet.lines[class].places
   List.filled_by(places.size, position => {
     place = places[position]
-    quote = airport.quote(class, position, turns)
+    quote = airport.quote(class, position)
     Entry {
       driver: place.driver,
       name: airport.evening.visitors[place.driver].name,

@@ -45,7 +45,7 @@ test "one fare, worked out by hand" {
   // 1,200.
   expect airport.ledger.rider_waits == [600] and airport.ledger.driver_waits == [2385]
   expect airport.ledger.everyone == Earnings { cents: 2200, seconds: 2385 + 75 + 1200 }
-  expect airport.ledger.quote_errors == [2385 - 28 * minute]
+  expect airport.ledger.quote_errors == [2385 - 38 * minute]
   expect airport.ledger.left_without_fare == 0 and airport.fleet.cars.size == 0
 }
 
@@ -108,11 +108,11 @@ test "a car that isn't needed is sent back when its time at the terminal is up" 
 
 test "quotes allow for passes yet to be earned, unless there are no passes" {
   // Of the 21.6 requests that are expected, 24% are short.
-  expect small_airport(1, [], Rules {}).turns(:standard).last() == 16
-  expect small_airport(1, [], Rules { gives_passes: false }).turns(:standard).last() == 22
+  expect small_airport(1, [], Rules {}).turns(:standard, :queued).last() == 16
+  expect small_airport(1, [], Rules { gives_passes: false }).turns(:standard, :queued).last() == 22
 
   // At up to 12 miles, 49% are.
-  expect small_airport(1, [], Rules { short_fare_miles: 12 }).turns(:standard).last() == 11
+  expect small_airport(1, [], Rules { short_fare_miles: 12 }).turns(:standard, :queued).last() == 11
 }
 
 fn rider_for(class: Class) -> Rider { Rider { requests: 0, class, miles: 10, flight: 0 } }
@@ -121,10 +121,10 @@ test "a class's quotes and calls go by its own waiting riders, and its own share
   var airport = small_airport(0, [], Rules { gives_passes: false })
   run_until(edit airport, 30 * minute)
   airport.requests = [rider_for(:xl), rider_for(:standard), rider_for(:xl)]
-  expect Class.all.map(class => airport.turns(class)[0]) == [1, 2, 0]
+  expect Class.all.map(class => airport.turns(class, :queued)[0]) == [1, 2, 0]
 
   // 27 requests are still to come, 12 of them in ten minutes. The shares are 72%, 17% and 11%.
-  expect Class.all.map(class => airport.turns(class).last() else 0) == [1 + 19, 2 + 5, 3]
+  expect Class.all.map(class => airport.turns(class, :queued).last() else 0) == [1 + 19, 2 + 5, 3]
   expect Class.all.map(class => airport.cars_wanted(class)) == [1 + 9, 2 + 2, 1]
 }
 
@@ -209,7 +209,9 @@ test "a fare that's reached with a pass isn't scored against the quote for the o
 test "the first driver in the lot is quoted the drive, even in the thick of a crowd" {
   var airport = small_airport(1, [(90, 10)], on_request)
   run_until(edit airport, 35 * minute)
-  expect airport.quote(:standard, 0, airport.turns(:standard)).minutes == 10
+  expect airport.quote(:standard, 0).minutes == 1 + 10
+  airport.rules.call_ahead_minutes = 10
+  expect airport.quote(:standard, 0).minutes == 10
 }
 
 test "a driver who won't be called until their rider asks is quoted the drive on top" {

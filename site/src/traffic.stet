@@ -103,7 +103,7 @@ fn join_line(edit airport: Airport, driver: Int) {
 
   // These two steps show that gives_up gets the quote for the driver's own place.
   prove airport.fleet.lines[class].places[position].driver == driver
-  quote = airport.quote(class, position, airport.turns(class))
+  quote = airport.quote(class, position)
   prove quote.ahead.total() == position
   airport.fleet.set_promise(driver, quote.minutes.map(wait => airport.now + wait * minute))
   if gives_up(airport, driver, quote) { airport.depart(driver) }
@@ -112,11 +112,10 @@ fn join_line(edit airport: Airport, driver: Int) {
 // This goes from the front, since each driver who leaves shortens the wait for those behind.
 fn rethink(edit airport: Airport) {
   for class in Class.all {
-    turns = airport.turns(class)
     var position = 0
     while airport.fleet.lines[class].places.get(position)?.driver is some(driver) {
       if airport.fleet.cars[driver].spot == :lot
-          and gives_up(airport, driver, airport.quote(class, position, turns)) {
+          and gives_up(airport, driver, airport.quote(class, position)) {
         airport.depart(driver)
       } else {
         position += 1

@@ -23,7 +23,8 @@ test "a line is listed in order, and each quote has a rider for everyone above i
   expect line.places.last()?.standing == Standing.queued
   for ahead, place in line.places {
     if place.standing != :queued { continue }
-    wait = max(airport.turns(:xl).find_where(turns => turns > ahead) else panic("no rider"), 10)
+    wait =
+      max(airport.turns(:xl, :queued).find_where(turns => turns > ahead) else panic("no rider"), 10)
     expect waits[ahead] == "{wait} min"
 
     // A typical XL fare is $36.58 for 25 minutes, and the town pays $27 an hour.

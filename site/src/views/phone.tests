@@ -11,7 +11,7 @@ test "the phone counts everyone who goes first, and works out what the wait pays
   counts = [Standing.called, Standing.priority, Standing.returning, Standing.queued].map(
     standing => before.count(place => place.standing == standing)
   )
-  wait = airport.turns(:standard).find_where(turns => turns >= 31) else panic("no rider")
+  wait = airport.turns(:standard, :queued).find_where(turns => turns >= 31) else panic("no rider")
   expect counts[2] > 0 and wait > 10
 
   tab = open_paused()

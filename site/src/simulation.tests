@@ -117,6 +117,16 @@ test "quotes allow for passes yet to be earned, unless there are no passes" {
 
 fn rider_for(class: Class) -> Rider { Rider { requests: 0, class, miles: 10, flight: 0 } }
 
+test "a driver who's been called isn't quoted for passes that will go behind them" {
+  var airport = small_airport(30, [(90, 10)], Rules { sends_advice: false })
+  run_until(edit airport, minute)
+  airport.requests = List.filled(10, rider_for(:standard))
+  for _ in 0..30 { _ = dispatch.call(edit airport, :standard) }
+
+  // Ten riders are waiting, and the next twenty are forecast by minute 49.
+  expect airport.quote(:standard, 29).minutes == 48
+}
+
 test "a class's quotes and calls go by its own waiting riders, and its own share of the forecast" {
   var airport = small_airport(0, [], Rules { gives_passes: false })
   run_until(edit airport, 30 * minute)

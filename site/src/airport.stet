@@ -94,3 +94,10 @@ pub fn Airport.depart(edit self, driver: Int) {
   @ledger.record_work(0, @now - car.unpaid_since, car.drew_nearby == true)
   if car.drew_nearby is none { @ledger.left_without_fare += 1 }
 }
+
+// A new pass goes ahead of the queue alone, so nobody else's quote depends on whether they're
+// given.
+pub proof fn new_passes_delay_only_the_queue(airport: Airport, class: Class, standing: Standing) {
+  spec strict = Airport { ..airport, rules: Rules { ..airport.rules, gives_passes: false } }
+  claim standing == :queued or airport.turns(class, standing) == strict.turns(class, standing)
+}

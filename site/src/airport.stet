@@ -61,7 +61,7 @@ pub fn Airport.cars_at_terminal(self) -> Int { @fleet.cars.count((_, car) => car
 // place with this standing.
 pub fn Airport.turns(self, class: Class, standing: Standing) -> List<Int> {
   short_percent = @evening.scenario.percent_within(@rules.short_fare_miles)
-  pass_percent = if @rules.gives_passes { short_percent } else { 0 }
+  pass_percent = if @rules.gives_passes and standing == :queued { short_percent } else { 0 }
   on_request = @forecast.turns(class, @requests_for(class), pass_percent)
 
   // A car that's called less than the drive ahead of its rider reaches the curb after them.

@@ -127,6 +127,17 @@ test "a driver who's been called isn't quoted for passes that will go behind the
   expect airport.quote(:standard, 29).minutes == 48
 }
 
+test "a driver who's out on a short fare isn't promised a rider who'll be gone by their return" {
+  var airport = small_airport(30, [(28, 5), (200, 10)], Rules { sends_advice: false })
+  run_until(edit airport, 30 * minute)
+
+  // They'll be back at the lot in minute 54, and the last request is forecast for minute 50.
+  away = roster.entries(airport, :standard).first_where(entry => entry.driver == 0)
+    else panic("a pass holds a place")
+  expect away.status == :returning
+  expect away.quote.minutes is none and away.advice.verdict == :leave
+}
+
 test "a class's quotes and calls go by its own waiting riders, and its own share of the forecast" {
   var airport = small_airport(0, [], Rules { gives_passes: false })
   run_until(edit airport, 30 * minute)

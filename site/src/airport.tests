@@ -40,8 +40,16 @@ fn punctual_evening(gaps: (Gap, Gap), trips: [Int]) -> Evening {
   Evening { flights: schedule, riders, visitors }
 }
 
-// What a driver was told at some moment, and the fare that they then got, if they did.
-data Told { entry: Entry, at: Int, fare: Fare? = none }
+// What a driver was told at some moment, and the fare that they then got, if they did. The line
+// `ran_dry` if, in between, the console wanted a car and had nobody to call.
+data Told {
+  entry: Entry,
+  at: Int,
+  fares_before: Int = 0,
+  ran_dry: Bool = false,
+  fare: Fare? = none,
+}
+
 data Fare { wait: Int, rider: Rider }
 
 // Quotes the whole line every four minutes, and follows each driver until they leave it.
@@ -54,14 +62,17 @@ fn follow(evening: Evening, rules: Rules) -> List<Told> {
 
     before = copy airport.fleet
     simulation.step(edit airport)
+    served = airport.fleet.cars.values()
+      .filter(car => car.rider is not none and before.cars[car.driver].rider is none)
+    is_dry = airport.fleet.lines[:standard].called_count() < airport.cars_wanted(:standard)
     for told in open.take() {
-      car = airport.fleet.cars.get(told.entry.driver)
-      if car is none {
-        done.push(told)
-      } else if car?.rider is some(rider) and before.cars[told.entry.driver].rider is none {
+      if served.first_where(car => car.driver == told.entry.driver)?.rider is some(rider) {
         done.push(Told { ..told, fare: Fare { wait: airport.now - told.at, rider } })
+      } else if airport.fleet.cars.has(told.entry.driver) {
+        fares_before = told.fares_before + served.size
+        open.push(Told { ..told, fares_before, ran_dry: told.ran_dry or is_dry })
       } else {
-        open.push(told)
+        done.push(told)
       }
     }
   }
@@ -94,4 +105,35 @@ test "without passes, every wait is the one that was quoted" (gaps: (Gap, Gap), 
   all = follow(evening, Rules { ..rules, gives_passes: false })
   expect all.count(told => told.fare is not none) > 500
   for told in all { expect_as_quoted(told, evening, rules) }
+}
+
+fn expect_counted(told: Told, evening: Evening, rules: Rules) {
+  quote = told.entry.quote
+  counted = quote.ahead.total()
+  if told.fare is none and quote.minutes is none { return }
+
+  // The console may call one car too many. The count may have a minute's calls too many, older
+  // passes that aren't back in time, and calls that there was nobody to answer.
+  expect told.fares_before <= counted + 1
+  expect told.ran_dry or told.fares_before >= counted - 3 - quote.ahead.returning
+  if told.fares_before <= counted and quote.minutes is some(minutes) {
+    fare = told.fare else panic("a rider was promised, and none came")
+    expect fare.wait <= minutes * minute + slack(evening, rules, fare.rider)
+  }
+}
+
+type Miles = Int where 2 <= it <= 14
+
+test "a pass is quoted for everyone who goes first, wherever its driver is" (
+  gaps: (Gap, Gap),
+  trips: List<Miles>,
+  rules: Rules,
+) {
+  evening = punctual_evening(gaps, [2] + trips)
+  short_fare_miles = max(rules.short_fare_miles, 2)
+  all = follow(evening, Rules { ..rules, gives_passes: true, short_fare_miles })
+  expect all.any(told => told.entry.status == :returning and told.fare is not none)
+  for told in all {
+    if told.entry.has_pass { expect_counted(told, evening, rules) }
+  }
 }

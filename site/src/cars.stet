@@ -89,6 +89,8 @@ test "a car on a fare has to finish it, return to the lot and drive to the curb"
     rider: Rider { requests: 0, class: :xl, miles: 2, flight: 0 },
   }
 
+  car.go(:circling, 0, duration: 180)
+  expect car.time_to_curb(30) == 150 + 75 + 480 + 480 + 600
   car.go(:loading(0), 0, duration: 90)
   expect car.time_to_curb(30) == 60 + 480 + 480 + 600
   car.go(:on_trip, 90, duration: 480)

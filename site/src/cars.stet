@@ -1,4 +1,5 @@
 // A car that's at the airport, or out on one of its fares.
+import ./curb
 import ./evening { Rider }
 import ./vehicles { Class }
 
@@ -57,14 +58,24 @@ pub fn Car.trip_miles(self) -> Int { @rider?.miles else panic("a car on a fare h
 
 pub fn Car.is_at_terminal(self) -> Bool { @spot is :circling | :idling(_) | :loading(_) }
 
+// How long until the car's rider gets out, if it has one.
+fn Car.time_to_drop_off(self, now: Int) -> Int {
+  trip = vehicles.trip_time(@rider?.miles else return 0)
+  left = max(@until - now, 0)
+  match @spot {
+    :on_trip => left
+    :loading(_) => left + trip
+    else => left + curb.loading_time + trip
+  }
+}
+
 // How long the car needs to reach the curb for its next rider, if it's called at the first chance.
 pub fn Car.time_to_curb(self, now: Int) -> Int {
-  left = max(@until - now, 0)
   if @rider is some(rider) {
-    trip = vehicles.trip_time(rider.miles)
-    return left + (if @spot == :on_trip { trip } else { 2 * trip }) + vehicles.curb_drive
+    return @time_to_drop_off(now) + vehicles.trip_time(rider.miles) + vehicles.curb_drive
   }
 
+  left = max(@until - now, 0)
   match @spot {
     :to_curb => left
     :to_lot => now - @from

@@ -73,15 +73,37 @@ pub fn Airport.quote(self, class: Class, position: Int) -> Quote {
   spec own = @fleet.lines[class].places[position]
   spec own_turns = @turns(class, own.standing)
   claim result.ahead.total() == position
+  claim if own.standing == :returning { result.meanwhile >= 0 } else { result.meanwhile == 0 }
   claim if result.minutes is some(wait) {
     0 <= wait < own_turns.size
-      and own_turns[wait] > position
+      and own_turns[wait] > result.going_first()
       and wait * minute >= @fleet.cars[own.driver].time_to_curb(@now)
   }
 
   place = @fleet.lines[class].places[position]
   soonest = @fleet.cars[place.driver].time_to_curb(@now).ceil_div(minute)
-  quotes.quote(@fleet.lines[class], position, @turns(class, place.standing), soonest)
+  missed = if place.standing == :returning { @turns_missed(class, position) } else { 0 }
+  turns = @turns(class, place.standing)
+  quotes.quote(@fleet.lines[class], position, turns, soonest, missed: missed)
+}
+
+// The line doesn't stop for a driver who's out on a short fare. When one is back, the cars that
+// were called meanwhile go first, and so does each older pass that was away for those calls too.
+fn Airport.turns_missed(self, class: Class, position: Int) -> Int {
+  back_in = @fleet.lines[class].places[..position + 1]
+    .filter(place => place.standing == :returning)
+    .map(place => @fleet.cars[place.driver].time_to_curb(@now).ceil_div(minute) - drive_minutes)
+  (older, own) = (back_in[..back_in.size - 1], back_in[back_in.size - 1])
+
+  var missed = 0
+  for minutes in back_in {
+    if minutes > own { continue }
+    called =
+      @requests_for(class) + @forecast.requests_within(minutes + @rules.call_ahead_minutes, class)
+    missed = max(missed, called + older.count(other => other >= minutes))
+  }
+
+  missed
 }
 
 pub fn Airport.advise(self, class: Class, quote: Quote) -> Advice {

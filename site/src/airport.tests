@@ -109,7 +109,7 @@ test "without passes, every wait is the one that was quoted" (gaps: (Gap, Gap), 
 
 fn expect_counted(told: Told, evening: Evening, rules: Rules) {
   quote = told.entry.quote
-  counted = quote.ahead.total()
+  counted = quote.going_first()
   if told.fare is none and quote.minutes is none { return }
 
   // The console may call one car too many. The count may have a minute's calls too many, older

@@ -3,7 +3,7 @@ import ../advice { Advice }
 import ../clock
 import ../console
 import ../following
-import ../quotes { Ahead }
+import ../quotes { Quote }
 import ../roster { Entry, Status }
 import ../vehicles { Class }
 import ../wording
@@ -62,17 +62,22 @@ view PlaceInLine(entry: Entry, class: Class) {
     <small class="muted">"Your wait for a rider, from place {entry.place}"</small>
     <strong>{wording.quoted_wait(entry.quote.minutes)}</strong>
   </p>
-  <GoingFirst ahead={entry.quote.ahead}/>
+  <GoingFirst quote={entry.quote}/>
   if console.rules.sends_advice { <AdviceCard advice={entry.advice} class={class}/> }
 }
 
-view GoingFirst(ahead: Ahead) {
+view GoingFirst(quote: Quote) {
+  ahead = quote.ahead
+
   <dl class="ahead">
     <dt>"Already called"</dt><dd>{ahead.forward}</dd>
     <dt>"In the lot with a pass"</dt><dd>{ahead.with_pass}</dd>
     <dt>"Returning with a pass"</dt><dd>{ahead.returning}</dd>
     <dt>"Joined before you"</dt><dd>{ahead.queued}</dd>
-    <dt class="total">"Going before you"</dt><dd class="total">{ahead.total()}</dd>
+    if quote.meanwhile > 0 {
+      <dt>"Likely called while you're away"</dt><dd>{quote.meanwhile}</dd>
+    }
+    <dt class="total">"Going before you"</dt><dd class="total">{quote.going_first()}</dd>
   </dl>
 }
 

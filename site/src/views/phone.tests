@@ -23,6 +23,19 @@ test "the phone counts everyone who goes first, and works out what the wait pays
   expect tab.has_text(css(".advice"), "makes {wording.dollars(2710 * 60 / (wait + 25))} an hour")
 }
 
+test "a driver who's out on a short fare is told how many will be called meanwhile" {
+  airport = friday_at(48)
+  places = airport.fleet.lines[:standard].places
+  position = places.find_last_where(place => place.standing == :returning) else panic("nobody away")
+  quote = airport.quote(:standard, position)
+  expect quote.meanwhile > 0
+
+  tab = open_paused()
+  tab.click(css("[data-driver='{places[position].driver}']"))
+  expect tab.texts(css(".ahead dt"))[4] == "Likely called while you're away"
+  expect tab.texts(css(".ahead dd"))[4..] == ["{quote.meanwhile}", "{position + quote.meanwhile}"]
+}
+
 test "a driver is followed from the table until the manager stops, or changes the evening" {
   airport = friday_at(48)
   name = airport.evening.visitors[airport.fleet.lines[:standard].places[0].driver].name

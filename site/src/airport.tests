@@ -137,3 +137,14 @@ test "a pass is quoted for everyone who goes first, wherever its driver is" (
     if told.entry.has_pass { expect_counted(told, evening, rules) }
   }
 }
+
+test "the time on a fare isn't counted as waiting, since it's paid" {
+  var airport = Airport(Frozen.of(punctual_evening((12, 16), [12])), Rules { short_fare_miles: 12 })
+  simulation.run_until(edit airport, 28 * minute)
+  away = roster.entries(airport, :standard).first_where(entry => entry.driver == 0)
+    else panic("a pass holds a place")
+
+  // The rider gets out in 23 minutes. A typical fare pays $27.10, and takes 25.
+  expect away.quote.minutes == 58
+  expect away.advice.hourly_cents == 2710 * 60 / (58 - 23 + 25) and away.advice.verdict == :stay
+}

@@ -47,6 +47,7 @@ data Told {
   at: Int,
   fares_before: Int = 0,
   ran_dry: Bool = false,
+  seconds_with_rider: Int = 0,
   fare: Fare? = none,
 }
 
@@ -70,7 +71,13 @@ fn follow(evening: Evening, rules: Rules) -> List<Told> {
         done.push(Told { ..told, fare: Fare { wait: airport.now - told.at, rider } })
       } else if airport.fleet.cars.has(told.entry.driver) {
         fares_before = told.fares_before + served.size
-        open.push(Told { ..told, fares_before, ran_dry: told.ran_dry or is_dry })
+        has_rider = before.cars[told.entry.driver].rider is not none
+        open.push(Told {
+          ..told,
+          fares_before,
+          ran_dry: told.ran_dry or is_dry,
+          seconds_with_rider: told.seconds_with_rider + (if has_rider { clock.tick } else { 0 }),
+        })
       } else {
         done.push(told)
       }
@@ -148,3 +155,22 @@ test "the time on a fare isn't counted as waiting, since it's paid" {
   expect away.quote.minutes == 58
   expect away.advice.hourly_cents == 2710 * 60 / (58 - 23 + 25) and away.advice.verdict == :stay
 }
+
+test "the hourly figure spreads a fare over the part of the wait that's unpaid" (
+  gaps: (Gap, Gap),
+  trips: List<Miles>,
+  rules: Rules,
+) {
+  for told in follow(punctual_evening(gaps, [2] + trips), rules) {
+    quoted = told.entry.quote.minutes else continue
+    unpaid = quoted * minute - told.seconds_with_rider
+
+    // The figure goes by whole minutes, and a car may have to circle again before it can load.
+    expect typical_hourly(unpaid + 5 * minute)
+      <= told.entry.advice.hourly_cents
+      <= typical_hourly(unpaid)
+  }
+}
+
+// A typical fare pays $27.10, and takes 25 minutes.
+fn typical_hourly(unpaid: Int) -> Int { 2710 * clock.hour / (unpaid + 25 * minute) }

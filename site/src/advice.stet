@@ -9,7 +9,13 @@ pub table Verdict | label: Str {
 }
 
 // `hourly_cents` is what a typical fare pays, spread over the wait and the trip.
-pub data Advice { verdict: Verdict, fare_cents: Int, trip_minutes: Int, hourly_cents: Int }
+pub data Advice {
+  verdict: Verdict,
+  fare_cents: Int,
+  wait_minutes: Int?,
+  trip_minutes: Int,
+  hourly_cents: Int,
+}
 
 // Waiting has to beat the town by this much to be more than a close call.
 const clear_margin_percent = 15
@@ -23,7 +29,13 @@ pub fn advise(class: Class, wait_minutes: Int?, typical_miles: Int) -> Advice {
   trip_minutes = vehicles.trip_time(typical_miles).ceil_div(minute)
   hourly_cents =
     wait_minutes.map(wait => fare_cents * (hour / minute) / (wait + trip_minutes)) else 0
-  Advice { verdict: judge(hourly_cents, class.town_cents), fare_cents, trip_minutes, hourly_cents }
+  Advice {
+    verdict: judge(hourly_cents, class.town_cents),
+    fare_cents,
+    wait_minutes,
+    trip_minutes,
+    hourly_cents,
+  }
 }
 
 fn judge(hourly_cents: Int, town_cents: Int) -> Verdict {
@@ -32,8 +44,13 @@ fn judge(hourly_cents: Int, town_cents: Int) -> Verdict {
 }
 
 // Ten miles take 20 minutes and pay $22, which is an hour in town.
-expect advise(:standard, 10, 10)
-  == Advice { verdict: :stay, fare_cents: 2200, trip_minutes: 20, hourly_cents: 4400 }
+expect advise(:standard, 10, 10) == Advice {
+  verdict: :stay,
+  fare_cents: 2200,
+  wait_minutes: 10,
+  trip_minutes: 20,
+  hourly_cents: 4400,
+}
 
 expect [32, 33, 40, 41].map(wait => advise(:standard, wait, 10).verdict)
   == [:stay, :close, :close, :leave]

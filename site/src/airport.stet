@@ -1,5 +1,6 @@
 // The whole airport at one moment. traffic.stet and dispatch.stet move it along.
 import ./advice { Advice }
+import ./cars { Car }
 import ./clock { minute }
 import ./evening { Evening, Rider }
 import ./fleet { Fleet }
@@ -106,8 +107,10 @@ fn Airport.turns_missed(self, class: Class, position: Int) -> Int {
   missed
 }
 
-pub fn Airport.advise(self, class: Class, quote: Quote) -> Advice {
-  advice.advise(class, quote.minutes, @evening.scenario.typical_miles())
+// The fare that a driver is on is paid for already, so only the wait after it counts.
+pub fn Airport.advise(self, car: Car, quote: Quote) -> Advice {
+  unpaid_wait = quote.minutes.map(wait => wait - car.time_to_drop_off(@now) / minute)
+  advice.advise(car.class, unpaid_wait, @evening.scenario.typical_miles())
 }
 
 // The driver goes to work in town, and any time since their last fare was unpaid.

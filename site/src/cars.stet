@@ -59,7 +59,7 @@ pub fn Car.trip_miles(self) -> Int { @rider?.miles else panic("a car on a fare h
 pub fn Car.is_at_terminal(self) -> Bool { @spot is :circling | :idling(_) | :loading(_) }
 
 // How long until the car's rider gets out, if it has one.
-fn Car.time_to_drop_off(self, now: Int) -> Int {
+pub fn Car.time_to_drop_off(self, now: Int) -> Int {
   trip = vehicles.trip_time(@rider?.miles else return 0)
   left = max(@until - now, 0)
   match @spot {

@@ -47,15 +47,16 @@ pub fn entries(airport: Airport, class: Class) -> List<Entry> {
   places = airport.fleet.lines[class].places
   List.filled_by(places.size, position => {
     place = places[position]
+    car = airport.fleet.cars[place.driver]
     quote = airport.quote(class, position)
     Entry {
       driver: place.driver,
       name: airport.evening.visitors[place.driver].name,
       place: position + 1,
-      status: status_of(place.standing, airport.fleet.cars[place.driver]),
+      status: status_of(place.standing, car),
       has_pass: place.has_pass,
       quote,
-      advice: airport.advise(class, quote),
+      advice: airport.advise(car, quote),
     }
   })
 }

@@ -1,3 +1,4 @@
+import ./cars { Car }
 import ./curb
 import ./evening { Evening, Rider, Scenario, Visitor }
 import ./flights { Flight }
@@ -185,7 +186,7 @@ test "a call for the front of the line doesn't stop those at the back from takin
 test "advice goes by the evening's own typical fare" {
   airport = Airport(Frozen.of(Evening { scenario: :convention }), Rules {})
   quote = quotes.Quote { ahead: quotes.Ahead {}, minutes: 10 }
-  expect airport.advise(:standard, quote).fare_cents == 2200
+  expect airport.advise(Car { driver: 0, class: :standard }, quote).fare_cents == 2200
 }
 
 test "a driver who's sent back stays in line, unless they get to the lot and take advice to leave" {

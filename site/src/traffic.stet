@@ -139,7 +139,7 @@ fn gives_up(airport: Airport, driver: Int, quote: Quote) -> Bool {
     airport.rules.sends_advice
       and chooser is some(visitor)
       and visitor.heeds_advice
-      and airport.advise(visitor.class, quote).verdict == :leave
+      and airport.advise(car, quote).verdict == :leave
   }
 
   // One who heeds advice stays against it only if they're among the cars that the console wants
@@ -147,7 +147,7 @@ fn gives_up(airport: Airport, driver: Int, quote: Quote) -> Bool {
   spec at_airport_ahead = quote.ahead.forward + quote.ahead.with_pass + quote.ahead.queued
   claim if not result and airport.rules.sends_advice and chooser is some(visitor) {
     not visitor.heeds_advice
-      or airport.advise(visitor.class, quote).verdict != :leave
+      or airport.advise(car, quote).verdict != :leave
       or at_airport_ahead < airport.cars_wanted(visitor.class)
   }
 
@@ -159,5 +159,5 @@ fn gives_up(airport: Airport, driver: Int, quote: Quote) -> Bool {
   if airport.riders_seen == airport.evening.riders.size { return true }
   airport.rules.sends_advice
     and visitor.heeds_advice
-    and airport.advise(visitor.class, quote).verdict == :leave
+    and airport.advise(airport.fleet.cars[driver], quote).verdict == :leave
 }

@@ -85,11 +85,11 @@ view AdviceCard(advice: Advice, class: Class) {
   <p class="advice verdict-{advice.verdict.name}">
     <strong class="toned">{advice.verdict.label}</strong>
     <span>
-      if advice.hourly_cents == 0 {
-        "The forecast has no rider for your place. "
-      } else {
-        "A typical {wording.dollars(advice.fare_cents)} fare, over this wait and a {advice.trip_minutes} min trip, "
+      if advice.wait_minutes is some(wait) {
+        "A typical {wording.dollars(advice.fare_cents)} fare, over {wait} min unpaid and a {advice.trip_minutes} min trip, "
         "makes {wording.dollars(advice.hourly_cents)} an hour. "
+      } else {
+        "The forecast has no rider for your place. "
       }
       "Town pays {wording.dollars(class.town_cents)} an hour."
     </span>

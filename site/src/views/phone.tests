@@ -20,6 +20,7 @@ test "the phone counts everyone who goes first, and works out what the wait pays
   expect tab.texts(css(".ahead dd")) == (counts + [30]).map(count => "{count}")
   expect tab.texts(css(".quote strong")) == ["{wait} min"]
   expect tab.texts(css(".callout text")) == ["{name} · #31 · {wait} min"]
+  expect tab.has_text(css(".advice"), "over {wait} min unpaid and a 25 min trip")
   expect tab.has_text(css(".advice"), "makes {wording.dollars(2710 * 60 / (wait + 25))} an hour")
 }
 

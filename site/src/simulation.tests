@@ -228,6 +228,19 @@ test "a fare that's reached with a pass isn't scored against the quote for the o
   expect airport.ledger.driver_waits.size == 2 and airport.ledger.quote_errors.size == 1
 }
 
+test "a quote is broken once its time has run out, whether the driver then stays or leaves" {
+  var airport = small_airport(1, [(200, 10)], Rules { sends_advice: each(true, false) })
+
+  // The driver is told to expect a rider in minute 28, and none comes.
+  run_until(edit airport, 38 * minute + clock.tick)
+  expect airport.ledger.quotes_kept_percent() is none
+  step(edit airport)
+  expect airport.ledger.quotes_kept_percent() == 0
+  run_until(edit airport, 120 * minute)
+  expect airport.ledger.quotes_kept_percent() == 0
+  expect airport.fleet.cars.has(0) == not airport.rules.sends_advice
+}
+
 test "the first driver in the lot is quoted the drive, even in the thick of a crowd" {
   var airport = small_airport(1, [(90, 10)], on_request)
   run_until(edit airport, 35 * minute)

@@ -330,3 +330,36 @@ test "any evening stays consistent, and the console calls enough cars, whatever 
 
   expect shift.airport.ledger.rider_waits.size == shift.airport.evening.riders.size
 }
+
+test "the share of quotes kept is what the drivers would say, at every moment" (
+  scenario: Scenario,
+  seed: u16,
+  rules: Rules,
+) {
+  set_time_limit(120s)
+  var airport = Airport(Frozen.of(Evening(scenario, seed)), rules)
+  var deadlines = Map<Int, Int>(), kept = 0, broken = 0
+  while airport.now < clock.closing {
+    step(edit airport)
+    for driver, deadline in copy deadlines {
+      if airport.now > deadline {
+        broken += 1
+      } else if airport.fleet.cars.get(driver)?.rider is not none {
+        kept += 1
+      } else if airport.fleet.cars.has(driver) and airport.fleet.has_place(driver) {
+        continue
+      }
+
+      _ = deadlines.swap_remove(driver)
+    }
+
+    for driver, car in airport.fleet.cars {
+      if car.reached_lot == airport.now and car.promised is some(time) {
+        deadlines[driver] = time + 10 * minute
+      }
+    }
+
+    expect airport.ledger.quotes_kept_percent()
+      == if kept + broken == 0 { none } else { some(100 * kept / (kept + broken)) }
+  }
+}

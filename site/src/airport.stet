@@ -3,7 +3,7 @@ import ./advice { Advice }
 import ./cars { Car }
 import ./clock { minute }
 import ./evening { Evening, Rider }
-import ./fleet { Fleet }
+import ./fleet { Fleet, cars_with, next_to_serve }
 import ./forecast { Forecast }
 import ./ledger { Ledger }
 import ./line { Standing }
@@ -111,6 +111,20 @@ fn Airport.turns_missed(self, class: Class, position: Int) -> Int {
 pub fn Airport.advise(self, car: Car, quote: Quote) -> Advice {
   unpaid_wait = quote.minutes.map(wait => wait - car.time_to_drop_off(@now) / minute)
   advice.advise(car.class, unpaid_wait, @evening.scenario.typical_miles())
+}
+
+// Scores the quote that a driver was given on joining the line, unless that's been done.
+pub fn Airport.settle_quote(edit self, driver: Int) {
+  claim @requests == old @requests
+  claim every class: Class {
+    next_to_serve(@fleet, class) == next_to_serve(old @fleet, class)
+  }
+
+  claim every rider: Rider { cars_with(@fleet, rider) == cars_with(old @fleet, rider) }
+
+  promised = @fleet.cars[driver].promised else return
+  @ledger.quote_errors.push(@now - promised)
+  @fleet.set_promise(driver, none)
 }
 
 // The driver goes to work in town, and any time since their last fare was unpaid.

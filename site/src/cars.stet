@@ -25,7 +25,7 @@ pub data Car {
   reached_terminal: Int = 0,
   // The time since this moment is charged against the driver's next fare.
   unpaid_since: Int = 0,
-  // When the driver was told to expect a rider, on joining the line.
+  // When the driver was told to expect a rider, on joining the line, until that quote is settled.
   promised: Int? = none,
   // Whether the driver's first fare went somewhere nearby, once they've had one.
   drew_nearby: Bool? = none,

@@ -69,10 +69,8 @@ fn assign(edit airport: Airport, rider: Rider) -> Bool {
   }
 
   driver = airport.fleet.give_rider(rider, airport.rules) else return false
-  car = airport.fleet.cars[driver]
-  airport.ledger.driver_waits.push(airport.now - car.reached_lot)
-  if car.promised is some(promised) { airport.ledger.quote_errors.push(airport.now - promised) }
-  airport.fleet.set_promise(driver, none)
+  airport.ledger.driver_waits.push(airport.now - airport.fleet.cars[driver].reached_lot)
+  airport.settle_quote(driver)
   true
 }
 

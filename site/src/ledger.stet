@@ -18,7 +18,7 @@ pub data Ledger {
   samples: List<Sample> = [],
   rider_waits: List<Int> = [],
   driver_waits: List<Int> = [],
-  // How much later than their quote each driver got a rider.
+  // How much later than its quoted time each quote was settled, by a rider or by running out.
   quote_errors: List<Int> = [],
   everyone: Earnings = Earnings {},
   // The drivers whose first fare went somewhere nearby, over all of their fares.

@@ -28,6 +28,7 @@ pub fn step(edit airport: Airport) {
     airport.forecast = Forecast(airport.evening.flights, airport.now)
   }
 
+  expire_quotes(edit airport)
   traffic.move(edit airport)
   dispatch.run(edit airport)
   traffic.board(edit airport)
@@ -36,4 +37,16 @@ pub fn step(edit airport: Airport) {
     sample = Sample { cars: airport.cars_at_terminal(), riders: airport.waiting_riders().size }
     airport.ledger.samples.push(sample)
   }
+}
+
+// A quote is broken as soon as its time runs out, so that it counts even if no rider ever comes.
+fn expire_quotes(edit airport: Airport) {
+  var overdue = List<Int>()
+  for driver, car in airport.fleet.cars {
+    if car.promised is some(time) and airport.now > time + ledger.quote_grace {
+      overdue.push(driver)
+    }
+  }
+
+  for driver in overdue { airport.settle_quote(driver) }
 }

@@ -40,7 +40,8 @@ view Glossary() {
     <li><b>"Driver wait"</b>" is the mean time from reaching the lot to getting a rider."</li>
     <li>
       <b>"A quote is kept"</b>
-      " if the rider comes at most 10 minutes after the time given on joining."
+      " if the rider comes at most 10 minutes after the time given on joining. It isn't "
+      "counted if the driver leaves before then."
     </li>
     <li><b>"Hourly pay"</b>" counts waiting too, even by drivers who leave with no fare."</li>
     <li>

@@ -97,6 +97,16 @@ test "a rider who finds the lot empty gets a driver from town" {
   expect airport.ledger.rider_waits == [600, 1200]
 }
 
+test "a driver who's asked back from town still has the first fare that they had" {
+  var lucky = small_airport(1, [(30, 10), (120, 2)], on_request)
+  run_until(edit lucky, clock.closing)
+  expect lucky.ledger.unlucky == Earnings {}
+
+  var unlucky = small_airport(1, [(30, 2), (70, 10), (160, 10)], on_request)
+  run_until(edit unlucky, clock.closing)
+  expect unlucky.ledger.unlucky.cents == 840 + 2200 + 2200
+}
+
 test "a car that isn't needed is sent back when its time at the terminal is up" {
   var airport = small_airport(1, [(90, 10)], Rules { ..on_request, send_back_minutes: 5 })
   run_until(edit airport, minute)

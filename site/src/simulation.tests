@@ -373,3 +373,28 @@ test "the share of quotes kept is what the drivers would say, at every moment" (
       == if kept + broken == 0 { none } else { some(100 * kept / (kept + broken)) }
   }
 }
+
+test "the figures about drivers go by each one's whole evening" (
+  scenario: Scenario,
+  seed: u16,
+  rules: Rules,
+) {
+  set_time_limit(120s)
+  var airport = Airport(Frozen.of(Evening(scenario, seed)), rules), fares = Map<Int, List<Rider>>()
+  while airport.now < clock.closing {
+    step(edit airport)
+    for driver, car in airport.fleet.cars {
+      if car.spot is :loading(_) and car.from == airport.now and car.rider is some(rider) {
+        fares.get_or_insert(driver, []).push(rider)
+      }
+    }
+  }
+
+  unlucky_fares = fares.values().filter(riders => riders[0].miles <= 5).flatten()
+  expect airport.ledger.unlucky.cents == unlucky_fares.sum(
+    rider => rider.class.fare_cents(rider.miles) + rules.top_up_cents(rider.miles)
+  )
+  still_hoping = airport.fleet.cars.count((driver, _) => not fares.has(driver))
+  expect airport.ledger.left_without_fare
+    == airport.evening.visitors.size - fares.size - still_hoping
+}

@@ -59,7 +59,7 @@ test "the end of the evening is summed up, and leads to the comparison" {
     airport.evening.riders.size,
     books.peak_cars(),
     books.sent_back,
-    books.left_without_fare,
+    airport.left_without_fare(),
   ]
   expect tab.texts(css(".closing b")) == counts.map(count => "{count}")
   tab.click("See how other rules would have done")

@@ -27,8 +27,6 @@ pub data Car {
   unpaid_since: Int = 0,
   // When the driver was told to expect a rider, on joining the line, until that quote is settled.
   promised: Int? = none,
-  // Whether the driver's first fare went somewhere nearby, once they've had one.
-  drew_nearby: Bool? = none,
 }
 
 pub fn Car.go(edit self, spot: Spot, now: Int, duration: Int = 0) {

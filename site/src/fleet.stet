@@ -262,7 +262,4 @@ pub fn Fleet.set_promise(edit self, driver: Int, time: Int?) {
   @cars[driver].promised = time
 }
 
-pub fn Fleet.set_paid(edit self, driver: Int, until: Int, drew_nearby: Bool) {
-  @cars[driver].unpaid_since = until
-  @cars[driver].drew_nearby = drew_nearby
-}
+pub fn Fleet.set_paid(edit self, driver: Int, until: Int) { @cars[driver].unpaid_since = until }

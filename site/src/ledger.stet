@@ -21,10 +21,11 @@ pub data Ledger {
   // How much later than its quoted time each quote was settled, by a rider or by running out.
   quote_errors: List<Int> = [],
   everyone: Earnings = Earnings {},
-  // The drivers whose first fare went somewhere nearby, over all of their fares.
+  // For each driver who's had a fare, whether their first went somewhere nearby.
+  drew_nearby: Map<Int, Bool> = Map(),
+  // The drivers for whom it did, over all of their fares.
   unlucky: Earnings = Earnings {},
   sent_back: Int = 0,
-  left_without_fare: Int = 0,
   top_up_cents: Int = 0,
 }
 

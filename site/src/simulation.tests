@@ -47,7 +47,7 @@ test "one fare, worked out by hand" {
   expect airport.ledger.rider_waits == [600] and airport.ledger.driver_waits == [2385]
   expect airport.ledger.everyone == Earnings { cents: 2200, seconds: 2385 + 75 + 1200 }
   expect airport.ledger.quote_errors == [2385 - 38 * minute]
-  expect airport.ledger.left_without_fare == 0 and airport.fleet.cars.size == 0
+  expect airport.left_without_fare() == 0 and airport.fleet.cars.size == 0
 }
 
 test "calling ahead has a car at the curb before its rider" {
@@ -67,7 +67,7 @@ test "an unlucky driver's earnings have the top-up, the drive back and the next 
   var airport = small_airport(2, [(30, 2), (70, 10)], Rules { ..on_request, top_up_dollars: 3 })
   run_until(edit airport, clock.closing)
   expect airport.ledger.unlucky == Earnings { cents: 840 + 300 + 2200, seconds: 4785 + 75 + 1200 }
-  expect airport.ledger.top_up_cents == 300 and airport.ledger.left_without_fare == 1
+  expect airport.ledger.top_up_cents == 300 and airport.left_without_fare() == 1
 }
 
 test "drivers called for a crowd that doesn't come go back, and are first for the next rider" {
@@ -84,7 +84,7 @@ test "advice sends away the drivers for whom no rider is forecast" {
   step(edit airport)
 
   // A typical fare pays for a wait of 48 minutes, by when 72% of 27 requests are expected.
-  expect airport.fleet.lines[:standard].places.size == 19 and airport.ledger.left_without_fare == 11
+  expect airport.fleet.lines[:standard].places.size == 19 and airport.left_without_fare() == 11
 }
 
 test "a rider who finds the lot empty gets a driver from town" {
@@ -395,6 +395,5 @@ test "the figures about drivers go by each one's whole evening" (
     rider => rider.class.fare_cents(rider.miles) + rules.top_up_cents(rider.miles)
   )
   still_hoping = airport.fleet.cars.count((driver, _) => not fares.has(driver))
-  expect airport.ledger.left_without_fare
-    == airport.evening.visitors.size - fares.size - still_hoping
+  expect airport.left_without_fare() == airport.evening.visitors.size - fares.size - still_hoping
 }

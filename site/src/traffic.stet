@@ -41,14 +41,14 @@ fn pay(edit airport: Airport, driver: Int, miles: Int) {
   top_up = airport.rules.top_up_cents(miles)
   drop_off = airport.now + curb.loading_time + vehicles.trip_time(miles)
   car = airport.fleet.cars[driver]
-  is_unlucky = car.drew_nearby else (miles <= evening.nearby_miles)
+  is_unlucky = copy airport.ledger.drew_nearby.get_or_insert(driver, miles <= evening.nearby_miles)
   airport.ledger.record_work(
     car.class.fare_cents(miles) + top_up,
     drop_off - car.unpaid_since,
     is_unlucky,
   )
   airport.ledger.top_up_cents += top_up
-  airport.fleet.set_paid(driver, drop_off, is_unlucky)
+  airport.fleet.set_paid(driver, drop_off)
 }
 
 fn take_requests(edit airport: Airport) {

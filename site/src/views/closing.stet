@@ -10,7 +10,7 @@ pub view Closing() {
       <li><b>{@books.rider_waits.size}</b>" riders picked up"</li>
       <li><b>{@books.peak_cars()}</b>" cars at the terminal at worst"</li>
       <li><b>{@books.sent_back}</b>" sent back with their place kept"</li>
-      <li><b>{@books.left_without_fare}</b>" left without a fare"</li>
+      <li><b>{console.airport.left_without_fare()}</b>" left without a fare"</li>
     </ul>
     <button class="primary" on.click={console.show(:compare)}>
       "See how other rules would have done"

@@ -19,6 +19,7 @@ pub spec fn has_no_clash(cars: Map<Int, Car>) -> Bool {
 // has idled longest, which is waved on.
 pub fn pull_in(edit cars: Map<Int, Car>, driver: Int, now: Int) {
   claim if has_no_clash(old cars) { has_no_clash(cars) }
+  claim cars[driver].spot is :idling(_) | :circling
 
   if cars[driver].rider is not none and free_space(cars) is none { wave_on(edit cars, now) }
   match free_space(cars) {

@@ -30,13 +30,15 @@ pub fn entries(airport: Airport, class: Class) -> List<Entry> {
   spec line = airport.fleet.lines[class].places
   claim result.map(entry => entry.driver) == line.map(place => place.driver)
 
-  // Each driver is shown the quote for their own place, in their own class's line and forecast.
+  // Each driver is shown the quote and advice for their own place, in their own class's line and
+  // forecast.
   claim every position, entry in result {
     entry.place == position + 1
       and entry.has_pass == line[position].has_pass
       and entry.quote.ahead.total()
         == line.count(other => is_entitled_before(other, line[position]))
       and entry.quote == airport.quote(class, position)
+      and entry.advice == airport.advise(airport.fleet.cars[entry.driver], entry.quote)
   }
 
   claim every entry in result {

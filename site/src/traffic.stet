@@ -101,12 +101,11 @@ fn join_line(edit airport: Airport, driver: Int) {
 
   airport.fleet.enter_lot(driver, airport.now)
 
-  // These two steps show that gives_up gets the quote for the driver's own place.
+  // This step shows that gives_up gets the quote for the driver's own place.
   prove airport.fleet.lines[class].places[position].driver == driver
   quote = airport.quote(class, position)
-  prove quote.ahead.total() == position
+  if gives_up(airport, driver, quote) { return airport.depart(driver) }
   airport.fleet.set_promise(driver, quote.minutes.map(wait => airport.now + wait * minute))
-  if gives_up(airport, driver, quote) { airport.depart(driver) }
 }
 
 // This goes from the front, since each driver who leaves shortens the wait for those behind.
@@ -130,7 +129,7 @@ fn gives_up(airport: Airport, driver: Int, quote: Quote) -> Bool {
   spec car = airport.fleet.cars[driver]
   proved require airport.fleet.cars.has(driver) and car.spot == :lot
   proved require any position, place in airport.fleet.lines[car.class].places {
-    place.driver == driver and quote.ahead.total() == position
+    place.driver == driver and quote == airport.quote(car.class, position)
   }
 
   // While riders are still to come, a driver leaves only by taking advice to.

@@ -70,6 +70,14 @@ test "an unlucky driver's earnings have the top-up, the drive back and the next 
   expect airport.ledger.top_up_cents == 300 and airport.left_without_fare() == 1
 }
 
+test "an unlucky driver's earnings have the time that they then wait in vain" {
+  var airport = small_airport(1, [(30, 2)], on_request)
+  run_until(edit airport, clock.closing)
+
+  // They come 15 seconds in, are back at the lot in minute 57, and give up in minute 60.
+  expect airport.ledger.unlucky == Earnings { cents: 840, seconds: 60 * minute - 15 }
+}
+
 test "drivers called for a crowd that doesn't come go back, and are first for the next rider" {
   var airport = small_airport(3, [(90, 10)], Rules { sends_advice: false })
   run_until(edit airport, 80 * minute)
@@ -149,6 +157,15 @@ test "a driver who's out on a short fare isn't promised a rider who'll be gone b
   expect away.quote.minutes is none and away.advice.verdict == :leave
 }
 
+test "those who'll be called while a driver is away are counted from their own class's forecast" {
+  var airport = small_airport(9, [(28, 5), (200, 10)], Rules { sends_advice: false }, class: :xl)
+  run_until(edit airport, 35 * minute)
+  position = airport.fleet.lines[:xl].position_of(0) else panic("a pass holds a place")
+
+  // They'll miss all 22 of the requests that are still to come, of which 17% are for an XL.
+  expect airport.quote(:xl, position).going_first() == 4
+}
+
 test "a class's quotes and calls go by its own waiting riders, and its own share of the forecast" {
   var airport = small_airport(0, [], Rules { gives_passes: false })
   run_until(edit airport, 30 * minute)
@@ -191,6 +208,12 @@ test "a call for the front of the line doesn't stop those at the back from takin
   // One rider is waiting and 21.6 are forecast, less 0.24 for the pass that the first may earn.
   drivers = airport.fleet.lines[:standard].places.map(place => place.driver)
   expect drivers == List.filled_by(22, driver => driver)
+}
+
+test "a driver stays for the last rider if those ahead are out on short fares" {
+  var airport = small_airport(2, [(30, 2), (45, 10)], on_request)
+  run_until(edit airport, clock.closing)
+  expect airport.ledger.rider_waits == [600, 600]
 }
 
 test "advice goes by the evening's own typical fare" {
@@ -267,6 +290,14 @@ test "a driver who won't be called until their rider asks is quoted the drive on
   expect roster.entries(airport, :standard)[0].quote.minutes == 37
   run_until(edit airport, 38 * minute)
   expect airport.ledger.rider_waits == [600]
+}
+
+test "a driver who's been sent back is quoted for being called late again" {
+  var airport = small_airport(1, [(28, 10)], on_request)
+  run_until(edit airport, minute)
+  expect dispatch.call(edit airport, :standard) == 0
+  run_until(edit airport, 25 * minute)
+  expect airport.ledger.sent_back == 1 and airport.quote(:standard, 0).minutes == 38 - 25
 }
 
 // The cars and the lines tell the same story, the lot isn't overfull, and no rider is lost.

@@ -73,12 +73,18 @@ pub fn Airport.turns(self, class: Class, standing: Standing) -> List<Int> {
 pub fn Airport.quote(self, class: Class, position: Int) -> Quote {
   spec own = @fleet.lines[class].places[position]
   spec own_turns = @turns(class, own.standing)
+  spec own_drive = @fleet.cars[own.driver].time_to_curb(@now)
   claim result.ahead.total() == position
   claim if own.standing == :returning { result.meanwhile >= 0 } else { result.meanwhile == 0 }
   claim if result.minutes is some(wait) {
     0 <= wait < own_turns.size
       and own_turns[wait] > result.going_first()
-      and wait * minute >= @fleet.cars[own.driver].time_to_curb(@now)
+      and wait * minute >= own_drive
+  }
+
+  // No shorter wait would do.
+  claim every wait in 0..(result.minutes else own_turns.size) {
+    own_turns[wait] <= result.going_first() or wait * minute < own_drive
   }
 
   place = @fleet.lines[class].places[position]

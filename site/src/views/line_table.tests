@@ -48,3 +48,15 @@ test "an empty line says so" {
   tab.type("Time", "0")
   expect tab.is_visible("Nobody is in this line.") and tab.is_disabled("Call next driver")
 }
+
+test "every driver's pass can be read beside their name" {
+  tab = open_paused()
+  tab.resize(each(390, 1440), 900)
+  tab.click("Premium")
+  expect tab.count(css(".lines .pass")) > 0
+  for row in 1..=friday_at(48).fleet.lines[:premium].places.size {
+    expect not tab.overflows_horizontally(
+      css(".lines tr[aria-rowindex='{row + 1}'] td:nth-child(2)")
+    )
+  }
+}

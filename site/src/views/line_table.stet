@@ -78,7 +78,7 @@ pub view Lines() {
 view LineTable(entries: List<Entry>) {
   live columns = [
     column("place", "Place", sortable: false, width: 60),
-    column("name", "Driver", sortable: false, width: 160),
+    column("name", "Driver", sortable: false, width: 200),
     column("status", "Status", sortable: false, width: 165),
     column("wait", "Quote", sortable: false, width: 115),
     column("verdict", "Outlook", sortable: false, width: 120),

@@ -5,6 +5,7 @@ import ./console { Screen }
 import ./dispatch
 import ./fleet { Fleet }
 import ./map/airport_map { AirportMap }
+import ./rules { Rules }
 import ./simulation
 import ./views/arrivals { Arrivals }
 import ./views/closing { Closing }
@@ -20,6 +21,10 @@ import ./views/timeline { Timeline }
 // No control goes around the functions whose claims say who gets a rider, and who leaves a line.
 claim never uses Fleet.give_rider except [dispatch.run]
 claim never uses Fleet.remove except [simulation.step]
+
+// The rules are asked what a fare earns only as it's assigned, so no later change can reach it.
+claim never uses Rules.earns_pass except [Fleet.give_rider]
+claim never uses Rules.top_up_cents except [Fleet.give_rider]
 
 view Page() {
   <div class="console dark">

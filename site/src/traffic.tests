@@ -1,6 +1,8 @@
 import ./cars { Car }
-import ./helpers { friday_at }
+import ./evening { Evening, Scenario }
+import ./helpers { Meddling, friday_at, meddle, restless }
 import ./rules { Rules }
+import ./shift { Shift }
 import ./simulation
 
 const cash = Rules { gives_passes: false, top_up_dollars: 8 }
@@ -42,4 +44,47 @@ test "a fare that was assigned for cash gets it, though the rules change before 
   driver = circling_with(airport, 3)?.driver else panic("a car is circling")
   airport.rules = each(Rules {}, Rules { ..cash, short_fare_miles: 2 })
   expect top_up_on_boarding(edit airport, driver) == 800 and not airport.fleet.has_place(driver)
+}
+
+// What a driver is due for a fare, by the rules that they took it under.
+data Due { has_pass: Bool, top_up_cents: Int }
+
+fn due_for(car: Car, before: Airport) -> Due {
+  rules = before.rules
+  is_short = car.trip_miles() <= rules.short_fare_miles
+  used_pass =
+    before.fleet.lines[car.class].places.any(place => place.driver == car.driver and place.has_pass)
+  Due {
+    has_pass: is_short and rules.gives_passes and (rules.repeats_passes or not used_pass),
+    top_up_cents: if is_short { 100 * rules.top_up_dollars } else { 0 },
+  }
+}
+
+test "each fare gets the pass and the cash that were due as it was assigned, whatever changes" (
+  scenario: Scenario,
+  seed: u16,
+  meddling: List<Meddling>,
+) {
+  set_time_limit(120s)
+  var shift = Shift(Frozen.of(Evening(scenario, seed)), Rules {})
+  var dues = Map<Int, Due>(), fares = 0, top_ups = 0
+  changes = meddling + restless
+  while shift.airport.now < clock.closing {
+    meddle(edit shift, changes)
+    before = copy shift.airport
+    shift.go_to(before.now + clock.tick)
+    for driver, car in shift.airport.fleet.cars {
+      rider = car.rider else continue
+      if before.fleet.cars[driver].rider is none { dues[driver] = due_for(car, before) }
+      expect shift.airport.fleet.has_place(driver) == dues[driver].has_pass
+      if car.spot is :loading(_) and car.from == shift.airport.now {
+        fares += rider.class.fare_cents(rider.miles)
+        top_ups += dues[driver].top_up_cents
+      }
+    }
+
+    // The money is booked as each rider gets in, and no sooner.
+    expect shift.airport.ledger.top_up_cents == top_ups
+    expect shift.airport.ledger.everyone.cents == fares + top_ups
+  }
 }

@@ -21,6 +21,8 @@ pub data Car {
   from: Int = 0,
   until: Int = 0,
   rider: Rider? = none,
+  // What the company adds to that rider's fare. It's settled as the rider is assigned.
+  top_up_cents: Int = 0,
   reached_lot: Int = 0,
   reached_terminal: Int = 0,
   // The time since this moment is charged against the driver's next fare.

@@ -8,7 +8,7 @@ import ./vehicles { Class }
 const drive_from_town = 10 * minute
 
 pub fn run(edit airport: Airport) {
-  // The console never puts a driver out of the line, and passes are earned by the rules in force.
+  // The console never puts a driver out of the line, and fares are settled by the rules in force.
   claim never uses Fleet.remove
   claim before Fleet.give_rider(_, _, rules) { rules == old airport.rules }
 

@@ -47,10 +47,15 @@ pub type Fleet {
       if is_forward(car) { (old @cars).get(driver) is some(was) and is_forward(was) }
     }
   }
-  // There's just one way to get a rider, or to earn a pass.
+  // There's just one way to get a rider, or to earn a top-up or a pass.
   claim every method except [give_rider] {
     every driver, car in @cars {
       car.rider is none or car.rider == (old @cars).get(driver)?.rider
+    }
+  }
+  claim every method except [give_rider] {
+    every driver, car in @cars {
+      car.rider is none or car.top_up_cents == (old @cars).get(driver)?.top_up_cents
     }
   }
   claim every method except [give_rider] {
@@ -212,11 +217,18 @@ pub fn Fleet.give_rider(edit self, rider: Rider, rules: Rules) -> Int? {
       == rules.earns_pass(rider.miles, (old @lines)[rider.class].places[0].has_pass)
   }
 
+  // The same rules settle the top-up.
+  claim if result is some(driver) {
+    @cars[driver].top_up_cents
+      == if rider.miles <= rules.short_fare_miles { rules.top_up_dollars * 100 } else { 0 }
+  }
+
   front = copy (try @lines[rider.class].places.first())
   if front.standing != :called or not @cars[front.driver].is_at_terminal() { return none }
 
   @lines[rider.class].give_fare(rider.miles, rules)
   @cars[front.driver].rider = rider
+  @cars[front.driver].top_up_cents = rules.top_up_cents(rider.miles)
   front.driver
 }
 

@@ -38,16 +38,21 @@ pub fn board(edit airport: Airport) {
 
 // A fare is booked as it starts, against all of the driver's time up to the drop-off.
 fn pay(edit airport: Airport, driver: Int, miles: Int) {
-  top_up = airport.rules.top_up_cents(miles)
+  // The top-up is the one that was settled, whatever the rules are by now.
+  spec settled = (old airport.fleet).cars[driver]
+  claim airport.ledger.top_up_cents == old airport.ledger.top_up_cents + settled.top_up_cents
+  claim airport.ledger.everyone.cents
+    == old airport.ledger.everyone.cents + settled.class.fare_cents(miles) + settled.top_up_cents
+
   drop_off = airport.now + curb.loading_time + vehicles.trip_time(miles)
   car = airport.fleet.cars[driver]
   is_unlucky = copy airport.ledger.drew_nearby.get_or_insert(driver, miles <= evening.nearby_miles)
   airport.ledger.record_work(
-    car.class.fare_cents(miles) + top_up,
+    car.class.fare_cents(miles) + car.top_up_cents,
     drop_off - car.unpaid_since,
     is_unlucky,
   )
-  airport.ledger.top_up_cents += top_up
+  airport.ledger.top_up_cents += car.top_up_cents
   airport.fleet.set_paid(driver, drop_off)
 }
 

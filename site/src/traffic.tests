@@ -34,6 +34,7 @@ test "a switch to cash doesn't add a top-up to a fare that has earned a pass" {
   expect top_up_on_boarding(edit for_nadia, nadia) == 0 and for_nadia.fleet.has_place(nadia)
 
   // His fare is assigned after the switch.
+  expect airport.fleet.cars[tenzin].rider is none
   expect top_up_on_boarding(edit airport, tenzin) == 800 and not airport.fleet.has_place(tenzin)
   expect airport.fleet.cars[tenzin].trip_miles() == 2
 }

@@ -1,4 +1,4 @@
-import test_tabs { css, wait }
+import test_tabs { BrowserTab, css, wait }
 import ../helpers { friday_at, open_paused }
 
 with test_tabs
@@ -42,4 +42,28 @@ test "the evening stops at closing, and is replayed from an empty lot" {
   expect tab.texts(css(".figure")) == ["–", "0 min", "–", "–"]
   wait(2100ms)
   expect tab.texts(css("time")) == ["4:01"]
+}
+
+// The height of the forecast line over each five minutes, as it's drawn.
+fn drawn_line(tab: BrowserTab) -> List<Text> {
+  path = tab.attribute(css("path.forecast"), "d") else panic("the line has a path")
+  path.split_text(" L").list().map(point => Text(point.cut('-').1 else panic("it has a height")))
+}
+
+test "a crowd that was forecast and didn't come stays on the chart" {
+  six_o_clock = 120 / 5
+  tab = open_paused()
+  tab.type("Evening", "Thunderstorms")
+
+  // At 5:50 the forecast was 14.05 requests. By 6:04 it's known that the bags are late.
+  tab.type("Time", "110")
+  expect drawn_line(tab)[six_o_clock] == "14.1"
+  tab.type("Time", "124")
+  expect drawn_line(tab)[six_o_clock] == "3.3"
+
+  for minutes in [125, 420, 150] {
+    tab.type("Time", "{minutes}")
+    expect drawn_line(tab)[six_o_clock] == "14.1"
+    expect tab.attribute(css("rect.request[x='120.5']"), "height") == "2"
+  }
 }

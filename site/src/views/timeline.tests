@@ -1,5 +1,10 @@
 import test_tabs { BrowserTab, css, wait }
+import ../airport { Airport }
+import ../evening { Evening, Scenario }
+import ../forecast { Forecast }
 import ../helpers { friday_at, open_paused }
+import ../rules { CallAheadMinutes, Rules }
+import ../simulation
 
 with test_tabs
 
@@ -65,5 +70,57 @@ test "a crowd that was forecast and didn't come stays on the chart" {
     tab.type("Time", "{minutes}")
     expect drawn_line(tab)[six_o_clock] == "14.1"
     expect tab.attribute(css("rect.request[x='120.5']"), "height") == "2"
+  }
+}
+
+// The forecast that the console was really working from, in each minute of an evening.
+fn forecasts_that_stood(evening: Evening) -> List<Forecast> {
+  var airport = Airport(Frozen.of(evening), Rules {}), stood = List<Forecast>()
+  for minutes in 0..=420 {
+    simulation.run_until(edit airport, minutes * minute)
+    stood.push(airport.forecast)
+  }
+
+  stood
+}
+
+fn expect_honest(tab: BrowserTab, stood: [Forecast]) {
+  now = tab.value("Time").to_int() else panic("the slider has a number")
+  expect drawn_line(tab) == List.filled_by(84, bar => {
+    (begins, ends) = (bar * 5, bar * 5 + 5)
+    made_in = if ends <= now { max(begins - 10, 0) } else { now }
+    (F64(stood[made_in].by_minute[begins..ends].sum()) / 1000.0).to_fixed(1)
+  })
+}
+
+type Minutes = Int where 0 <= it <= 420
+type Move = drag_to(Minutes) | play | call_ahead(CallAheadMinutes) | new_flights
+type Moves = List<Move> where it.size <= 6
+
+test "the line has what stood ten minutes before each past bar, however the clock got here" (
+  scenario: Scenario,
+  moves: Moves,
+) {
+  set_time_limit(120s)
+  tab = open_paused()
+  tab.click("600×")
+  tab.type("Evening", scenario.label)
+  var seed = 1
+  for move in moves + [:drag_to(420)] {
+    match move {
+      :drag_to(minutes) => tab.type("Time", "{minutes}")
+      :call_ahead(minutes) => tab.type("Call ahead by", "{minutes}")
+      :play => {
+        tab.click(css(".playback .primary"))
+        wait(650ms)
+        if tab.is_visible("Pause") { tab.click("Pause") }
+      }
+      :new_flights => {
+        tab.click("New flights")
+        seed += 1
+      }
+    }
+
+    expect_honest(tab, forecasts_that_stood(Evening(scenario, seed)))
   }
 }

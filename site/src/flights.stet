@@ -55,3 +55,11 @@ pub fn Flight.stage_at(self, now: Int) -> Stage {
   if now >= @lands { return :landed }
   if @as_known_at(now).lands > @due { :delayed } else { :on_time }
 }
+
+// A delay that's yet to be announced, or bags that are yet to come, could turn out any other way,
+// and the console would know no different.
+pub proof fn future_is_unknown(flight: Flight, now: Int, lands: Int, bags_start: Int) {
+  require lands == flight.lands or now < flight.due - delay_notice
+  require bags_start == flight.bags_start or now < min(bags_start, flight.bags_start)
+  claim Flight { ..flight, lands, bags_start }.as_known_at(now) == flight.as_known_at(now)
+}

@@ -2,19 +2,20 @@
 import ../clock { closing, hour, minute }
 import ../console
 import ../forecast
+import ../forecast_line { bar_minutes }
 import ./charts
 
-const bar_minutes = 5
 const evening_minutes = closing / minute
 
-live expected = console.airport.forecast.by_minute.chunks(bar_minutes)
-  .list()
-  .map(part => F64(part.sum()) / F64(forecast.one_request))
+live foreseen = forecast_line.foreseen(console.tonight.flights)
+
+live expected = forecast_line.points(@foreseen, console.airport.forecast)
+  .map(total => F64(total) / F64(forecast.one_request))
 
 live requested = count_requests()
 
 fn count_requests() -> List<Int> {
-  var counts = List.filled(evening_minutes / bar_minutes, 0)
+  var counts = List.filled(forecast_line.bars, 0)
   for rider in console.tonight.riders[..console.airport.riders_seen] {
     counts[rider.requests / (bar_minutes * minute)] += 1
   }
@@ -65,6 +66,7 @@ pub view Timeline() {
       />
     </div>
     <HourAxis/>
+    <small class="muted">"The past shows what was forecast ten minutes before."</small>
   </div>
 }
 

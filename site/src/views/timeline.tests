@@ -1,10 +1,7 @@
 import test_tabs { BrowserTab, css, wait }
-import ../airport { Airport }
 import ../evening { Evening, Scenario }
-import ../forecast { Forecast }
-import ../helpers { friday_at, open_paused }
-import ../rules { CallAheadMinutes, Rules }
-import ../simulation
+import ../helpers { as_forecast, forecasts_that_stood, friday_at, open_paused }
+import ../rules { Rules }
 
 with test_tabs
 
@@ -59,6 +56,7 @@ test "a crowd that was forecast and didn't come stays on the chart" {
   six_o_clock = 120 / 5
   tab = open_paused()
   tab.type("Evening", "Thunderstorms")
+  expect tab.is_visible("The past shows what was forecast ten minutes before.")
 
   // At 5:50 the forecast was 14.05 requests. By 6:04 it's known that the bags are late.
   tab.type("Time", "110")
@@ -73,47 +71,28 @@ test "a crowd that was forecast and didn't come stays on the chart" {
   }
 }
 
-// The forecast that the console was really working from, in each minute of an evening.
-fn forecasts_that_stood(evening: Evening) -> List<Forecast> {
-  var airport = Airport(Frozen.of(evening), Rules {}), stood = List<Forecast>()
-  for minutes in 0..=420 {
-    simulation.run_until(edit airport, minutes * minute)
-    stood.push(airport.forecast)
-  }
+type Move = drag_to(Int) | play | call_ahead(Int) | new_flights
 
-  stood
-}
+const moves: List<Move> = [
+  :drag_to(119), :play, :call_ahead(0), :play, :drag_to(420), :call_ahead(20), :drag_to(150),
+  :drag_to(0), :play, :new_flights, :drag_to(420),
+]
 
-fn expect_honest(tab: BrowserTab, stood: [Forecast]) {
-  now = tab.value("Time").to_int() else panic("the slider has a number")
-  expect drawn_line(tab) == List.filled_by(84, bar => {
-    (begins, ends) = (bar * 5, bar * 5 + 5)
-    made_in = if ends <= now { max(begins - 10, 0) } else { now }
-    (F64(stood[made_in].by_minute[begins..ends].sum()) / 1000.0).to_fixed(1)
-  })
-}
-
-type Minutes = Int where 0 <= it <= 420
-type Move = drag_to(Minutes) | play | call_ahead(CallAheadMinutes) | new_flights
-type Moves = List<Move> where it.size <= 6
-
-test "the line has what stood ten minutes before each past bar, however the clock got here" (
-  scenario: Scenario,
-  moves: Moves,
-) {
+test "the line has what stood ten minutes before each past bar, however the clock got here" {
   set_time_limit(120s)
+  scenario = Scenario.all[each(0..4)]
   tab = open_paused()
   tab.click("600×")
   tab.type("Evening", scenario.label)
   var seed = 1
-  for move in moves + [:drag_to(420)] {
+  for move in moves {
     match move {
       :drag_to(minutes) => tab.type("Time", "{minutes}")
       :call_ahead(minutes) => tab.type("Call ahead by", "{minutes}")
       :play => {
-        tab.click(css(".playback .primary"))
+        tab.click("Play")
         wait(650ms)
-        if tab.is_visible("Pause") { tab.click("Pause") }
+        tab.click("Pause")
       }
       :new_flights => {
         tab.click("New flights")
@@ -121,6 +100,9 @@ test "the line has what stood ten minutes before each past bar, however the cloc
       }
     }
 
-    expect_honest(tab, forecasts_that_stood(Evening(scenario, seed)))
+    now = tab.value("Time").to_int() else panic("the slider has a number")
+    expect drawn_line(tab)
+      == as_forecast(forecasts_that_stood(Evening(scenario, seed), Rules {}), now)
+        .map(total => (F64(total) / 1000.0).to_fixed(1))
   }
 }

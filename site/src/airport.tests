@@ -1,5 +1,5 @@
 // If the riders come just as they were forecast to, a quote has no excuse for being wrong.
-import ./evening { Visitor }
+import ./evening { Scenario, Visitor }
 import ./flights { Flight }
 import ./roster { Entry }
 import ./simulation
@@ -174,3 +174,32 @@ test "the hourly figure spreads a fare over the part of the wait that's unpaid" 
 
 // A typical fare pays $27.10, and takes 25 minutes.
 fn typical_hourly(unpaid: Int) -> Int { 2710 * clock.hour / (unpaid + 25 * minute) }
+
+// The advice for a driver in the lot, all of whose wait is unpaid.
+fn advice_for(scenario: Scenario, class: Class, rules: Rules, wait: Int?) -> Advice {
+  airport = Airport(Frozen.of(Evening { scenario }), rules)
+  airport.advise(Car { driver: 0, class }, Quote { ahead: quotes.Ahead {}, minutes: wait })
+}
+
+test "a $20 top-up makes a Friday's wait pay for up to 62 minutes" {
+  advised =
+    [49, 62, 63].map(wait => advice_for(:friday, :standard, Rules { top_up_dollars: 20 }, wait))
+  expect advised.map(one => (one.hourly_cents, one.verdict))
+    == [(2586, :stay), (2200, :close), (2175, :leave)]
+  expect advised[0].fare_cents == 2710 and advised[0].trip_minutes == 25
+}
+
+test "a top-up is the same for every class, and counts as often as the evening's fares are short" {
+  topped_up = advice_for(:convention, :xl, Rules { top_up_dollars: 8 }, 40)
+  expect topped_up.hourly_cents == 3330 and topped_up.verdict == :stay
+  expect topped_up.fare_cents == 2970 and topped_up.trip_minutes == 20
+  plain = advice_for(:convention, :xl, Rules {}, 40)
+  expect plain.hourly_cents == 2970 and plain.verdict == :close
+}
+
+test "a top-up counts for nothing if no fare is short enough, or no rider is in sight" {
+  too_short = advice_for(:friday, :standard, Rules { top_up_dollars: 20, short_fare_miles: 1 }, 49)
+  expect too_short.hourly_cents == 2197 and too_short.verdict == :leave
+  generous = Rules { top_up_dollars: each(0..=20), short_fare_miles: 12 }
+  expect advice_for(:friday, :standard, generous, none).verdict == :leave
+}

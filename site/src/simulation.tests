@@ -95,6 +95,14 @@ test "advice sends away the drivers for whom no rider is forecast" {
   expect airport.fleet.lines[:standard].places.size == 19 and airport.left_without_fare() == 11
 }
 
+test "a top-up keeps the drivers whose wait it pays for" {
+  var airport = small_airport(30, [(90, 10)], Rules { top_up_dollars: 20 })
+  step(edit airport)
+
+  // With $4.80 more, a fare pays for a wait of 62 minutes, by when 72% of all 30 are expected.
+  expect airport.fleet.lines[:standard].places.size == 22 and airport.left_without_fare() == 8
+}
+
 test "a rider who finds the lot empty gets a driver from town" {
   var airport = small_airport(1, [(30, 10), (120, 10)], on_request)
   run_until(edit airport, 130 * minute)

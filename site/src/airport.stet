@@ -115,6 +115,22 @@ fn Airport.turns_missed(self, class: Class, position: Int) -> Int {
 
 // The fare that a driver is on is paid for already, so only the wait after it counts.
 pub fn Airport.advise(self, car: Car, quote: Quote) -> Advice {
+  // On average a fare pays the typical one, and the top-up as often as fares are short. Dollars
+  // times a percentage are cents.
+  spec miles = @evening.scenario.typical_miles()
+  spec pay_cents = car.class.fare_cents(miles)
+    + @rules.top_up_dollars * @evening.scenario.percent_within(@rules.short_fare_miles)
+  spec trip = vehicles.trip_time(miles).ceil_div(minute)
+  spec on_fare = car.time_to_drop_off(@now)
+  claim if quote.minutes is some(wait) {
+    result.hourly_cents == pay_cents * 60 / (wait - on_fare / minute + trip)
+  }
+
+  // Nobody is told to give up a wait that pays at least what the town does.
+  claim if quote.minutes is some(wait) and 0 <= on_fare <= wait * minute {
+    result.verdict != :leave or pay_cents * 60 < car.class.town_cents * (wait + trip)
+  }
+
   unpaid_wait = quote.minutes.map(wait => wait - car.time_to_drop_off(@now) / minute)
   advice.advise(car.class, unpaid_wait, @evening.scenario.typical_miles())
 }

@@ -166,14 +166,20 @@ test "the hourly figure spreads a fare over the part of the wait that's unpaid" 
     unpaid = quoted * minute - told.seconds_with_rider
 
     // The figure goes by whole minutes, and a car may have to circle again before it can load.
-    expect typical_hourly(unpaid + 5 * minute)
+    expect typical_hourly(unpaid + 5 * minute, rules)
       <= told.entry.advice.hourly_cents
-      <= typical_hourly(unpaid)
+      <= typical_hourly(unpaid, rules)
   }
 }
 
-// A typical fare pays $27.10, and takes 25 minutes.
-fn typical_hourly(unpaid: Int) -> Int { 2710 * clock.hour / (unpaid + 25 * minute) }
+// The whole percentage of a Friday's fares that are within each number of miles.
+const friday_within = [0, 0, 6, 12, 18, 24, 27, 31, 34, 38, 42, 45, 49]
+
+// A typical fare pays $27.10 before any top-up, and takes 25 minutes.
+fn typical_hourly(unpaid: Int, rules: Rules) -> Int {
+  top_up = 100 * rules.top_up_dollars * friday_within[rules.short_fare_miles] / 100
+  (2710 + top_up) * clock.hour / (unpaid + 25 * minute)
+}
 
 // The advice for a driver in the lot, all of whose wait is unpaid.
 fn advice_for(scenario: Scenario, class: Class, rules: Rules, wait: Int?) -> Advice {

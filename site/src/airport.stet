@@ -58,11 +58,13 @@ pub fn Airport.mean_rider_wait(self) -> Int? {
 
 pub fn Airport.cars_at_terminal(self) -> Int { @fleet.cars.count((_, car) => car.is_at_terminal()) }
 
+// The share of this kind of evening's fares that are short, under the rules in force.
+fn Airport.short_percent(self) -> Int { @evening.scenario.percent_within(@rules.short_fare_miles) }
+
 // For each minute from now, how many of the line should have a rider by then, as it looks from a
 // place with this standing.
 pub fn Airport.turns(self, class: Class, standing: Standing) -> List<Int> {
-  short_percent = @evening.scenario.percent_within(@rules.short_fare_miles)
-  pass_percent = if @rules.gives_passes and standing == :queued { short_percent } else { 0 }
+  pass_percent = if @rules.gives_passes and standing == :queued { @short_percent() } else { 0 }
   on_request = @forecast.turns(class, @requests_for(class), pass_percent)
 
   // A car that's called less than the drive ahead of its rider reaches the curb after them.
@@ -115,11 +117,13 @@ fn Airport.turns_missed(self, class: Class, position: Int) -> Int {
 
 // The fare that a driver is on is paid for already, so only the wait after it counts.
 pub fn Airport.advise(self, car: Car, quote: Quote) -> Advice {
-  // On average a fare pays the typical one, and the top-up as often as fares are short. Dollars
-  // times a percentage are cents.
+  // On average a fare pays the typical one, and the top-up as often as fares are short.
   spec miles = @evening.scenario.typical_miles()
-  spec pay_cents = car.class.fare_cents(miles)
-    + @rules.top_up_dollars * @evening.scenario.percent_within(@rules.short_fare_miles)
+  claim result.fare_cents == car.class.fare_cents(miles)
+  claim result.top_up_cents
+    == @rules.top_up_dollars * @evening.scenario.percent_within(@rules.short_fare_miles)
+
+  spec pay_cents = result.fare_cents + result.top_up_cents
   spec trip = vehicles.trip_time(miles).ceil_div(minute)
   spec on_fare = car.time_to_drop_off(@now)
   claim if quote.minutes is some(wait) {
@@ -132,7 +136,10 @@ pub fn Airport.advise(self, car: Car, quote: Quote) -> Advice {
   }
 
   unpaid_wait = quote.minutes.map(wait => wait - car.time_to_drop_off(@now) / minute)
-  advice.advise(car.class, unpaid_wait, @evening.scenario.typical_miles())
+
+  // Dollars times a percentage are cents.
+  top_up_cents = @rules.top_up_dollars * @short_percent()
+  advice.advise(car.class, unpaid_wait, @evening.scenario.typical_miles(), top_up_cents)
 }
 
 // Scores the quote that a driver was given on joining the line, unless that's been done.

@@ -192,13 +192,17 @@ test "a $20 top-up makes a Friday's wait pay for up to 62 minutes" {
     [49, 62, 63].map(wait => advice_for(:friday, :standard, Rules { top_up_dollars: 20 }, wait))
   expect advised.map(one => (one.hourly_cents, one.verdict))
     == [(2586, :stay), (2200, :close), (2175, :leave)]
-  expect advised[0].fare_cents == 2710 and advised[0].trip_minutes == 25
+  expect advised[0].fare_cents == 2710
+    and advised[0].top_up_cents == 480
+    and advised[0].trip_minutes == 25
 }
 
 test "a top-up is the same for every class, and counts as often as the evening's fares are short" {
   topped_up = advice_for(:convention, :xl, Rules { top_up_dollars: 8 }, 40)
   expect topped_up.hourly_cents == 3330 and topped_up.verdict == :stay
-  expect topped_up.fare_cents == 2970 and topped_up.trip_minutes == 20
+  expect topped_up.fare_cents == 2970
+    and topped_up.top_up_cents == 360
+    and topped_up.trip_minutes == 20
   plain = advice_for(:convention, :xl, Rules {}, 40)
   expect plain.hourly_cents == 2970 and plain.verdict == :close
 }

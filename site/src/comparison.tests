@@ -8,10 +8,19 @@ test "each preset makes the trade that its name promises" {
   expect Metric.overflow.compare(clear_curb, house).0 == :better
   expect Metric.rider_wait.compare(clear_curb, house).0 == :worse
 
-  // Cash changes what's earned, and nothing else.
+  // Cash changes what's earned, and makes a longer wait worthwhile.
   expect cash.top_ups == 800 * evening.riders.count(rider => rider.miles <= 5)
   expect Metric.unlucky_hourly.compare(cash, strict).0 == :better
-  expect cash.driver_wait == strict.driver_wait
+  expect Metric.driver_wait.compare(cash, strict).0 == :worse
+
+  // Without advice, it changes nobody's wait.
+  [silent_strict, silent_cash] = presets[2..4].map(
+    plan => Trial(evening, Plan {
+      ..plan,
+      rules: Rules { ..plan.rules, sends_advice: false },
+    }).outcome
+  ) else panic("two plans")
+  expect silent_cash.driver_wait == silent_strict.driver_wait
 }
 
 test "a difference is better or worse according to what's measured" {

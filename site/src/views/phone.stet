@@ -86,7 +86,11 @@ view AdviceCard(advice: Advice, class: Class) {
     <strong class="toned">{advice.verdict.label}</strong>
     <span>
       if advice.wait_minutes is some(wait) {
-        "A typical {wording.dollars(advice.fare_cents)} fare, over {wait} min unpaid and a {advice.trip_minutes} min trip, "
+        "A typical {wording.dollars(advice.fare_cents)} fare"
+        if advice.top_up_cents > 0 {
+          " plus an average top-up of {wording.dollars(advice.top_up_cents)}"
+        }
+        ", over {wait} min unpaid and a {advice.trip_minutes} min trip, "
         "makes {wording.dollars(advice.hourly_cents)} an hour. "
       } else {
         "The forecast has no rider for your place. "

@@ -1,6 +1,7 @@
 import test_tabs { css }
 import ../helpers { friday_at, open_paused }
 import ../line { Standing }
+import ../roster
 
 with test_tabs
 
@@ -22,6 +23,36 @@ test "the phone counts everyone who goes first, and works out what the wait pays
   expect tab.texts(css(".callout text")) == ["{name} · #31 · {wait} min"]
   expect tab.has_text(css(".advice"), "over {wait} min unpaid and a 25 min trip")
   expect tab.has_text(css(".advice"), "makes {wording.dollars(2710 * 60 / (wait + 25))} an hour")
+}
+
+// The first minute in which a Standard driver in the lot is quoted this wait, and who that is.
+fn first_quoted(wait: Int) -> (Int, Int) {
+  for minutes in 0..420 {
+    for entry in roster.entries(friday_at(minutes), :standard) {
+      if entry.status == :parked and entry.quote.minutes == wait { return (minutes, entry.driver) }
+    }
+  }
+
+  panic("nobody is quoted that wait")
+}
+
+test "the phone shows the average top-up beside the fare, and only if there is one" {
+  (minutes, driver) = first_quoted(49)
+  tab = open_paused()
+  tab.type("Time", "{minutes}")
+  tab.click(css("[data-driver='{driver}']"))
+  plain = "A typical $27.10 fare, over 49 min unpaid and a 25 min trip, makes $21.97 an hour. "
+  town = "Town pays $22.00 an hour."
+  expect tab.texts(css(".advice > *")) == ["Not worth it", plain + town]
+
+  tab.type("Top up short fares by", "20")
+  topped_up = "A typical $27.10 fare plus an average top-up of $4.80, "
+    + "over 49 min unpaid and a 25 min trip, makes $25.86 an hour. "
+  expect tab.texts(css(".advice > *")) == ["Worth waiting", topped_up + town]
+
+  // No fare is this short.
+  tab.type("A fare is short up to", "1")
+  expect tab.has_text(css(".advice"), "A typical $27.10 fare, over ")
 }
 
 test "a driver who's out on a short fare is told how many will be called meanwhile" {

@@ -61,6 +61,7 @@ test "a plan is kept once, outlasts a reload, and can be removed while it's bein
   expect tab.is_disabled("Keep my rules as a plan")
 
   tab.reload()
+  expect tab.is_disabled("Back to the house rules")
   tab.click("Compare rules")
   tab.click("Use Plan 1")
   expect tab.value("Top up short fares by") == "3"

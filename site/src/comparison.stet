@@ -115,5 +115,9 @@ pub fn describe(rules: Rules) -> Text {
     changes.push("back after {rules.send_back_minutes} min")
   }
 
+  if rules.is_lane_open() {
+    changes.push("{rules.lane_places.with_noun("place", "places")} in the feeder lane")
+  }
+
   if changes.is_empty() { "as the console starts" } else { changes.join(", ") }
 }

@@ -56,3 +56,5 @@ expect describe(Rules {
   top_up_dollars: 2,
   send_back_minutes: 9,
 }) == "short is 3 mi, no repeat passes, $2 top-up, back after 9 min"
+
+expect describe(Rules { lane_places: 1 }) == "1 place in the feeder lane"

@@ -5,6 +5,7 @@ pub type ShortFareMiles = Int where 0 <= it <= 12
 pub type TopUpDollars = Int where 0 <= it <= 20
 pub type CallAheadMinutes = Int where 0 <= it <= 20
 pub type SendBackMinutes = Int where 1 <= it <= 15
+pub type LanePlaces = Int where 0 <= it <= 16
 
 pub data Rules {
   // A fare of this many miles or fewer is short.
@@ -20,9 +21,13 @@ pub data Rules {
   send_back_minutes: SendBackMinutes = 3,
   // Whether drivers are told if their wait is worthwhile.
   sends_advice: Bool = true,
+  // How many cars the feeder lane holds. With no places, it's closed.
+  lane_places: LanePlaces = 0,
 }
 
 pub Rules is Json
+
+pub fn Rules.is_lane_open(self) -> Bool { @lane_places > 0 }
 
 pub fn Rules.earns_pass(self, miles: Int, used_pass: Bool) -> Bool {
   @gives_passes and miles <= @short_fare_miles and (@repeats_passes or not used_pass)

@@ -71,6 +71,36 @@ test "a plan is kept once, outlasts a reload, and can be removed while it's bein
   expect tab.value("Compare against") == "House rules"
 }
 
+test "a plan that was kept before the feeder lane has it closed, and gives the same figures" {
+  set_time_limit(120s)
+  tab = open_comparison()
+  old_rules = `"short_fare_miles":5,"gives_passes":true,"repeats_passes":true,"top_up_dollars":8,`
+    + `"call_ahead_minutes":10,"send_back_minutes":3,"sends_advice":true`
+  tab.store(
+    :local,
+    "kept-plans",
+    `{"plans":[{"name":"Plan 1","rules":{` + old_rules + `}}],"last_number":1}`,
+  )
+  tab.type("Places in the feeder lane", "5")
+  tab.click("Use Plan 1")
+  expect tab.is_visible("$8 top-up") and tab.value("Places in the feeder lane") == "0"
+  expect tab.texts(css(".amount"))
+    == ["2.0 min", "114 min", "36.9 min", "$28.92", "$29.43", "$904.00"]
+}
+
+test "a plan keeps its places in the feeder lane, and says so" {
+  set_time_limit(120s)
+  tab = open_comparison()
+  tab.type("Places in the feeder lane", "12")
+  tab.click("Keep my rules as a plan")
+  tab.reload()
+  expect tab.value("Places in the feeder lane") == "0"
+  tab.click("Compare rules")
+  expect tab.is_visible("12 places in the feeder lane")
+  tab.click("Use Plan 1")
+  expect tab.value("Places in the feeder lane") == "12"
+}
+
 test "a saved plan with impossible rules is ignored" {
   set_time_limit(120s)
   tab = open_comparison()

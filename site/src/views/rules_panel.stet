@@ -83,6 +83,20 @@ pub view RulesPanel() {
           on.input={console.set_rules(Rules { ..@current, send_back_minutes: value })}
         />
       </Setting>
+      <Setting
+        label="Places in the feeder lane"
+        shown={if @current.is_lane_open() { "{@current.lane_places}" } else { "Closed" }}
+        hint="Cars wait there, a minute from the curb."
+      >
+        <input
+          type="range"
+          aria-label="Places in the feeder lane"
+          min="0"
+          max="16"
+          value={@current.lane_places}
+          on.input={console.set_rules(Rules { ..@current, lane_places: value })}
+        />
+      </Setting>
     </div>
     <button disabled={@current == Rules {}} on.click={console.set_rules(Rules {})}>
       "Back to the house rules"

@@ -12,7 +12,9 @@ test "each control sets its own rule, and the evening is played by them" {
   tab.click("Tell drivers if waiting pays")
   tab.type("Call ahead by", "16")
   tab.type("Send spare cars back after", "12")
-  expect tab.texts(css(".setting strong")) == ["8 miles", "$4", "16 min", "12 min"]
+  expect tab.texts(css(".setting strong")).last() == "Closed"
+  tab.type("Places in the feeder lane", "16")
+  expect tab.texts(css(".setting strong")) == ["8 miles", "$4", "16 min", "12 min", "16"]
 
   tab.type("Time", "0")
   tab.type("Time", "240")
@@ -23,6 +25,7 @@ test "each control sets its own rule, and the evening is played by them" {
     sends_advice: false,
     call_ahead_minutes: 16,
     send_back_minutes: 12,
+    lane_places: 16,
   }
 
   books = friday_at(240, rules: chosen).ledger

@@ -6,6 +6,9 @@ import ./vehicles { Class }
 pub type Spot =
   | lot
   | to_curb
+  | in_lane
+  // The last minute's drive, for a car that pulled into the feeder lane.
+  | from_lane
   | to_lot
   | circling
   | idling(space: Int)
@@ -58,6 +61,20 @@ pub fn Car.trip_miles(self) -> Int { @rider?.miles else panic("a car on a fare h
 
 pub fn Car.is_at_terminal(self) -> Bool { @spot is :circling | :idling(_) | :loading(_) }
 
+// The car is called, and its drive has brought it just level with the feeder lane.
+pub fn Car.is_reaching_lane(self, now: Int) -> Bool {
+  @spot == :to_curb and @until - now == vehicles.lane_drive
+}
+
+// The car is at the terminal or on the last minute's drive, whether or not it pulled in.
+pub fn Car.is_past_lane(self, now: Int) -> Bool {
+  match @spot {
+    :to_curb => @until - now <= vehicles.lane_drive
+    :from_lane => true
+    else => @is_at_terminal()
+  }
+}
+
 // How long until the car's rider gets out, if it has one.
 pub fn Car.time_to_drop_off(self, now: Int) -> Int {
   trip = vehicles.trip_time(@rider?.miles else return 0)
@@ -77,7 +94,8 @@ pub fn Car.time_to_curb(self, now: Int) -> Int {
 
   left = max(@until - now, 0)
   match @spot {
-    :to_curb => left
+    :to_curb | :from_lane => left
+    :in_lane => vehicles.lane_drive
     :to_lot => now - @from
     :lot | :on_trip | :returning => left + vehicles.curb_drive
     :circling | :idling(_) | :loading(_) => 0

@@ -2,7 +2,9 @@
 import ./airport { Airport }
 import ./clock { minute }
 import ./evening { Rider }
+import ./feeder
 import ./fleet { Fleet, cars_with, next_to_serve }
+import ./rules { Rules }
 import ./vehicles { Class }
 
 const drive_from_town = 10 * minute
@@ -23,6 +25,15 @@ pub fn run(edit airport: Airport) {
 
     cover_shortage(edit airport, class, wanted - airport.fleet.lines[class].called_count())
   }
+
+  feeder.let_through(edit airport)
+  feeder.move_on(edit airport)
+}
+
+// A lane that's made smaller can't wait for the next step.
+pub fn set_rules(edit airport: Airport, rules: Rules) {
+  airport.rules = rules
+  feeder.move_on(edit airport)
 }
 
 // Calls the next driver of a class forward, and returns who that is.

@@ -87,9 +87,9 @@ spec fn changes_only(before: Fleet, after: Fleet, driver: Int, class: Class) -> 
   are_cars_same and are_lines_same
 }
 
-// The car is at the terminal or on its way there, and has no rider yet.
+// The car is at the terminal, in the feeder lane or on its way, and has no rider yet.
 spec fn is_forward(car: Car) -> Bool {
-  car.rider is none and car.spot is :to_curb | :circling | :idling(_)
+  car.rider is none and car.spot is :to_curb | :in_lane | :from_lane | :circling | :idling(_)
 }
 
 spec fn is_waiting(car: Car) -> Bool { is_forward(car) or car.spot is :lot | :to_lot }
@@ -153,11 +153,31 @@ pub fn Fleet.call(edit self, class: Class, now: Int) -> Int? {
   place.driver
 }
 
-// A car comes up to the curb, from the lot or from a lap of the terminal.
-pub fn Fleet.pull_in(edit self, driver: Int, now: Int) {
-  require @cars[driver].spot is :to_curb | :circling
+pub fn Fleet.enter_lane(edit self, driver: Int, now: Int) {
+  require @cars[driver].spot == :to_curb
 
-  if @cars[driver].spot == :to_curb { @cars[driver].reached_terminal = now }
+  @cars[driver].go(:in_lane, now)
+}
+
+pub fn Fleet.cars_in_lane(self) -> Int { @cars.count((_, car) => car.spot == :in_lane) }
+
+// The position of the first driver of a class who's in the feeder lane.
+pub fn Fleet.first_in_lane(self, class: Class) -> Int? {
+  @lines[class].places.find_where(place => @cars[place.driver].spot == :in_lane)
+}
+
+// That driver sets off for the curb.
+pub fn Fleet.leave_lane(edit self, class: Class, now: Int) {
+  position = @first_in_lane(class) else panic("only a car that's in the lane can leave it")
+  driver = @lines[class].places[position].driver
+  @cars[driver].go(:from_lane, now, duration: vehicles.lane_drive)
+}
+
+// A car comes up to the curb, from the road or from a lap of the terminal.
+pub fn Fleet.pull_in(edit self, driver: Int, now: Int) {
+  require @cars[driver].spot is :to_curb | :from_lane | :circling
+
+  if @cars[driver].spot != :circling { @cars[driver].reached_terminal = now }
   curb.pull_in(edit @cars, driver, now)
 }
 

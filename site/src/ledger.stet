@@ -26,6 +26,8 @@ pub data Ledger {
   // The drivers for whom it did, over all of their fares.
   unlucky: Earnings = Earnings {},
   sent_back: Int = 0,
+  // The cars that had to leave the feeder lane because it was too full.
+  moved_on: Int = 0,
   top_up_cents: Int = 0,
 }
 

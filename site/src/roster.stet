@@ -10,6 +10,7 @@ pub table Status | label: Str {
   at_curb        | "At the curb"
   circling       | "Circling"
   called         | "Called forward"
+  in_lane        | "In the feeder lane"
   sent_back      | "Sent back, place kept"
   returning      | "Returning"
   parked         | "In the lot"
@@ -63,11 +64,12 @@ pub fn entries(airport: Airport, class: Class) -> List<Entry> {
   })
 }
 
-pub fn Entry.is_forward(self) -> Bool { @status is :at_curb | :circling | :called }
+pub fn Entry.is_forward(self) -> Bool { @status is :at_curb | :circling | :called | :in_lane }
 
 fn status_of(standing: Standing, car: Car) -> Status {
   match standing {
-    :called if car.spot == :to_curb => :called
+    :called if car.spot is :to_curb | :from_lane => :called
+    :called if car.spot == :in_lane => :in_lane
     :called if car.spot == :circling => :circling
     :called => :at_curb
     :sent_back => :sent_back

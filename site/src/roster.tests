@@ -151,19 +151,23 @@ test "just those whom a quote counted go first, on any evening and under any rul
 }
 
 test "each status agrees with where the car is" {
-  var airport = friday_at(0), seen = Set<Status>()
-  while airport.now < clock.closing {
-    simulation.run_until(edit airport, airport.now + 5 * clock.minute)
-    for entry in entries(airport, :standard) {
-      car = airport.fleet.cars[entry.driver]
-      seen.add(entry.status)
-      expect match entry.status {
-        :at_curb => car.spot is :idling(_)
-        :circling => car.spot == :circling
-        :called => car.spot == :to_curb
-        :sent_back => car.spot is :to_lot | :lot
-        :returning => entry.has_pass and car.spot != :lot
-        :parked => car.spot == :lot
+  var seen = Set<Status>()
+  for rules in [Rules {}, Rules { lane_places: 4 }] {
+    var airport = friday_at(0, rules: rules)
+    while airport.now < clock.closing {
+      simulation.run_until(edit airport, airport.now + 5 * clock.minute)
+      for entry in entries(airport, :standard) {
+        car = airport.fleet.cars[entry.driver]
+        seen.add(entry.status)
+        expect match entry.status {
+          :at_curb => car.spot is :idling(_)
+          :circling => car.spot == :circling
+          :called => car.spot is :to_curb | :from_lane
+          :in_lane => car.spot == :in_lane
+          :sent_back => car.spot is :to_lot | :lot
+          :returning => entry.has_pass and car.spot != :lot
+          :parked => car.spot == :lot
+        }
       }
     }
   }

@@ -16,7 +16,7 @@ pub fn Shift.new(evening: Frozen<Evening>, rules: Rules) -> Shift {
 
 pub fn Shift.set_rules(edit self, rules: Rules) {
   if rules == @airport.rules { return }
-  @airport.rules = rules
+  dispatch.set_rules(edit @airport, rules)
   @orders.push((@airport.now, :set_rules(rules)))
 }
 
@@ -44,7 +44,7 @@ fn replay(take airport: Airport, orders: [(Int, Order)]) -> Airport {
   for (at, order) in orders {
     simulation.run_until(edit airport, at)
     match order {
-      :set_rules(rules) => airport.rules = rules
+      :set_rules(rules) => dispatch.set_rules(edit airport, rules)
       :call(class) => _ = dispatch.call(edit airport, class)
     }
   }

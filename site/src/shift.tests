@@ -46,5 +46,8 @@ test "rewinding to any minute gives back that minute, with the latest rules" (
 
   rules = copy shift.airport.rules
   shift.go_to(back_to * minute)
-  expect [shift.airport] == seen.map(airport => Airport { ..airport, rules })
+
+  // The latest rules may have a smaller lane, which moves cars on as it would have at the time.
+  dispatch.set_rules(edit seen[0], rules)
+  expect [shift.airport] == seen
 }

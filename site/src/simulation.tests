@@ -316,7 +316,8 @@ fn expect_consistent(airport: Airport) {
       car = airport.fleet.cars[place.driver]
       expect car.class == class
       expect match place.standing {
-        :called => car.rider is none and car.spot is :to_curb | :circling | :idling(_)
+        :called => car.rider is none
+          and car.spot is :to_curb | :in_lane | :from_lane | :circling | :idling(_)
         :sent_back => car.spot is :to_lot | :lot
         :returning => car.rider is not none or car.spot == :returning
         :priority | :queued => car.spot == :lot

@@ -3,6 +3,7 @@ import ./airport { Airport }
 import ./clock { minute }
 import ./curb
 import ./evening { Rider }
+import ./feeder
 import ./quotes { Quote }
 import ./vehicles { Class }
 
@@ -13,11 +14,16 @@ pub fn move(edit airport: Airport) {
   take_requests(edit airport)
   admit_visitors(edit airport)
 
-  var due = List<Int>()
+  var due = List<Int>(), at_lane = List<Int>()
   for driver, car in airport.fleet.cars {
-    if car.spot is not :lot | :idling(_) and car.until <= airport.now { due.push(driver) }
+    if car.spot is not :lot | :in_lane | :idling(_) and car.until <= airport.now {
+      due.push(driver)
+    }
+
+    if car.is_reaching_lane(airport.now) { at_lane.push(driver) }
   }
 
+  for driver in at_lane { feeder.pull_in(edit airport, driver) }
   for driver in due { finish_leg(edit airport, driver) }
   if airport.now % rethink_time == 0 { rethink(edit airport) }
 }
@@ -76,12 +82,12 @@ fn admit_visitors(edit airport: Airport) {
 
 fn finish_leg(edit airport: Airport, driver: Int) {
   match airport.fleet.cars[driver].spot {
-    :to_curb | :circling => airport.fleet.pull_in(driver, airport.now)
+    :to_curb | :from_lane | :circling => airport.fleet.pull_in(driver, airport.now)
     :loading(_) => airport.fleet.start_trip(driver, airport.now)
     :on_trip => drop_off(edit airport, driver)
     :returning => reach_lot(edit airport, driver)
     :to_lot => airport.fleet.park(driver, airport.now)
-    :lot | :idling(_) => {}
+    :lot | :in_lane | :idling(_) => {}
   }
 }
 

@@ -12,6 +12,9 @@ pub table Class | label: Str | share: Int | stalls: Int | fare_percent: Int | to
 // The drive between the lot and the curb.
 pub const curb_drive = 10 * minute
 
+// The last part of that drive, from the feeder lane to the curb.
+pub const lane_drive = minute
+
 pub fn Class.fare_cents(self, miles: Int) -> Int { (500 + 170 * miles) * @fare_percent / 100 }
 
 pub fn trip_time(miles: Int) -> Int { 5 * minute + 90 * miles }

@@ -20,6 +20,9 @@ pub const to_hotels = Route([(170, 336), (96, 336), (96, 430), (966, 430)])
 pub const from_hotels = Route([(966, 398), (850, 398), (850, 356)])
 pub const to_city = Route([(170, 336), (-30, 336)])
 
+// How far along the road to the curb the feeder lane is.
+const at_lane = 0.9
+
 const time_to_leave_map = 2 * minute
 const stalls_in_row = 16
 
@@ -76,6 +79,8 @@ fn pose_of(car: Car, now: Int, entries: [Entry]) -> Pose? {
   match car.spot {
     :lot => stall(car.class, entries[..try position].count(entry => not entry.is_forward()))
     :to_curb => to_curb.pose_at(part)
+    :in_lane => to_curb.pose_at(at_lane)
+    :from_lane => to_curb.pose_at(at_lane + (1.0 - at_lane) * part)
     :to_lot => to_lot.pose_at(part)
     :circling => lap.pose_at(part)
     :idling(space) | :loading(space) => curb_space(space)

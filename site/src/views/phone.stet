@@ -12,6 +12,7 @@ table instruction(status: Status) -> Str {
   :at_curb   => "Wait at the curb for your rider."
   :circling  => "The curb is full. Go round again."
   :called    => "You're called. Drive to the curb."
+  :in_lane   => "Wait in the feeder lane until you're let through."
   :sent_back => "No rider yet. Wait in the lot. You keep your place."
   :returning => "That's a short fare, so a place is held for you."
   :parked    => "Stay in the lot until you're called."

@@ -1,0 +1,191 @@
+import ./cars { Spot }
+import ./clock { hour, minute, tick }
+import ./evening { Evening, Rider, Visitor }
+import ./rules { LanePlaces, Rules }
+import ./shift { Shift }
+
+// A time on the evening's clock.
+fn at(hours: Int, minutes: Int, seconds: Int = 0) -> Int {
+  (hours - 4) * hour + minutes * minute + seconds
+}
+
+// No car is sent back for a quarter of an hour, so that each stays as if it were wanted.
+fn with_places(lane_places: LanePlaces) -> Rules {
+  Rules { lane_places, sends_advice: false, send_back_minutes: 15 }
+}
+
+fn asks(requests: Int, class: Class = :standard, miles: Int = 10) -> Rider {
+  Rider { requests, class, miles, flight: 0 }
+}
+
+// With no flights, the console calls nobody ahead. A last rider keeps the drivers from going home.
+fn small_shift(drivers: [Class], riders: [Rider], rules: Rules) -> Shift {
+  evening = Evening {
+    riders: riders + [asks(at(10, 0))],
+    visitors: drivers.map(class => Visitor { name: "", arrives: 0, class, heeds_advice: false }),
+  }
+
+  Shift(Frozen.of(evening), rules)
+}
+
+fn call_at(edit shift: Shift, time: Int, classes: [Class]) {
+  shift.go_to(time)
+  for class in classes { expect shift.call(class) is not none }
+}
+
+fn standards(count: Int) -> List<Class> { List.filled(count, Class.standard) }
+
+fn spot_at(edit shift: Shift, time: Int, driver: Int) -> Spot {
+  shift.go_to(time)
+  shift.airport.fleet.cars[driver].spot
+}
+
+fn drivers_in(shift: Shift, spot: Spot) -> List<Int> {
+  shift.airport.fleet.cars.values().filter(car => car.spot == spot).map(car => car.driver).sorted()
+}
+
+fn driver_named(shift: Shift, name: Str) -> Int {
+  shift.airport.evening.visitors.find_where(visitor => visitor.name == name) else panic("no driver")
+}
+
+test "the first Friday's first drivers wait in the lane until their riders ask" {
+  var shift = Shift(Frozen.of(Evening(:friday, 1)), Rules { lane_places: 8 })
+  hassan = driver_named(shift, "Hassan S.")
+  (amara, tenzin) = (driver_named(shift, "Amara A."), driver_named(shift, "Tenzin D."))
+  expect spot_at(edit shift, at(4, 11, seconds: 45), hassan) == :lot
+  expect spot_at(edit shift, at(4, 12), hassan) == :to_curb
+  expect spot_at(edit shift, at(4, 20, seconds: 45), hassan) == :to_curb
+  expect spot_at(edit shift, at(4, 21), hassan) == :in_lane
+  expect spot_at(edit shift, at(4, 22, seconds: 30), hassan) == :in_lane
+  expect shift.airport.cars_at_terminal() == 0 and shift.airport.requests_for(:standard) == 0
+  expect spot_at(edit shift, at(4, 22, seconds: 45), hassan) == :from_lane
+  expect spot_at(edit shift, at(4, 23, seconds: 30), hassan) == :from_lane
+  expect shift.airport.fleet.cars[hassan].rider is none
+  expect spot_at(edit shift, at(4, 23, seconds: 45), hassan) is :loading(_)
+
+  // Her rider is waiting already, so she passes a driver of another class who has none.
+  expect spot_at(edit shift, at(4, 24), amara) == :to_curb
+  expect spot_at(edit shift, at(4, 24, seconds: 15), amara) == :from_lane
+  expect shift.airport.fleet.cars[tenzin].spot == :in_lane
+  expect shift.airport.fleet.cars[tenzin].from == at(4, 23)
+}
+
+test "six cars are let through at once, and the rest as those are about to finish loading" {
+  var shift = small_shift(standards(8), List.filled(8, asks(at(5, 0))), with_places(8))
+  call_at(edit shift, at(4, 50), standards(8))
+  shift.go_to(at(5, 0) - tick)
+  expect drivers_in(shift, :in_lane).size == 8
+  shift.go_to(at(5, 0))
+  expect drivers_in(shift, :from_lane) == [0, 1, 2, 3, 4, 5]
+  shift.go_to(at(5, 1, seconds: 15))
+  expect drivers_in(shift, :in_lane) == [6, 7]
+  for driver in 0..6 {
+    car = shift.airport.fleet.cars[driver]
+    expect car.spot is :loading(_) and car.from == at(5, 1) and car.until == at(5, 2, seconds: 15)
+  }
+
+  shift.go_to(at(5, 1, seconds: 30))
+  expect drivers_in(shift, :from_lane) == [6, 7]
+  shift.go_to(at(5, 2, seconds: 30))
+  expect shift.airport.ledger.rider_waits == [60, 60, 60, 60, 60, 60, 150, 150]
+}
+
+test "the last room at the curb goes to the oldest rider, whatever their class" {
+  drivers = standards(6) + [Class.premium]
+  riders = List.filled(5, asks(at(5, 0)))
+    + [asks(at(5, 0, seconds: 5), class: :premium), asks(at(5, 0, seconds: 10))]
+  var shift = small_shift(drivers, riders, with_places(8))
+  call_at(edit shift, at(4, 50), drivers)
+  shift.go_to(at(5, 0, seconds: 15))
+  expect drivers_in(shift, :in_lane) == [5]
+}
+
+test "opening the lane catches only the cars that have yet to reach it" {
+  var shift = small_shift(standards(3), [], with_places(0))
+  for driver in 0..3 { call_at(edit shift, at(4, 50) + driver * tick, [:standard]) }
+  shift.go_to(at(4, 59, seconds: 15))
+  shift.set_rules(with_places(8))
+  shift.go_to(at(5, 1))
+  expect drivers_in(shift, :in_lane) == [2] and shift.airport.cars_at_terminal() == 2
+}
+
+test "cars that passed while the lane was closed are busy if they have riders waiting" {
+  var shift = small_shift(standards(7), List.filled(7, asks(at(4, 59))), with_places(0))
+  call_at(edit shift, at(4, 50), standards(6))
+  call_at(edit shift, at(4, 50, seconds: 15), [:standard])
+  shift.go_to(at(4, 59))
+  shift.set_rules(with_places(8))
+  expect spot_at(edit shift, at(5, 0, seconds: 15), 6) == :in_lane
+  expect spot_at(edit shift, at(5, 0, seconds: 30), 6) == :from_lane
+}
+
+test "cars that were moved on and have no rider don't hold up another class" {
+  var shift = small_shift(standards(6) + [Class.xl], [asks(at(5, 2), class: :xl)], with_places(1))
+  call_at(edit shift, at(4, 50), standards(6))
+  call_at(edit shift, at(4, 51), [:xl])
+  expect spot_at(edit shift, at(5, 2) - tick, 6) == :in_lane
+  expect shift.airport.ledger.moved_on == 6
+  expect shift.airport.fleet.cars.count((_, car) => car.spot is :idling(_)) == 6
+  expect spot_at(edit shift, at(5, 2), 6) == :from_lane and shift.airport.ledger.moved_on == 6
+  shift.go_to(at(5, 3))
+  expect shift.airport.fleet.cars[6].rider == asks(at(5, 2), class: :xl)
+}
+
+test "a full lane moves on the car that's been there longest, and closing it moves on the rest" {
+  var shift = small_shift([:premium, :standard, :standard], [], with_places(2))
+  call_at(edit shift, at(4, 51), [:premium])
+  call_at(edit shift, at(4, 52), [:standard])
+  call_at(edit shift, at(4, 53), [:standard])
+  shift.go_to(at(5, 2) - tick)
+  expect drivers_in(shift, :in_lane) == [0, 1]
+  lines = copy shift.airport.fleet.lines
+  shift.go_to(at(5, 2))
+  expect drivers_in(shift, :in_lane) == [1, 2] and shift.airport.ledger.moved_on == 1
+
+  shift.go_to(at(5, 2, seconds: 30))
+  shift.set_rules(with_places(0))
+  expect drivers_in(shift, :from_lane) == [0, 1, 2] and shift.airport.ledger.moved_on == 3
+  expect shift.airport.fleet.lines == lines
+
+  // They're past the lane now, so opening it again doesn't bring them back.
+  shift.set_rules(with_places(2))
+  expect spot_at(edit shift, at(5, 3) - tick, 0) == :from_lane
+  expect spot_at(edit shift, at(5, 3), 0) is :idling(_)
+  shift.go_to(at(5, 3, seconds: 30))
+  expect shift.airport.cars_at_terminal() == 3
+}
+
+test "cars that pulled in together are moved on by class, and then by place in line" {
+  drivers: List<Class> = [:premium, :xl, :standard, :xl, :standard]
+  var shift = small_shift(drivers, [], with_places(5))
+  call_at(edit shift, at(4, 51), drivers)
+  shift.go_to(at(5, 0))
+  for (places, left) in [(4, 2), (3, 4), (2, 1), (1, 3), (0, 0)] {
+    expect shift.airport.fleet.cars[left].spot == :in_lane
+    shift.set_rules(with_places(places))
+    expect shift.airport.fleet.cars[left].spot == :from_lane
+  }
+}
+
+test "a car that's let through makes room for one that pulls in just then" {
+  var shift = small_shift([:xl, :standard], [asks(at(5, 1))], with_places(1))
+  call_at(edit shift, at(4, 51), [:xl])
+  call_at(edit shift, at(4, 52), [:standard])
+  shift.go_to(at(5, 1))
+  expect drivers_in(shift, :in_lane) == [0] and shift.airport.ledger.moved_on == 0
+}
+
+test "rewinding replays a lane that was made smaller, and applies the latest size at once" {
+  var shift = small_shift(standards(3), [], with_places(3))
+  call_at(edit shift, at(4, 51), standards(3))
+  shift.go_to(at(5, 1))
+  shift.set_rules(with_places(2))
+  shift.go_to(at(5, 2))
+  seen = copy shift.airport
+  shift.go_to(at(5, 9))
+  shift.go_to(at(5, 2))
+  expect shift.airport == seen and seen.cars_at_terminal() == 1
+
+  shift.go_to(at(5, 0))
+  expect drivers_in(shift, :in_lane) == [1, 2] and shift.airport.ledger.moved_on == 1
+}

@@ -27,7 +27,8 @@ pub data Car {
   // What the company adds to that rider's fare. It's settled as the rider is assigned.
   top_up_cents: Int = 0,
   reached_lot: Int = 0,
-  reached_terminal: Int = 0,
+  // When this call brought the car to the feeder lane, or to the terminal if it didn't pull in.
+  waiting_since: Int = 0,
   // The time since this moment is charged against the driver's next fare.
   unpaid_since: Int = 0,
   // When the driver was told to expect a rider, on joining the line, until that quote is settled.
@@ -60,6 +61,12 @@ pub fn Car.space(self) -> Int? {
 pub fn Car.trip_miles(self) -> Int { @rider?.miles else panic("a car on a fare has a rider") }
 
 pub fn Car.is_at_terminal(self) -> Bool { @spot is :circling | :idling(_) | :loading(_) }
+
+// The drive back is shorter from the feeder lane than from the terminal.
+pub fn Car.head_for_lot(edit self, now: Int) {
+  saved = if @spot == :in_lane { vehicles.lane_drive } else { 0 }
+  @go(:to_lot, now, duration: vehicles.curb_drive - saved)
+}
 
 // The car is called, and its drive has brought it just level with the feeder lane.
 pub fn Car.is_reaching_lane(self, now: Int) -> Bool {
@@ -96,7 +103,7 @@ pub fn Car.time_to_curb(self, now: Int) -> Int {
   match @spot {
     :to_curb | :from_lane => left
     :in_lane => vehicles.lane_drive
-    :to_lot => now - @from
+    :to_lot => vehicles.curb_drive - left
     :lot | :on_trip | :returning => left + vehicles.curb_drive
     :circling | :idling(_) | :loading(_) => 0
   }

@@ -18,7 +18,7 @@ pub fn run(edit airport: Airport) {
   for class in Class.all {
     wanted = airport.cars_wanted(class)
     while airport.fleet.lines[class].called_count() < wanted
-      and call(edit airport, class) is not none {}
+      and call_next(edit airport, class) is not none {}
     while airport.fleet.lines[class].called_count() > wanted and has_overstayed(airport, class) {
       send_back(edit airport, class)
     }
@@ -26,8 +26,7 @@ pub fn run(edit airport: Airport) {
     cover_shortage(edit airport, class, wanted - airport.fleet.lines[class].called_count())
   }
 
-  feeder.let_through(edit airport)
-  feeder.move_on(edit airport)
+  feeder.run(edit airport)
 }
 
 // A lane that's made smaller can't wait for the next step.
@@ -36,8 +35,20 @@ pub fn set_rules(edit airport: Airport, rules: Rules) {
   feeder.move_on(edit airport)
 }
 
-// Calls the next driver of a class forward, and returns who that is.
-pub fn call(edit airport: Airport, class: Class) -> Int? { airport.fleet.call(class, airport.now) }
+// Calls the next driver of a class forward by hand, and returns who that is.
+pub fn call(edit airport: Airport, class: Class) -> Int? {
+  driver = call_next(edit airport, class)
+  feeder.run(edit airport)
+  driver
+}
+
+fn call_next(edit airport: Airport, class: Class) -> Int? {
+  driver = try airport.fleet.call(class, airport.now)
+
+  // A car that was sent back may turn round right at the lane.
+  feeder.pull_in(edit airport, driver)
+  driver
+}
 
 fn assign_riders(edit airport: Airport) {
   // Nobody is left waiting while the front driver of their class is there for them.
@@ -90,8 +101,8 @@ fn has_overstayed(airport: Airport, class: Class) -> Bool {
   last = airport.fleet.lines[class].places.last_where(place => place.standing == :called)
     else return false
   car = airport.fleet.cars[last.driver]
-  car.is_at_terminal()
-    and airport.now - car.reached_terminal >= airport.rules.send_back_minutes * minute
+  (car.spot == :in_lane or car.is_at_terminal())
+    and airport.now - car.waiting_since >= airport.rules.send_back_minutes * minute
 }
 
 fn send_back(edit airport: Airport, class: Class) {

@@ -11,9 +11,14 @@ pub fn pull_in(edit airport: Airport, driver: Int) {
   }
 }
 
+// The cars that can be let through go first, so that no other is moved on for their sake.
+pub fn run(edit airport: Airport) {
+  if airport.rules.is_lane_open() { let_through(edit airport) }
+  move_on(edit airport)
+}
+
 // Takes the riders oldest first, and lets each one's driver through while there's room.
-pub fn let_through(edit airport: Airport) {
-  if not airport.rules.is_lane_open() { return }
+fn let_through(edit airport: Airport) {
   for at, rider in copy airport.requests {
     position = airport.requests[..at].count(older => older.class == rider.class)
     if airport.fleet.first_in_lane(rider.class) == position and busy_cars(airport) < curb.spaces {

@@ -1,7 +1,7 @@
 import ./cars { Spot }
 import ./clock { hour, minute, tick }
 import ./evening { Evening, Rider, Visitor }
-import ./rules { LanePlaces, Rules }
+import ./rules { LanePlaces, Rules, SendBackMinutes }
 import ./shift { Shift }
 
 // A time on the evening's clock.
@@ -188,4 +188,81 @@ test "rewinding replays a lane that was made smaller, and applies the latest siz
 
   shift.go_to(at(5, 0))
   expect drivers_in(shift, :in_lane) == [1, 2] and shift.airport.ledger.moved_on == 1
+}
+
+fn sent_back_after(send_back_minutes: SendBackMinutes, places: LanePlaces) -> Rules {
+  Rules { ..with_places(places), send_back_minutes }
+}
+
+// The only driver has earned a pass, and pulls into the lane at 6:00 with no rider to come.
+fn spare_with_pass() -> Shift {
+  var shift = small_shift([:standard], [asks(at(4, 30), miles: 2)], sent_back_after(3, 8))
+  call_at(edit shift, at(5, 51), [:standard])
+  expect spot_at(edit shift, at(6, 0), 0) == :in_lane
+  expect spot_at(edit shift, at(6, 3) - tick, 0) == :in_lane
+  expect spot_at(edit shift, at(6, 3), 0) == :to_lot and shift.airport.ledger.sent_back == 1
+  shift
+}
+
+test "a spare car is nine minutes back from the lane, and keeps its place and pass" {
+  var shift = spare_with_pass()
+  expect spot_at(edit shift, at(6, 12) - tick, 0) == :to_lot
+  expect spot_at(edit shift, at(6, 12), 0) == :lot
+  expect shift.airport.fleet.lines[:standard].places.map(place => (place.driver, place.has_pass))
+    == [(0, true)]
+}
+
+test "a car that's recalled two minutes from the lane is back in two, and its time starts again" {
+  var shift = spare_with_pass()
+  shift.go_to(at(6, 5))
+  expect shift.airport.fleet.cars[0].time_to_curb(at(6, 5)) == 3 * minute
+  call_at(edit shift, at(6, 5), [:standard])
+  expect spot_at(edit shift, at(6, 7) - tick, 0) == :to_curb
+  expect spot_at(edit shift, at(6, 7), 0) == :in_lane
+  expect spot_at(edit shift, at(6, 10) - tick, 0) == :in_lane
+  expect spot_at(edit shift, at(6, 10), 0) == :to_lot
+}
+
+test "a car that's recalled just as it's sent back pulls in again, even if that overfills the lane" {
+  var shift = small_shift([:standard, :xl], [], sent_back_after(3, 1))
+  call_at(edit shift, at(5, 51), [:standard])
+  call_at(edit shift, at(5, 54), [:xl])
+
+  // The spare car goes back as the other pulls in, so neither has to be moved on.
+  expect spot_at(edit shift, at(6, 3), 0) == :to_lot and shift.airport.ledger.moved_on == 0
+  call_at(edit shift, at(6, 3), [:standard])
+  expect drivers_in(shift, :in_lane) == [1] and shift.airport.ledger.moved_on == 1
+}
+
+// The only driver pulls into the lane at 6:00, and is moved on some minutes later.
+fn moved_on_after(minutes: Int) -> Shift {
+  var shift = small_shift([:standard], [], sent_back_after(5, 1))
+  call_at(edit shift, at(5, 51), [:standard])
+  shift.go_to(at(6, 0) + minutes * minute)
+  shift.set_rules(sent_back_after(5, 0))
+  shift
+}
+
+test "the time of a car that was moved on counts from the lane, and it's ten minutes back" {
+  var shift = moved_on_after(2)
+  expect spot_at(edit shift, at(6, 5) - tick, 0) is :idling(_)
+  expect spot_at(edit shift, at(6, 5), 0) == :to_lot
+  expect spot_at(edit shift, at(6, 15) - tick, 0) == :to_lot
+  expect spot_at(edit shift, at(6, 15), 0) == :lot
+}
+
+test "a car whose time runs out on the last minute's drive is sent back from the terminal" {
+  var shift = moved_on_after(4)
+  shift.set_rules(sent_back_after(1, 0))
+  expect spot_at(edit shift, at(6, 5) - tick, 0) == :from_lane
+  expect spot_at(edit shift, at(6, 5), 0) == :to_lot
+}
+
+test "a car that's recalled from the terminal pulls in only if it had got back to the lane" {
+  seconds = each(45, 60, 75)
+  var shift = moved_on_after(2)
+  shift.go_to(at(6, 5))
+  shift.set_rules(sent_back_after(5, 1))
+  call_at(edit shift, at(6, 5) + seconds, [:standard])
+  expect spot_at(edit shift, at(6, 8), 0) == if seconds < 60 { Spot.idling(0) } else { :in_lane }
 }

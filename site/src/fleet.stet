@@ -157,6 +157,7 @@ pub fn Fleet.enter_lane(edit self, driver: Int, now: Int) {
   require @cars[driver].spot == :to_curb
 
   @cars[driver].go(:in_lane, now)
+  @cars[driver].waiting_since = now
 }
 
 pub fn Fleet.cars_in_lane(self) -> Int { @cars.count((_, car) => car.spot == :in_lane) }
@@ -177,7 +178,7 @@ pub fn Fleet.leave_lane(edit self, class: Class, now: Int) {
 pub fn Fleet.pull_in(edit self, driver: Int, now: Int) {
   require @cars[driver].spot is :to_curb | :from_lane | :circling
 
-  if @cars[driver].spot != :circling { @cars[driver].reached_terminal = now }
+  if @cars[driver].spot == :to_curb { @cars[driver].waiting_since = now }
   curb.pull_in(edit @cars, driver, now)
 }
 
@@ -194,7 +195,7 @@ pub fn Fleet.send_back(edit self, class: Class, now: Int) -> Int? {
     == (old @lines)[class].places.map(place => place.driver)
 
   driver = try @lines[class].send_back()
-  @cars[driver].go(:to_lot, now, duration: vehicles.curb_drive)
+  @cars[driver].head_for_lot(now)
   driver
 }
 

@@ -12,6 +12,7 @@ import ./rules { Rules }
 import ./vehicles { Class }
 
 const drive_minutes = vehicles.curb_drive / minute
+const lane_minutes = vehicles.lane_drive / minute
 
 pub data Airport {
   evening: Frozen<Evening>,
@@ -63,18 +64,27 @@ fn Airport.short_percent(self) -> Int { @evening.scenario.percent_within(@rules.
 
 // For each minute from now, how many of the line should have a rider by then, as it looks from a
 // place with this standing.
-pub fn Airport.turns(self, class: Class, standing: Standing) -> List<Int> {
+pub fn Airport.turns(
+  self,
+  class: Class,
+  standing: Standing,
+  is_past_lane: Bool = false,
+) -> List<Int> {
   pass_percent = if @rules.gives_passes and standing == :queued { @short_percent() } else { 0 }
   on_request = @forecast.turns(class, @requests_for(class), pass_percent)
 
   // A car that's called less than the drive ahead of its rider reaches the curb after them.
   late_by = if standing == :called { 0 } else { max(drive_minutes - @rules.call_ahead_minutes, 0) }
-  (List.filled(late_by, 0) + on_request).first_items(on_request.size)
+
+  // The feeder lane holds a car until its rider asks. One that's late anyway goes straight on.
+  held_for = if @rules.is_lane_open() and not is_past_lane { lane_minutes } else { 0 }
+  (List.filled(max(late_by, held_for), 0) + on_request).first_items(on_request.size)
 }
 
 pub fn Airport.quote(self, class: Class, position: Int) -> Quote {
   spec own = @fleet.lines[class].places[position]
-  spec own_turns = @turns(class, own.standing)
+  spec has_passed = own.standing == :called and @fleet.cars[own.driver].is_past_lane(@now)
+  spec own_turns = @turns(class, own.standing, is_past_lane: has_passed)
   spec own_drive = @fleet.cars[own.driver].time_to_curb(@now)
   claim result.ahead.total() == position
   claim if own.standing == :returning { result.meanwhile >= 0 } else { result.meanwhile == 0 }
@@ -92,7 +102,10 @@ pub fn Airport.quote(self, class: Class, position: Int) -> Quote {
   place = @fleet.lines[class].places[position]
   soonest = @fleet.cars[place.driver].time_to_curb(@now).ceil_div(minute)
   missed = if place.standing == :returning { @turns_missed(class, position) } else { 0 }
-  turns = @turns(class, place.standing)
+
+  // A driver who's at the curb with a short fare has to pass the lane again for their next.
+  is_past_lane = place.standing == :called and @fleet.cars[place.driver].is_past_lane(@now)
+  turns = @turns(class, place.standing, is_past_lane: is_past_lane)
   quotes.quote(@fleet.lines[class], position, turns, soonest, missed: missed)
 }
 

@@ -266,3 +266,47 @@ test "a car that's recalled from the terminal pulls in only if it had got back t
   call_at(edit shift, at(6, 5) + seconds, [:standard])
   expect spot_at(edit shift, at(6, 8), 0) == if seconds < 60 { Spot.idling(0) } else { :in_lane }
 }
+
+// The quote for a place in the Standard line, if one rider is forecast to ask in 20 minutes.
+fn quoted(shift: Shift, position: Int = 0) -> Int? {
+  var airport = copy shift.airport
+  airport.forecast.by_minute[airport.now / minute + 19] = 1400
+  airport.quote(:standard, position).minutes
+}
+
+test "the lane adds a minute to a quote, which overlaps any lateness from calling late" {
+  for (ahead, places, wait) in [
+    (10, 0, 20), (10, 8, 21), (15, 8, 21), (9, 8, 21), (7, 0, 23), (7, 8, 23),
+  ] {
+    var shift =
+      small_shift([:standard], [], Rules { ..with_places(places), call_ahead_minutes: ahead })
+    shift.go_to(at(5, 0))
+    expect quoted(shift) == wait
+  }
+}
+
+test "a called driver is quoted the lane's minute until they've passed it" {
+  var shift = small_shift(standards(2), [], Rules { ..with_places(1), call_ahead_minutes: 7 })
+  call_at(edit shift, at(4, 51), [:standard])
+  expect quoted(shift) == 21
+  call_at(edit shift, at(4, 52), [:standard])
+  expect spot_at(edit shift, at(5, 0), 0) == :in_lane and quoted(shift) == 21
+  expect spot_at(edit shift, at(5, 1), 0) == :from_lane and quoted(shift) == 20
+  expect spot_at(edit shift, at(5, 2), 0) is :idling(_) and quoted(shift) == 20
+}
+
+test "a driver who's loading a short fare has the lane to pass again" {
+  var shift = small_shift([:standard], [asks(at(4, 30), miles: 2)], with_places(8))
+  expect spot_at(edit shift, at(4, 40), 0) is :loading(_)
+  var airport = copy shift.airport
+  airport.forecast.by_minute[40 + 59] = 1400
+  expect airport.quote(:standard, 0).minutes == 61
+}
+
+test "a driver in the lane whose rider is waiting is quoted a minute, and counted by those behind" {
+  var shift = small_shift(standards(9), List.filled(8, asks(at(5, 0))), with_places(8))
+  call_at(edit shift, at(4, 50), standards(8))
+  expect spot_at(edit shift, at(5, 0), 7) == :in_lane
+  expect quoted(shift, position: 7) == 1
+  expect shift.airport.quote(:standard, 8).ahead.forward == 8 and quoted(shift, position: 8) == 21
+}

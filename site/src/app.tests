@@ -65,3 +65,27 @@ test "the end of the evening is summed up, and leads to the comparison" {
   tab.click("See how other rules would have done")
   expect tab.is_visible("All the plans")
 }
+
+test "the closing card counts the cars that were moved on, if the lane was ever open" {
+  set_time_limit(120s)
+  tab = open_paused()
+  tab.click("Compare rules")
+  tab.click("Use Feeder lane")
+  expect tab.value("Places in the feeder lane") == "8"
+  tab.click("Watch the evening")
+  tab.type("Time", "0")
+  tab.type("Time", "420")
+  moved_on = friday_at(420, rules: Rules { lane_places: 8 }).ledger.moved_on
+  expect moved_on > 0
+  expect tab.texts(css(".closing li"))[3] == "{moved_on} moved on from the feeder lane"
+
+  // It's open only for the first five minutes, before any car comes.
+  tab.type("Time", "5")
+  tab.type("Places in the feeder lane", "0")
+  tab.type("Time", "420")
+  expect tab.texts(css(".closing li"))[3] == "0 moved on from the feeder lane"
+
+  tab.type("Time", "0")
+  tab.type("Time", "420")
+  expect tab.count(css(".closing li")) == 4
+}

@@ -22,6 +22,7 @@ pub const presets: List<Plan> = [
   Plan { name: "Cash, not passes", rules: Rules { gives_passes: false, top_up_dollars: 8 } },
   Plan { name: "Generous passes", rules: Rules { short_fare_miles: 10 } },
   Plan { name: "Clear curb", rules: Rules { call_ahead_minutes: 7, send_back_minutes: 1 } },
+  Plan { name: "Feeder lane", rules: Rules { lane_places: 8 } },
 ]
 
 // Waits are in seconds, overflow is in minutes, and money is in cents.

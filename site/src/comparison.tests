@@ -1,12 +1,14 @@
 test "each preset makes the trade that its name promises" {
   evening = Frozen.of(Evening(:friday, each(1, 2, 3)))
-  [house, no_console, strict, cash, _, clear_curb] =
-    presets.map(plan => Trial(evening, plan).outcome) else panic("six presets")
+  [house, no_console, strict, cash, _, clear_curb, feeder_lane] =
+    presets.map(plan => Trial(evening, plan).outcome) else panic("seven presets")
   expect Metric.rider_wait.compare(house, no_console).0 == :better
   expect Metric.hourly.compare(house, no_console).0 == :better
   expect Metric.unlucky_hourly.compare(strict, house).0 == :worse
   expect Metric.overflow.compare(clear_curb, house).0 == :better
   expect Metric.rider_wait.compare(clear_curb, house).0 == :worse
+  expect Metric.overflow.compare(feeder_lane, house).0 == :better
+  expect Metric.rider_wait.compare(feeder_lane, clear_curb).0 == :better
 
   // Cash changes what's earned, and makes a longer wait worthwhile.
   expect cash.top_ups == 800 * evening.riders.count(rider => rider.miles <= 5)

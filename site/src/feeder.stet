@@ -13,7 +13,11 @@ pub fn pull_in(edit airport: Airport, driver: Int) {
 
 // The cars that can be let through go first, so that no other is moved on for their sake.
 pub fn run(edit airport: Airport) {
-  if airport.rules.is_lane_open() { let_through(edit airport) }
+  if airport.rules.is_lane_open() {
+    airport.ledger.was_lane_open = true
+    let_through(edit airport)
+  }
+
   move_on(edit airport)
 }
 

@@ -1,6 +1,7 @@
 import ./cars { Spot }
 import ./clock { hour, minute, tick }
 import ./evening { Evening, Rider, Visitor }
+import ./helpers { friday_at }
 import ./rules { LanePlaces, Rules, SendBackMinutes }
 import ./shift { Shift }
 
@@ -309,4 +310,15 @@ test "a driver in the lane whose rider is waiting is quoted a minute, and counte
   expect spot_at(edit shift, at(5, 0), 7) == :in_lane
   expect quoted(shift, position: 7) == 1
   expect shift.airport.quote(:standard, 8).ahead.forward == 8 and quoted(shift, position: 8) == 21
+}
+
+test "on the first Friday, 8 places take away most of the overflow, and 16 take all of it" {
+  [house, eight, sixteen] = [Rules {}, Rules { lane_places: 8 }, Rules { lane_places: 16 }].map(
+    rules => friday_at(420, rules: rules)
+  ) else panic("three evenings")
+  expect house.ledger.overflow_minutes() == 114 and house.ledger.moved_on == 0
+  expect eight.ledger.overflow_minutes() < 20
+    and (eight.mean_rider_wait() else panic("no riders")) < 147
+  expect sixteen.ledger.overflow_minutes() == 0 and sixteen.ledger.moved_on == 0
+  for airport in [house, eight, sixteen] { expect airport.ledger.rider_waits.size == 448 }
 }

@@ -28,6 +28,7 @@ pub data Ledger {
   sent_back: Int = 0,
   // The cars that had to leave the feeder lane because it was too full.
   moved_on: Int = 0,
+  was_lane_open: Bool = false,
   top_up_cents: Int = 0,
 }
 

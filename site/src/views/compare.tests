@@ -17,7 +17,7 @@ test "the comparison gives the figures that watching the whole evening does" {
   expect tab.value("Call ahead by") == "7"
   compared = tab.texts(css(".amount"))
   expect tab.texts(css(".score")).first_items(6) == compared
-  expect tab.texts(css(".score")).last_items(6) == compared
+  expect tab.texts(css(".score")).last_items(12).first_items(6) == compared
 
   tab.click("Watch the evening")
   tab.type("Time", "0")

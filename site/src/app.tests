@@ -30,7 +30,7 @@ test "each evening has its own figures, and coming back to one repeats it" {
 test "the guide opens and closes" {
   tab = open_paused()
   tab.click("How it works")
-  expect tab.is_visible("You run the airport queue")
+  expect tab.is_visible("You run the airport queue") and tab.is_visible("The feeder lane")
   tab.click("Got it")
   expect not tab.is_visible("You run the airport queue")
 }

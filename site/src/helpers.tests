@@ -15,6 +15,15 @@ pub fn open_paused() -> BrowserTab {
   tab
 }
 
+// Opens the page at some minute of an evening that has had a feeder lane from the start.
+pub fn open_with_lane(places: Int, minutes: Int) -> BrowserTab {
+  tab = open_paused()
+  tab.type("Places in the feeder lane", "{places}")
+  tab.type("Time", "0")
+  tab.type("Time", "{minutes}")
+  tab
+}
+
 // The page's first evening, played without the page.
 pub fn friday_at(minutes: Int, rules: Rules = Rules {}) -> Airport {
   var airport = Airport(Frozen.of(Evening(:friday, 1)), rules)

@@ -14,6 +14,8 @@ svg { display: block; width: 100%; min-width: 760px; user-select: none }
 .windows { stroke: #f5d68c; stroke-width: 4; stroke-dasharray: 5 4 5 13 5 4; opacity: 0.55 }
 .space { fill: none; stroke: #8494ad }
 .count { fill: var(--muted-foreground); font-size: 20px; font-weight: 700 }
+.feeder .space { stroke: #46566f }
+.feeder .count { font-size: 16px }
 .crowded .count { fill: var(--coral) }
 
 .vacant { fill: none; stroke: #253145 }

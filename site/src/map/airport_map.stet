@@ -19,6 +19,7 @@ pub view AirportMap() {
       <Terminal/>
       <Roads/>
       <Curb/>
+      <FeederLane/>
       <Lot/>
       for marker in @markers { <CarMarker marker={marker}/> }
       for marker in @markers {
@@ -48,6 +49,8 @@ view Roads() {
     layout.to_hotels,
     layout.from_hotels,
     layout.to_city,
+    layout.from_lane,
+    layout.lane_to_lot,
   ]
     .map(road => road.path())
     .join(" ")
@@ -57,7 +60,7 @@ view Roads() {
   <path class="lane-line" d={layout.to_curb.path()}/>
   <text class="place-name" x="12" y="314">"← CITY"</text>
   <text class="place-name" x="634" y="169">"10 MIN DRIVE"</text>
-  <text class="place-name" x="580" y="409">"BACK TO THE LOT →"</text>
+  <text class="place-name" x="580" y="460">"BACK TO THE LOT →"</text>
   <rect class="building" x="966" y="378" width="120" height="74" rx="8"/>
   <path class="windows" d="M982 394 h90 M982 404 h90"/>
   <text class="place-name middle" x="1026" y="426">"HOTELS"</text>
@@ -75,6 +78,23 @@ view Curb() {
   <g class="crowding" class.crowded={@circling > 0}>
     <text class="count middle" x="300" y="384">"{@circling} circling"</text>
     <text class="caption middle" x="300" y="402">"The curb has {curb.spaces} spaces"</text>
+  </g>
+}
+
+view FeederLane() {
+  live places = console.rules.lane_places
+  live cars = console.airport.fleet.cars_in_lane()
+
+  <g class="feeder">
+    <rect class="building" x="529" y="353" width="204" height="42" rx="8"/>
+    for number in 0..@places {
+      pose = layout.lane_place(number)
+      <rect class="space" x={pose.x - 12.0} y={pose.y - 8.0} width="24" height="16" rx="3"/>
+    }
+    <text class="place-name middle" x="676" y="320">"FEEDER LANE"</text>
+    <text class="count middle" x="676" y="343">
+      if console.rules.is_lane_open() { "{@cars} of {@places}" } else { "Closed" }
+    </text>
   </g>
 }
 

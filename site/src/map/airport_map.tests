@@ -1,6 +1,8 @@
 import test_tabs { BrowserTab, css }
-import ../helpers { friday_at, open_paused }
+import ../helpers { friday_at, open_paused, open_with_lane }
 import ../roster
+import ../rules { Rules }
+import ../simulation
 
 with test_tabs
 
@@ -68,4 +70,36 @@ test "each stall is colored by its driver's outlook" {
     expect tab.count(css(".kept.verdict-{verdict.name}"))
       == waiting.count(entry => entry.advice.verdict == verdict)
   }
+}
+
+test "the feeder lane shows how full it is, with each car in a place of its own" {
+  airport = friday_at(48, rules: Rules { lane_places: 16 })
+  held = airport.fleet.cars.values().filter(car => car.spot == :in_lane)
+  tab = open_with_lane(16, 48)
+  expect held.size > 2 and tab.texts(css(".feeder .count")) == ["{held.size} of 16"]
+  expect tab.count(css(".feeder .space")) == 16
+  centers = held.map(car => center(tab, car.driver))
+  expect centers.all(((x, y)) => 529.0 < x < 733.0 and 353.0 < y < 395.0)
+  expect Set.of(centers.map(((x, y)) => "{x} {y}")).size == held.size
+
+  // The clock is still stopped.
+  tab.type("Places in the feeder lane", "2")
+  expect tab.texts(css(".feeder .count")) == ["2 of 2"]
+  tab.type("Places in the feeder lane", "0")
+  expect tab.texts(css(".feeder .count")) == ["Closed"] and tab.count(css(".feeder .space")) == 0
+}
+
+test "a car that's sent back from the lane doesn't go by the terminal" {
+  var airport = friday_at(0, rules: Rules { lane_places: 16 }), seen = 0
+  for minutes in 1..=120 {
+    simulation.run_until(edit airport, minutes * 60)
+    rosters = Map.of(Class.all, class => (class, roster.entries(airport, class)))
+    for marker in layout.markers(airport, rosters) {
+      if airport.fleet.cars[marker.driver].spot != :to_lot { continue }
+      expect marker.pose.x > 700.0
+      seen += 1
+    }
+  }
+
+  expect seen > 0
 }

@@ -19,9 +19,8 @@ pub const to_lot = Route([(170, 336), (96, 336), (96, 430), (790, 430), (790, 35
 pub const to_hotels = Route([(170, 336), (96, 336), (96, 430), (966, 430)])
 pub const from_hotels = Route([(966, 398), (850, 398), (850, 356)])
 pub const to_city = Route([(170, 336), (-30, 336)])
-
-// How far along the road to the curb the feeder lane is.
-const at_lane = 0.9
+pub const from_lane = Route([(556, 372), (556, 336), (470, 336)])
+pub const lane_to_lot = Route([(714, 372), (714, 430), (790, 430), (790, 356)])
 
 const time_to_leave_map = 2 * minute
 const stalls_in_row = 16
@@ -43,6 +42,11 @@ pub fn curb_space(number: Int) -> Pose {
   Pose { x: 190.0 + 44.0 * F64(number), y: 307, dx: -1, dy: 0 }
 }
 
+// The feeder lane fills from its exit, two abreast.
+pub fn lane_place(number: Int) -> Pose {
+  Pose { x: 547.0 + 24.0 * F64(number / 2), y: 366.0 + 16.0 * F64(number % 2), dx: -1, dy: 0 }
+}
+
 // A stall is kept for everyone in line who isn't called, even while they're away.
 pub fn stall_holders(entries: [Entry]) -> List<Entry> {
   entries.filter(entry => not entry.is_forward())
@@ -52,10 +56,13 @@ pub data Marker { key driver: Int, class: Class, pose: Pose, has_pass: Bool, has
 
 // These are in a steady order, since moving an element in the page would cut its animation short.
 pub fn markers(airport: Airport, rosters: Map<Class, List<Entry>>) -> List<Marker> {
-  airport.fleet.cars.values().sorted_by(car => car.driver).filter_map(car => {
+  cars = airport.fleet.cars.values().sorted_by(car => car.driver)
+  in_lane =
+    cars.filter(car => car.spot == :in_lane).sorted_by(car => car.from).map(car => car.driver)
+  cars.filter_map(car => {
     entries = rosters[car.class]
     has_pass = entries.any(entry => entry.driver == car.driver and entry.has_pass)
-    pose = (try pose_of(car, airport.now, entries)).moved_right(lane_offset(car))
+    pose = (try pose_of(car, airport.now, entries, in_lane)).moved_right(lane_offset(car))
     Marker {
       driver: car.driver,
       class: car.class,
@@ -68,19 +75,21 @@ pub fn markers(airport: Airport, rosters: Map<Class, List<Entry>>) -> List<Marke
 
 // The roads have two lanes, so that cars that set off together are less likely to hide each other.
 fn lane_offset(car: Car) -> F64 {
-  if car.spot == :lot or car.space() is not none { return 0.0 }
+  if car.spot is :lot | :in_lane or car.space() is not none { return 0.0 }
   if car.driver % 2 == 0 { 5.5 } else { -5.5 }
 }
 
-fn pose_of(car: Car, now: Int, entries: [Entry]) -> Pose? {
+fn pose_of(car: Car, now: Int, entries: [Entry], in_lane: [Int]) -> Pose? {
   part = progress(now, car.from, car.until)
   position = entries.find_where(entry => entry.driver == car.driver)
   is_coming_back = position is not none or (car.rider?.miles else 0) <= evening.nearby_miles
   match car.spot {
     :lot => stall(car.class, entries[..try position].count(entry => not entry.is_forward()))
     :to_curb => to_curb.pose_at(part)
-    :in_lane => to_curb.pose_at(at_lane)
-    :from_lane => to_curb.pose_at(at_lane + (1.0 - at_lane) * part)
+    :in_lane => lane_place(try in_lane.find(car.driver))
+    :from_lane => from_lane.pose_at(part)
+    // Only the drive from the feeder lane is this short.
+    :to_lot if car.until - car.from < vehicles.curb_drive => lane_to_lot.pose_at(part)
     :to_lot => to_lot.pose_at(part)
     :circling => lap.pose_at(part)
     :idling(space) | :loading(space) => curb_space(space)

@@ -15,12 +15,24 @@ pub view Help() {
           "about. Call them early, and they circle the terminal. The console calls them from its "
           "forecast, by the rules that you set."
         </p>
+        <FeederLane/>
         <Promises/>
         <Glossary/>
         <button class="primary" on.click={@is_open = false}>"Got it"</button>
       </div>
     </dialog.Dialog>
   }
+}
+
+view FeederLane() {
+  <h3>"The feeder lane"</h3>
+  <p>
+    "Give it some places, and called cars wait there, a minute from the curb. Each is let through "
+    "once its rider has asked and fewer than six cars are busy at the curb or about to be. If the "
+    "lane is too full, the car that's been there longest is moved on to the terminal, room or no "
+    "room. Drivers keep their places and passes. Quotes allow for that last minute, but not for a "
+    "wait for room."
+  </p>
 }
 
 view Promises() {

@@ -1,7 +1,8 @@
 import test_tabs { css }
-import ../helpers { friday_at, open_paused }
+import ../helpers { friday_at, open_paused, open_with_lane }
 import ../line { Standing }
 import ../roster
+import ../rules { Rules }
 
 with test_tabs
 
@@ -90,4 +91,16 @@ test "with advice off, a driver gets a quote but no verdict" {
   expect tab.count(css(".advice")) == 1
   tab.click("Tell drivers if waiting pays")
   expect tab.count(css(".advice")) == 0 and tab.count(css(".quote")) == 1
+}
+
+test "a driver in the feeder lane can be picked, and is told to wait there until let through" {
+  hassan = friday_at(22, rules: Rules { lane_places: 8 }).fleet.lines[:standard].places[0].driver
+  tab = open_with_lane(8, 22)
+  tab.click(css("[data-driver='{hassan}']"))
+  expect tab.texts(css(".phone h2")) == ["Hassan S. Standard"]
+  expect tab.texts(css(".phone .message")) == ["Wait in the feeder lane until you're let through."]
+  expect tab.texts(css(".lines td:nth-child(3)"))[0] == "In the feeder lane"
+  tab.type("Time", "23")
+  expect tab.texts(css(".phone .message")) == ["You're called. Drive to the curb."]
+  expect tab.texts(css(".lines td:nth-child(3)"))[0] == "Called forward"
 }

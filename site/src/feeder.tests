@@ -1,6 +1,6 @@
 import ./cars { Spot }
 import ./clock { hour, minute, tick }
-import ./evening { Evening, Rider, Visitor }
+import ./evening { Evening, Rider, Scenario, Visitor }
 import ./helpers { friday_at }
 import ./rules { LanePlaces, Rules, SendBackMinutes }
 import ./shift { Shift }
@@ -321,4 +321,191 @@ test "on the first Friday, 8 places take away most of the overflow, and 16 take 
     and (eight.mean_rider_wait() else panic("no riders")) < 147
   expect sixteen.ledger.overflow_minutes() == 0 and sixteen.ledger.moved_on == 0
   for airport in [house, eight, sixteen] { expect airport.ledger.rider_waits.size == 448 }
+}
+
+// The rest of this file plays whole evenings beside a plain model of the lane's rules.
+
+// What the model remembers: when each car pulled in on its present call, and what it has seen.
+data Watch {
+  pulled_in: Map<Int, Int> = Map(),
+  was_always_open: Bool = true,
+  // How often a driver waited for room, before any car had been moved on.
+  held_for_room: Int = 0,
+}
+
+fn place_of(airport: Airport, driver: Int) -> Int {
+  airport.fleet.lines[airport.fleet.cars[driver].class].position_of(driver) else panic("no place")
+}
+
+// The driver whom each waiting rider is waiting for, oldest rider first.
+fn awaited(airport: Airport) -> List<Int> {
+  var seen = Map<Class, Int>(), drivers = List<Int>()
+  for rider in airport.requests.sorted_by(one => one.requests) {
+    edit before = seen.get_or_insert(rider.class, 0)
+    if airport.fleet.lines[rider.class].places.get(before) is some(place) {
+      drivers.push(place.driver)
+    }
+
+    before += 1
+  }
+
+  drivers
+}
+
+// The cars that were in the lane when the console came to choose among them.
+fn candidates(before: Airport, after: Airport) -> List<Int> {
+  after.fleet.cars.values()
+    .filter(
+      car => car.spot == :in_lane
+        or (car.spot == :from_lane and before.fleet.cars[car.driver].spot != :from_lane)
+    )
+    .map(car => car.driver)
+}
+
+fn expect_lane_as_modeled(edit watch: Watch, before: Airport, after: Airport) {
+  var lane = candidates(before, after)
+  for driver in lane {
+    if before.fleet.cars[driver].spot != :in_lane { watch.pulled_in[driver] = after.now }
+  }
+
+  wanted = awaited(after)
+  var busy = after.fleet.cars.count((driver, car) => {
+    left = car.until - after.now
+    is_near = car.spot is :circling | :idling(_) | :from_lane
+      or (car.spot == :to_curb and left <= 60)
+      or (car.spot is :loading(_) and left >= 60)
+    is_near and not lane.has(driver) and (car.rider is not none or wanted.has(driver))
+  })
+
+  for driver in wanted {
+    at_lane = lane.find(driver) else continue
+    if busy < 6 {
+      lane.remove(at_lane)
+      busy += 1
+    } else if after.ledger.moved_on == 0 {
+      watch.held_for_room += 1
+    }
+  }
+
+  lane.sort_by(
+    driver => (
+      watch.pulled_in[driver],
+      Int(after.fleet.cars[driver].class),
+      place_of(after, driver),
+    )
+  )
+  staying = lane.last_items(after.rules.lane_places)
+  expect after.ledger.moved_on - before.ledger.moved_on == lane.size - staying.size
+  for driver, car in after.fleet.cars { expect (car.spot == :in_lane) == staying.has(driver) }
+}
+
+fn expect_drives_as_modeled(edit watch: Watch, before: Airport, after: Airport) {
+  for driver, car in after.fleet.cars {
+    was = before.fleet.cars.get(driver) else continue
+
+    // While the lane is open, nobody drives past it.
+    if after.rules.lane_places > 0 and car.spot == :to_curb and car.until - after.now <= 60 {
+      expect (was.spot == :to_curb and was.until - before.now <= 60)
+        or (was.spot == :to_lot and was.until - after.now > 540)
+    }
+
+    if car.spot == :to_lot and was.spot != :to_lot {
+      is_from_lane = was.spot == :in_lane
+      expect car.until - after.now == if is_from_lane { 540 } else { 600 }
+      if watch.pulled_in.swap_remove(driver) is some(time) {
+        expect after.now - time >= after.rules.send_back_minutes * 60
+      }
+    }
+
+    if car.rider is not none { _ = watch.pulled_in.swap_remove(driver) }
+  }
+}
+
+// These are the owner's "must hold" rules, which don't depend on how the console chooses.
+fn expect_no_harm(edit watch: Watch, before: Airport, after: Airport) {
+  expect after.fleet.cars.count((_, car) => car.spot == :in_lane) <= after.rules.lane_places
+  for class, line in after.fleet.lines {
+    first =
+      line.places.find_where(place => after.fleet.cars[place.driver].spot == :in_lane) else continue
+    for place in line.places[first..] {
+      expect place.standing != :called or after.fleet.cars[place.driver].spot is :in_lane | :to_curb
+    }
+  }
+
+  for class, line in before.fleet.lines {
+    for position, place in line.places {
+      if before.fleet.cars[place.driver].spot != :in_lane { continue }
+      expect place_of(after, place.driver) <= position
+      expect after.fleet.lines[class].places[place_of(after, place.driver)].has_pass
+        == place.has_pass
+    }
+  }
+
+  if after.rules.lane_places == 0 { watch.was_always_open = false }
+  if watch.was_always_open and after.ledger.moved_on == 0 {
+    expect after.cars_at_terminal() <= 6 and after.fleet.cars.all((_, car) => car.spot != :circling)
+  }
+}
+
+type Move = wait | resize(LanePlaces) | set_rules(Rules) | call(Class)
+type Ticks = Int where 1 <= it <= 40
+
+fn make_move(edit shift: Shift, edit watch: Watch, move: Move) {
+  before = copy shift.airport
+  match move {
+    :wait => shift.go_to(before.now + tick)
+    :resize(lane_places) => shift.set_rules(Rules { ..before.rules, lane_places })
+    :set_rules(rules) => shift.set_rules(rules)
+    :call(class) => _ = shift.call(class)
+  }
+
+  expect_lane_as_modeled(edit watch, before, shift.airport)
+  expect_drives_as_modeled(edit watch, before, shift.airport)
+  expect_no_harm(edit watch, before, shift.airport)
+}
+
+// Makes the next of the moves every few ticks, and starts again when they run out.
+fn watch_evening(edit shift: Shift, moves: [Move], pause: Ticks) -> Watch {
+  var watch = Watch { was_always_open: shift.airport.rules.lane_places > 0 }
+  while shift.airport.now < clock.closing {
+    ticks = shift.airport.now / tick
+    if not moves.is_empty() and ticks % pause == 0 {
+      make_move(edit shift, edit watch, moves[ticks / pause % moves.size])
+    }
+
+    make_move(edit shift, edit watch, :wait)
+  }
+
+  watch
+}
+
+test "the lane keeps its rules on any evening, whatever the manager does" (
+  scenario: Scenario,
+  seed: u16,
+  rules: Rules,
+  moves: List<Move>,
+  pause: Ticks,
+) {
+  set_time_limit(120s)
+  var shift = Shift(Frozen.of(Evening(scenario, seed)), rules)
+  _ = watch_evening(edit shift, moves, pause)
+}
+
+test "until a car is moved on, the lane keeps the curb from overflowing in crowds that fill it" {
+  set_time_limit(120s)
+  rules = Rules { lane_places: 16, call_ahead_minutes: each(0, 7), send_back_minutes: 1 }
+  var shift = Shift(Frozen.of(Evening(Scenario.all[each(0..3)], 1)), rules)
+  watch = watch_evening(edit shift, [:call(:xl), :call(:premium)], 20)
+  expect watch.held_for_room > 0
+}
+
+test "the lane keeps its rules while cars are called by hand as fast as they're sent back" {
+  set_time_limit(120s)
+  var shift = Shift(Frozen.of(Evening(:storm, 1)), Rules { send_back_minutes: 1 })
+  moves: List<Move> = [
+    :call(:xl), :resize(16), :call(:premium), :call(:xl), :resize(each(0, 3)), :call(:standard),
+    :call(:xl),
+  ]
+  _ = watch_evening(edit shift, moves, each(1, 3))
+  expect shift.airport.ledger.moved_on > 0 and shift.airport.ledger.sent_back > 0
 }

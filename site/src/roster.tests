@@ -140,6 +140,20 @@ test "in every class, just those whom a quote counted go first, while the manage
   }
 }
 
+test "just those whom a quote counted go first, from the feeder lane too" {
+  set_time_limit(120s)
+  lane: List<Meddling> = [
+    :set_rules(Rules { lane_places: 16, call_ahead_minutes: 20 }),
+    :call(:xl, 2),
+    :call(:premium, 2),
+    :set_rules(Rules { lane_places: 2 }),
+  ]
+  kept = follow_quotes(Shift(Frozen.of(Evening(:friday, 1)), Rules {}), lane + restless)
+  for class in Class.all {
+    expect kept.any(promise => promise.class == class and promise.entry.status == :in_lane)
+  }
+}
+
 test "just those whom a quote counted go first, on any evening and under any rules" (
   scenario: Scenario,
   seed: u16,

@@ -57,6 +57,10 @@ pub fn Airport.mean_rider_wait(self) -> Int? {
   ledger.mean(@ledger.rider_waits + @waiting_riders().map(rider => @now - rider.requests))
 }
 
+pub spec fn fits_in_lane(airport: Airport) -> Bool {
+  airport.fleet.cars_in_lane() <= airport.rules.lane_places
+}
+
 pub fn Airport.cars_at_terminal(self) -> Int { @fleet.cars.count((_, car) => car.is_at_terminal()) }
 
 // The share of this kind of evening's fares that are short, under the rules in force.
@@ -83,9 +87,12 @@ pub fn Airport.turns(
 
 pub fn Airport.quote(self, class: Class, position: Int) -> Quote {
   spec own = @fleet.lines[class].places[position]
-  spec has_passed = own.standing == :called and @fleet.cars[own.driver].is_past_lane(@now)
-  spec own_turns = @turns(class, own.standing, is_past_lane: has_passed)
   spec own_drive = @fleet.cars[own.driver].time_to_curb(@now)
+  spec own_spot = @fleet.cars[own.driver].spot
+  spec has_passed = own.standing == :called
+    and (own_spot is :from_lane | :circling | :idling(_)
+      or (own_spot == :to_curb and own_drive <= minute))
+  spec own_turns = @turns(class, own.standing, is_past_lane: has_passed)
   claim result.ahead.total() == position
   claim if own.standing == :returning { result.meanwhile >= 0 } else { result.meanwhile == 0 }
   claim if result.minutes is some(wait) {
@@ -187,4 +194,29 @@ pub fn Airport.left_without_fare(self) -> Int {
 pub proof fn new_passes_delay_only_the_queue(airport: Airport, class: Class, standing: Standing) {
   spec strict = Airport { ..airport, rules: Rules { ..airport.rules, gives_passes: false } }
   claim standing == :queued or airport.turns(class, standing) == strict.turns(class, standing)
+}
+
+// An open lane puts each turn back by one minute for a driver who has yet to pass it, unless
+// calling late has done so already.
+pub proof fn lane_adds_one_minute(
+  airport: Airport,
+  class: Class,
+  standing: Standing,
+  is_past: Bool,
+) {
+  spec closed = Airport { ..airport, rules: Rules { ..airport.rules, lane_places: 0 } }
+  spec without = closed.turns(class, standing)
+  spec turns = airport.turns(class, standing, is_past_lane: is_past)
+  spec is_late = standing != :called and airport.rules.call_ahead_minutes < 10
+  claim turns.size == without.size
+  claim every wait in 0..turns.size {
+    turns[wait]
+      == if airport.rules.lane_places == 0 or is_past or is_late {
+        without[wait]
+      } else if wait == 0 {
+        0
+      } else {
+        without[wait - 1]
+      }
+  }
 }

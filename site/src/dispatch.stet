@@ -1,5 +1,5 @@
 // What the console does. It decides how many cars to have forward, and the line decides whose.
-import ./airport { Airport }
+import ./airport { Airport, fits_in_lane }
 import ./clock { minute }
 import ./evening { Rider }
 import ./feeder
@@ -13,6 +13,7 @@ pub fn run(edit airport: Airport) {
   // The console never puts a driver out of the line, and fares are settled by the rules in force.
   claim never uses Fleet.remove
   claim before Fleet.give_rider(_, _, rules) { rules == old airport.rules }
+  claim fits_in_lane(airport)
 
   assign_riders(edit airport)
   for class in Class.all {

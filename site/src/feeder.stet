@@ -1,7 +1,8 @@
 // The feeder lane, where called cars wait until they have a rider and the curb has room for them.
-import ./airport { Airport }
+import ./airport { Airport, fits_in_lane }
 import ./cars { Car }
 import ./curb
+import ./fleet { Fleet }
 import ./vehicles { Class }
 
 // A car pulls in if it has just reached the lane, and that's open.
@@ -13,6 +14,8 @@ pub fn pull_in(edit airport: Airport, driver: Int) {
 
 // The cars that can be let through go first, so that no other is moved on for their sake.
 pub fn run(edit airport: Airport) {
+  claim fits_in_lane(airport) and identical(airport.fleet.lines, old airport.fleet.lines)
+
   if airport.rules.is_lane_open() {
     airport.ledger.was_lane_open = true
     let_through(edit airport)
@@ -23,6 +26,11 @@ pub fn run(edit airport: Airport) {
 
 // Takes the riders oldest first, and lets each one's driver through while there's room.
 fn let_through(edit airport: Airport) {
+  // Nobody is let through without a rider who's waiting for them.
+  claim before Fleet.leave_lane(cars, class, _) {
+    cars.first_in_lane(class) is some(first) and first < old airport.requests_for(class)
+  }
+
   for at, rider in copy airport.requests {
     position = airport.requests[..at].count(older => older.class == rider.class)
     if airport.fleet.first_in_lane(rider.class) == position and busy_cars(airport) < curb.spaces {
@@ -47,6 +55,12 @@ fn is_busy(airport: Airport, car: Car) -> Bool {
 
 // Moves cars on to the terminal, room or no room, until the rest fit.
 pub fn move_on(edit airport: Airport) {
+  // No more are moved on than have to be, and each is counted.
+  spec too_many = max(old airport.fleet.cars_in_lane() - old airport.rules.lane_places, 0)
+  claim airport.fleet.cars_in_lane() == old airport.fleet.cars_in_lane() - too_many
+  claim airport.ledger.moved_on == old airport.ledger.moved_on + too_many
+  claim fits_in_lane(airport) and airport.rules == old airport.rules
+
   while airport.fleet.cars_in_lane() > airport.rules.lane_places {
     airport.fleet.leave_lane(longest_in_lane(airport), airport.now)
     airport.ledger.moved_on += 1

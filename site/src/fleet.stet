@@ -1,6 +1,6 @@
 // The cars, and the lines that they stand in. Only this file can change either, so that it can keep
 // the two in step.
-import ./cars { Car }
+import ./cars { Car, Spot }
 import ./curb
 import ./evening { Rider }
 import ./line { Line, Standing, is_nobody_overtaken }
@@ -45,6 +45,17 @@ pub type Fleet {
   claim every method except [call] {
     every driver, car in @cars {
       if is_forward(car) { (old @cars).get(driver) is some(was) and is_forward(was) }
+    }
+  }
+  // Nobody leaves the feeder lane for the curb while a driver ahead in their line is still in it.
+  claim every method {
+    every _, line in @lines {
+      every later, place in line.places {
+        if (old @cars).get(place.driver)?.spot == Spot.in_lane
+            and @cars[place.driver].spot is not :in_lane | :to_lot {
+          every earlier in 0..later { @cars[line.places[earlier].driver].spot != :in_lane }
+        }
+      }
     }
   }
   // There's just one way to get a rider, or to earn a top-up or a pass.
@@ -155,6 +166,7 @@ pub fn Fleet.call(edit self, class: Class, now: Int) -> Int? {
 
 pub fn Fleet.enter_lane(edit self, driver: Int, now: Int) {
   require @cars[driver].spot == :to_curb
+  claim identical(@lines, old @lines)
 
   @cars[driver].go(:in_lane, now)
   @cars[driver].waiting_since = now
@@ -169,6 +181,8 @@ pub fn Fleet.first_in_lane(self, class: Class) -> Int? {
 
 // That driver sets off for the curb.
 pub fn Fleet.leave_lane(edit self, class: Class, now: Int) {
+  claim identical(@lines, old @lines) and @cars_in_lane() == old @cars_in_lane() - 1
+
   position = @first_in_lane(class) else panic("only a car that's in the lane can leave it")
   driver = @lines[class].places[position].driver
   @cars[driver].go(:from_lane, now, duration: vehicles.lane_drive)
@@ -256,6 +270,7 @@ pub fn Fleet.give_rider(edit self, rider: Rider, rules: Rules) -> Int? {
 // A rider starts to get into a car that has a space.
 pub fn Fleet.load(edit self, driver: Int, now: Int) {
   require @cars[driver].spot is :idling(_) and @cars[driver].rider is not none
+  claim @cars_in_lane() == old @cars_in_lane()
 
   space = @cars[driver].space() else panic("a car that's idling has a space")
   @cars[driver].go(:loading(space), now, duration: curb.loading_time)

@@ -1,5 +1,5 @@
 // The manager's evening: the airport, and what she has done to it, so that it can be rewound.
-import ./airport { Airport }
+import ./airport { Airport, fits_in_lane }
 import ./dispatch
 import ./evening { Evening }
 import ./rules { Rules }
@@ -9,6 +9,8 @@ import ./vehicles { Class }
 type Order = set_rules(Rules) | call(Class)
 
 pub type Shift { pub readonly airport: Airport, orders: List<(Int, Order)> }
+  // The feeder lane never has more cars than places, even after a change of rules or a rewind.
+  claim fits_in_lane(@airport)
 
 pub fn Shift.new(evening: Frozen<Evening>, rules: Rules) -> Shift {
   Shift { airport: Airport(evening, rules), orders: [(0, :set_rules(rules))] }

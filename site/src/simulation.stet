@@ -1,4 +1,4 @@
-import ./airport { Airport }
+import ./airport { Airport, fits_in_lane }
 import ./clock { minute }
 import ./dispatch
 import ./fleet { Fleet }
@@ -8,6 +8,8 @@ import ./traffic
 
 // Runs the airport up to a time, or to closing if that's sooner.
 pub fn run_until(edit airport: Airport, time: Int) {
+  claim if fits_in_lane(old airport) { fits_in_lane(airport) }
+
   while airport.now < min(time, clock.closing) { step(edit airport) }
 }
 
@@ -21,6 +23,8 @@ pub fn step(edit airport: Airport) {
   claim before Fleet.add(_, driver, class) {
     (old airport.evening).visitors.get(driver)?.class == class
   }
+
+  claim fits_in_lane(airport)
 
   airport.now += clock.tick
   is_new_minute = airport.now % minute == 0

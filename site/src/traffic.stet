@@ -30,12 +30,17 @@ pub fn move(edit airport: Airport) {
 
 // Riders get into the cars that have a space.
 pub fn board(edit airport: Airport) {
+  claim airport.fleet.cars_in_lane() == old airport.fleet.cars_in_lane()
+  claim airport.rules == old airport.rules
+
   var ready = List<(Int, Rider)>()
   for driver, car in airport.fleet.cars {
     if car.spot is :idling(_) and car.rider is some(rider) { ready.push((driver, rider)) }
   }
 
   for (driver, rider) in ready {
+    invariant airport.fleet.cars_in_lane() == old airport.fleet.cars_in_lane()
+
     airport.fleet.load(driver, airport.now)
     airport.ledger.rider_waits.push(airport.now - rider.requests)
     pay(edit airport, driver, rider.miles)

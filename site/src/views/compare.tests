@@ -101,6 +101,17 @@ test "a plan keeps its places in the feeder lane, and says so" {
   expect tab.value("Places in the feeder lane") == "12"
 }
 
+test "a plan's places can be read, however many other rules it changes" {
+  tab = open_comparison()
+  tab.resize(1440, 900)
+  for label in ["Call ahead by", "Send spare cars back after", "Places in the feeder lane"] {
+    tab.type(label, "12")
+  }
+
+  expect tab.is_visible("call 12 min ahead, back after 12 min, 12 places in the feeder lane")
+  expect not tab.overflows_horizontally(css("tr[aria-rowindex='2'] td:first-child"))
+}
+
 test "a saved plan with impossible rules is ignored" {
   set_time_limit(120s)
   tab = open_comparison()

@@ -46,7 +46,7 @@ pub view PlanTable(trials: List<Trial>) {
           />
         } else if field == "name" {
           <strong class="name">{plan.name}</strong>
-          <small class="muted">{comparison.describe(plan.rules)}</small>
+          <small class="muted changes">{comparison.describe(plan.rules)}</small>
         } else {
           <Actions plan={plan}/>
         }

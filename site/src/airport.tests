@@ -68,7 +68,12 @@ fn follow(evening: Evening, rules: Rules) -> List<Told> {
     is_dry = airport.fleet.lines[:standard].called_count() < airport.cars_wanted(:standard)
     for told in open.take() {
       if served.first_where(car => car.driver == told.entry.driver)?.rider is some(rider) {
-        done.push(Told { ..told, fare: Fare { wait: airport.now - told.at, rider } })
+        // Those who were ahead, and got their riders in this same step, went first too.
+        line = before.lines[:standard]
+        ahead = line.places.first_items(line.position_of(told.entry.driver) else panic("no place"))
+        fares_before =
+          told.fares_before + served.count(car => ahead.any(place => place.driver == car.driver))
+        done.push(Told { ..told, fares_before, fare: Fare { wait: airport.now - told.at, rider } })
       } else if airport.fleet.cars.has(told.entry.driver) {
         fares_before = told.fares_before + served.size
         has_rider = before.cars[told.entry.driver].rider is not none
@@ -143,6 +148,22 @@ test "a pass is quoted for everyone who goes first, wherever its driver is" (
   for told in all {
     if told.entry.has_pass { expect_counted(told, evening, rules) }
   }
+}
+
+test "a pass is quoted for a driver who gets a rider just before them, in the same step" {
+  evening = punctual_evening((12, 14), [2, 3, 2])
+  rules = Rules {
+    short_fare_miles: 2,
+    repeats_passes: false,
+    send_back_minutes: 1,
+    sends_advice: false,
+    lane_places: 1,
+  }
+
+  told = follow(evening, rules).first_where(one => one.at == 80 * minute and one.entry.driver == 37)
+    else panic("no quote")
+  expect told.entry.quote.ahead.forward == 11 and told.fares_before == 11
+  expect_counted(told, evening, rules)
 }
 
 test "the time on a fare isn't counted as waiting, since it's paid" {

@@ -1,14 +1,9 @@
 import ./cars { Spot }
-import ./clock { hour, minute, tick }
+import ./clock { minute, tick }
 import ./evening { Evening, Rider, Scenario, Visitor }
-import ./helpers { friday_at }
+import ./helpers { at, driver_named, friday_at, spot_at }
 import ./rules { LanePlaces, Rules, SendBackMinutes }
 import ./shift { Shift }
-
-// A time on the evening's clock.
-fn at(hours: Int, minutes: Int, seconds: Int = 0) -> Int {
-  (hours - 4) * hour + minutes * minute + seconds
-}
 
 // No car is sent back for a quarter of an hour, so that each stays as if it were wanted.
 fn with_places(lane_places: LanePlaces) -> Rules {
@@ -36,17 +31,8 @@ fn call_at(edit shift: Shift, time: Int, classes: [Class]) {
 
 fn standards(count: Int) -> List<Class> { List.filled(count, Class.standard) }
 
-fn spot_at(edit shift: Shift, time: Int, driver: Int) -> Spot {
-  shift.go_to(time)
-  shift.airport.fleet.cars[driver].spot
-}
-
 fn drivers_in(shift: Shift, spot: Spot) -> List<Int> {
   shift.airport.fleet.cars.values().filter(car => car.spot == spot).map(car => car.driver).sorted()
-}
-
-fn driver_named(shift: Shift, name: Str) -> Int {
-  shift.airport.evening.visitors.find_where(visitor => visitor.name == name) else panic("no driver")
 }
 
 test "the first Friday's first drivers wait in the lane until their riders ask" {

@@ -149,6 +149,15 @@ pub fn Fleet.enter_lot(edit self, driver: Int, now: Int) {
   if line.position_of(driver) is none { line.join(driver) } else { line.check_in(driver) }
 }
 
+pub fn Fleet.next_to_call(self, class: Class) -> Int? {
+  @lines[class].places.first_where(place => place.standing.can_be_called)?.driver
+}
+
+// Whether this driver can be called now, without passing over anyone.
+pub fn Fleet.is_next(self, driver: Int) -> Bool {
+  @cars.get(driver) is some(car) and @next_to_call(car.class) == driver
+}
+
 // Calls the next driver of a class forward, and returns who that is.
 pub fn Fleet.call(edit self, class: Class, now: Int) -> Int? {
   claim result

@@ -1,6 +1,7 @@
 import test_tabs { BrowserTab, open_tab }
 import ./airport { Airport }
-import ./clock { minute }
+import ./cars { Spot }
+import ./clock { hour, minute }
 import ./evening { Evening }
 import ./forecast { Forecast }
 import ./rules { Rules }
@@ -29,6 +30,20 @@ pub fn friday_at(minutes: Int, rules: Rules = Rules {}) -> Airport {
   var airport = Airport(Frozen.of(Evening(:friday, 1)), rules)
   simulation.run_until(edit airport, minutes * minute)
   airport
+}
+
+// A time on the evening's clock.
+pub fn at(hours: Int, minutes: Int, seconds: Int = 0) -> Int {
+  (hours - 4) * hour + minutes * minute + seconds
+}
+
+pub fn driver_named(shift: Shift, name: Str) -> Int {
+  shift.airport.evening.visitors.find_where(visitor => visitor.name == name) else panic("no driver")
+}
+
+pub fn spot_at(edit shift: Shift, time: Int, driver: Int) -> Spot {
+  shift.go_to(time)
+  shift.airport.fleet.cars[driver].spot
 }
 
 // The forecast that the console was really working from, in each minute of an evening.

@@ -28,6 +28,13 @@ pub fn Shift.call(edit self, class: Class) -> Int? {
   dispatch.call(edit @airport, class)
 }
 
+// Calls this driver, and returns true, only if they're next in their line.
+pub fn Shift.call_driver(edit self, driver: Int) -> Bool {
+  if not @airport.fleet.is_next(driver) { return false }
+  _ = @call(@airport.fleet.cars[driver].class)
+  true
+}
+
 // Going back forgets the later orders, but keeps the latest rules, so that they can be tried on a
 // crowd that has been seen already.
 pub fn Shift.go_to(edit self, time: Int) {

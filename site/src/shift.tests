@@ -1,6 +1,6 @@
-import ./clock { hour, minute }
+import ./clock { hour, minute, tick }
 import ./evening { Scenario }
-import ./helpers { Meddling, meddle }
+import ./helpers { Meddling, at, driver_named, meddle, spot_at }
 
 const eager = Rules { call_ahead_minutes: 20, gives_passes: false }
 
@@ -50,4 +50,89 @@ test "rewinding to any minute gives back that minute, with the latest rules" (
   // The latest rules may have a smaller lane, which moves cars on as it would have at the time.
   dispatch.set_rules(edit seen[0], rules)
   expect [shift.airport] == seen
+}
+
+// The first Friday under the house rules, at some time, and one of its drivers.
+fn pick(name: Str, time: Int) -> (Shift, Int) {
+  var shift = friday(Rules {})
+  shift.go_to(time)
+  driver = driver_named(shift, name)
+  (shift, driver)
+}
+
+fn expect_reaches_terminal(edit shift: Shift, driver: Int, time: Int) {
+  expect spot_at(edit shift, time - tick, driver) == :to_curb
+  shift.go_to(time)
+  expect shift.airport.fleet.cars[driver].is_at_terminal()
+}
+
+test "a picked driver's call is kept by a rewind to after it, and forgotten by one to before" {
+  var (shift, nadia) = pick("Nadia G.", at(5, 40))
+  expect shift.call_driver(nadia)
+  expect_reaches_terminal(edit shift, nadia, at(5, 50))
+
+  shift.go_to(at(5, 55))
+  shift.go_to(at(5, 45))
+  expect_reaches_terminal(edit shift, nadia, at(5, 50))
+
+  shift.go_to(at(5, 39))
+  expect spot_at(edit shift, at(5, 40), nadia) == :lot
+  expect shift == pick("Nadia G.", at(5, 40)).0
+}
+
+test "a picked driver who was sent back turns round, and is sent back again if she's spare" {
+  var (shift, zoe) = pick("Zoe G.", at(5, 20))
+  expect shift.airport.fleet.cars[zoe].spot == :to_lot
+  expect shift.airport.fleet.cars[zoe].from == at(5, 11, seconds: 30)
+  standard = copy shift.airport.fleet.lines[:standard]
+  expect shift.call_driver(zoe)
+  expect shift.airport.fleet.lines[:standard] == standard
+  expect_reaches_terminal(edit shift, zoe, at(5, 28, seconds: 30))
+  expect spot_at(edit shift, at(5, 31, seconds: 15), zoe) is :idling(_) | :circling
+  expect spot_at(edit shift, at(5, 31, seconds: 30), zoe) == :to_lot
+  expect shift.airport.fleet.lines[:xl].position_of(zoe) == 0
+}
+
+test "a picked driver pulls into an open feeder lane" {
+  var (shift, imani) = pick("Imani R.", at(5, 30))
+  shift.set_rules(Rules { lane_places: 8 })
+  expect shift.airport.fleet.cars[imani].spot == :lot and shift.call_driver(imani)
+  expect spot_at(edit shift, at(5, 39) - tick, imani) == :to_curb
+  expect spot_at(edit shift, at(5, 39), imani) == :in_lane
+}
+
+test "a picked driver can't be called ahead of one who's waiting" {
+  var (shift, dawit) = pick("Dawit K.", at(5, 40))
+  before = copy shift
+  expect not shift.call_driver(dawit) and shift == before
+  expect shift.call_driver(driver_named(shift, "Nadia G.")) and shift.call_driver(dawit)
+}
+
+// This goes by where the cars are, and not by what the line says of them.
+fn first_in_lot_or_sent_back(airport: Airport, class: Class) -> Int? {
+  airport.fleet.lines[class].places
+    .map(place => place.driver)
+    .first_where(driver => airport.fleet.cars[driver].spot is :lot | :to_lot)
+}
+
+test "of all an evening's drivers, just each line's next can be called, as by any call by hand" (
+  scenario: Scenario,
+  rules: Rules,
+  meddling: List<Meddling>,
+  until: Minutes,
+) {
+  var shift = Shift(Frozen.of(Evening(scenario, 1)), rules)
+  for minutes in 0..=until {
+    shift.go_to(minutes * minute)
+    meddle(edit shift, meddling)
+  }
+
+  var by_class = copy shift
+  for driver, visitor in copy shift.airport.evening.visitors {
+    is_next = first_in_lot_or_sent_back(shift.airport, visitor.class) == driver
+    expect shift.call_driver(driver) == is_next
+    if is_next { expect by_class.call(visitor.class) == driver }
+  }
+
+  expect shift == by_class
 }

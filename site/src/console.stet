@@ -60,6 +60,8 @@ pub fn set_rules(chosen: Rules) { @shift.set_rules(chosen) }
 
 pub fn call(class: Class) -> Int? { @shift.call(class) }
 
+pub fn call_driver(driver: Int) -> Bool { @shift.call_driver(driver) }
+
 pub fn choose_scenario(scenario: Scenario) {
   @tonight = Frozen.of(Evening(scenario, @seed))
   @shift = open_shift(@tonight, @rules)

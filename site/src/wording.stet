@@ -1,4 +1,4 @@
-// How figures are written. A figure that doesn't exist yet is a dash.
+// How figures and messages are written. A figure that doesn't exist yet is a dash.
 import ./clock { minute }
 
 const dash = "–"
@@ -16,6 +16,8 @@ pub fn minutes(seconds: Int?) -> Text {
 pub fn percent(number: Int?) -> Text { number.map(whole => "{whole}%") else dash }
 
 pub fn quoted_wait(wait: Int?) -> Text { wait.map(whole => "{whole} min") else "None in sight" }
+
+pub fn called(name: Str) -> Text { "{name} is called to the curb" }
 
 expect dollars(120_905) == "$1,209.05" and dollars(none) == dash
 expect minutes(145) == "2.4 min" and minutes(598) == "10.0 min" and minutes(none) == dash

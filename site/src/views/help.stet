@@ -15,6 +15,7 @@ pub view Help() {
           "about. Call them early, and they circle the terminal. The console calls them from its "
           "forecast, by the rules that you set."
         </p>
+        <CallingByHand/>
         <FeederLane/>
         <Promises/>
         <Glossary/>
@@ -22,6 +23,15 @@ pub view Help() {
       </div>
     </dialog.Dialog>
   }
+}
+
+view CallingByHand() {
+  <h3>"Calling a driver yourself"</h3>
+  <p>
+    "Pick a car or a name to see that driver's phone. If they're the next to be called in their "
+    "class, it has a " <b>"Call forward"</b> " button, which calls them at once, even while the "
+    "evening is paused. If they're waiting behind someone else, it says who's next."
+  </p>
 }
 
 view FeederLane() {

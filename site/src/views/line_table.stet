@@ -41,7 +41,7 @@ pub view Lines() {
 
   fn call_next() {
     driver = console.call(@class) else return
-    toasts.show("{console.tonight.visitors[driver].name} is called to the curb")
+    toasts.show(wording.called(console.tonight.visitors[driver].name))
   }
 
   <section class="panel padded lines">

@@ -1,4 +1,6 @@
-// What one driver sees.
+// What one driver sees, and the manager's button to call them.
+import icons { Icon }
+import widgets/toasts
 import ../advice { Advice }
 import ../clock
 import ../console
@@ -19,7 +21,8 @@ table instruction(status: Status) -> Str {
 }
 
 pub view Phone() {
-  <aside class="phone" aria-label="Driver's phone">
+  // The phone takes the focus when a button that had it goes.
+  <aside class="phone" aria-label="Driver's phone" tabindex="-1">
     <p class="top-bar">
       <span>{clock.time_of_day(console.now)}</span><span>"Driver's phone"</span>
     </p>
@@ -31,6 +34,9 @@ pub view Phone() {
         if following.entry?.has_pass == true { <span class="pass">"Pass"</span> }
       </h2>
       if following.entry is some(entry) {
+        if following.is_chosen and entry.status is :parked | :sent_back {
+          <CallForward entry={entry} class={visitor.class}/>
+        }
         <PlaceInLine entry={entry} class={visitor.class}/>
       } else {
         <p class="message">{whereabouts(driver)}</p>
@@ -54,6 +60,21 @@ fn whereabouts(driver: Int) -> Str {
     "You'll join the back of the line at the lot."
   } else {
     "You have a rider. Drive safely."
+  }
+}
+
+// Drivers are called in order, so only a line's next driver has the button.
+view CallForward(entry: Entry, class: Class) {
+  fn call() {
+    if console.call_driver(entry.driver) { toasts.show(wording.called(entry.name)) }
+  }
+
+  if console.airport.fleet.is_next(entry.driver) {
+    <button on.click={call()}><Icon name={icons.megaphone}/>"Call forward"</button>
+  } else if console.airport.fleet.next_to_call(class) is some(next) {
+    <small class="muted turn">
+      "Drivers are called in order, and {console.tonight.visitors[next].name} is next."
+    </small>
   }
 }
 

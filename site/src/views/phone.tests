@@ -1,4 +1,4 @@
-import test_tabs { css }
+import test_tabs { BrowserTab, css, wait }
 import ../helpers { friday_at, open_paused, open_with_lane }
 import ../line { Standing }
 import ../roster
@@ -103,4 +103,139 @@ test "a driver in the feeder lane can be picked, and is told to wait there until
   tab.type("Time", "23")
   expect tab.texts(css(".phone .message")) == ["You're called. Drive to the curb."]
   expect tab.texts(css(".lines td:nth-child(3)"))[0] == "Called forward"
+}
+
+// Opens the page at some minute of the evening, and picks a name from a class's table.
+fn open_following(name: Str, class: Class, minutes: Int) -> BrowserTab {
+  tab = open_paused()
+  tab.type("Time", "{minutes}")
+  tab.click(class.label)
+  tab.click(name)
+  tab
+}
+
+// The place, name and status in a row of the table.
+fn row_at(tab: BrowserTab, place: Int) -> List<Text> {
+  tab.texts(css(".lines tr[aria-rowindex='{place + 1}'] td")).first_items(3)
+}
+
+test "a picked driver is called from her phone, and keeps her place and pass" {
+  tab = open_following("Nadia G.", :standard, 100)
+  expect row_at(tab, 4) == ["4", "Nadia G.Pass", "In the lot"]
+  tab.click("Call forward")
+  expect tab.is_visible("Nadia G. is called to the curb")
+  expect row_at(tab, 4) == ["4", "Nadia G.Pass", "Called forward"]
+  expect row_at(tab, 5) == ["5", "Dawit K.Pass", "In the lot"]
+  expect tab.texts(css(".phone h2")) == ["Nadia G. StandardPass"]
+  expect tab.texts(css(".phone .message")) == ["You're called. Drive to the curb."]
+  expect tab.texts(css(".phone button")) == ["Stop following"]
+  expect tab.texts(css("time")) == ["5:40"]
+}
+
+test "a driver who was sent back is called from her phone, whichever class the table shows" {
+  tab = open_following("Zoe G.", :xl, 80)
+  tab.click("Standard")
+  standard = tab.texts(css(".lines td"))
+  tab.click("Call forward")
+  expect tab.is_visible("Zoe G. is called to the curb")
+  expect tab.texts(css(".lines td")) == standard
+  tab.click("XL")
+  expect row_at(tab, 1) == ["1", "Zoe G.", "Called forward"]
+  tab.type("Time", "92")
+  expect row_at(tab, 1) == ["1", "Zoe G.", "Sent back, place kept"]
+  expect tab.is_visible("Call forward")
+}
+
+test "a driver who's called from her phone has no button once she's in the feeder lane" {
+  tab = open_following("Imani R.", :premium, 90)
+  tab.type("Places in the feeder lane", "8")
+  tab.click("Call forward")
+  tab.type("Time", "99")
+  expect row_at(tab, 1) == ["1", "Imani R.", "In the feeder lane"]
+  expect tab.texts(css(".phone button")) == ["Stop following"]
+}
+
+test "there's no button for a driver who's called, on a fare, on the way back or in town" {
+  tab = open_paused()
+  expect tab.count(css(".phone button")) == 0 and tab.count(css(".turn")) == 0
+  for name in ["Dawit K.", "Rosa F.", "Samir O.", "Joy L."] {
+    tab.click(name)
+    expect tab.has_text(css(".phone h2"), name) and tab.count(css(".turn")) == 0
+    expect tab.texts(css(".phone button")) == ["Stop following"]
+  }
+
+  tab.type("Time", "0")
+  expect tab.is_visible("You're working in town.")
+  expect tab.texts(css(".phone button")) == ["Stop following"]
+}
+
+test "the newest arrival has no button until they're picked, even if they're next" {
+  airport = friday_at(1)
+  places = airport.fleet.lines[:standard].places
+  name = airport.evening.visitors[places[places.size - 1].driver].name
+  tab = open_paused()
+  tab.type("Time", "1")
+  for _ in 1..places.size { tab.click("Call next driver") }
+  expect tab.texts(css(".phone h2")) == ["{name} Standard"] and not tab.is_visible("Call forward")
+  tab.click(name)
+  expect tab.is_visible("Call forward")
+}
+
+test "a driver who's waiting behind another has no button until it's their turn" {
+  (first, second, class, minutes) = each(
+    ("Nadia G.", "Dawit K.", Class.standard, 100),
+    ("Imani R.", "Tenzin O.", Class.premium, 90),
+  )
+  tab = open_following(second, class, minutes)
+  expect not tab.is_visible("Call forward")
+  expect tab.texts(css(".turn")) == ["Drivers are called in order, and {first} is next."]
+  tab.click("Call next driver")
+  expect tab.count(css(".turn")) == 0
+  tab.click("Call forward")
+  expect tab.is_visible("{second} is called to the curb")
+}
+
+test "rewinding to before a call from the phone brings back the button, and the usual figures" {
+  set_time_limit(120s)
+  tab = open_following("Nadia G.", :standard, 100)
+  tab.click("Call forward")
+  tab.type("Time", "115")
+  tab.type("Time", "105")
+  expect tab.texts(css(".phone .message")) == ["You're called. Drive to the curb."]
+  tab.type("Time", "99")
+  tab.type("Time", "100")
+  expect row_at(tab, 4) == ["4", "Nadia G.Pass", "In the lot"] and tab.is_visible("Call forward")
+  tab.type("Time", "420")
+  expect tab.texts(css(".figure")) == ["2.1 min", "114 min", "32.9 min", "$28.99"]
+}
+
+test "the comparison leaves out a call from the phone" {
+  set_time_limit(120s)
+  tab = open_following("Priya A.", :xl, 48)
+  tab.click("Call forward")
+  tab.type("Time", "420")
+  expect tab.texts(css(".figure"))[1] == "119 min"
+  tab.click("Compare rules")
+  expect tab.texts(css(".amount")).first_items(4) == ["2.1 min", "114 min", "32.9 min", "$28.99"]
+}
+
+test "the button works while the evening plays" {
+  tab = open_following("Zoe G.", :xl, 80)
+  tab.click("Play")
+  wait(1100ms)
+  tab.click("Call forward")
+  expect row_at(tab, 1) == ["1", "Zoe G.", "Called forward"] and tab.is_visible("Pause")
+}
+
+test "the button works by keyboard on a narrow screen, and leaves the focus on the phone" {
+  tab = open_following("Nadia G.", :standard, 100)
+  tab.resize(390, 800)
+  expect not tab.overflows_horizontally(css("html"))
+    and not tab.overflows_horizontally(css(".phone"))
+  tab.focus("Stop following")
+  tab.press("shift+tab")
+  expect tab.is_focused("Call forward")
+  tab.press(each("enter", "space"))
+  expect tab.texts(css(".phone .message")) == ["You're called. Drive to the curb."]
+  expect tab.is_focused(css(".phone"))
 }

@@ -155,6 +155,17 @@ pub fn Fleet.next_to_call(self, class: Class) -> Int? {
 
 // Whether this driver can be called now, without passing over anyone.
 pub fn Fleet.is_next(self, driver: Int) -> Bool {
+  // Their car is in the lot or on the road back to it, and no car that's ahead in their line is.
+  claim result == any _, line in @lines {
+    any position, place in line.places {
+      place.driver == driver
+        and @cars[driver].spot is :lot | :to_lot
+        and every ahead in 0..position {
+          @cars[line.places[ahead].driver].spot is not :lot | :to_lot
+        }
+    }
+  }
+
   @cars.get(driver) is some(car) and @next_to_call(car.class) == driver
 }
 
@@ -166,6 +177,10 @@ pub fn Fleet.call(edit self, class: Class, now: Int) -> Int? {
     @cars[driver].spot == :to_curb and changes_only(old self, self, driver, class)
   } else {
     identical(self, old self)
+  }
+
+  claim every was in (old @lines)[class].places {
+    result == was.driver or @lines[class].places.has(was)
   }
 
   place = try @lines[class].call_next()

@@ -30,6 +30,23 @@ pub fn Shift.call(edit self, class: Class) -> Int? {
 
 // Calls this driver, and returns true, only if they're next in their line.
 pub fn Shift.call_driver(edit self, driver: Int) -> Bool {
+  spec before = old @airport.fleet
+  claim result == before.is_next(driver)
+  claim if result {
+    any place in @airport.fleet.lines[before.cars[driver].class].places {
+      place.driver == driver and place.standing == :called
+    }
+  } else {
+    identical(self, old self)
+  }
+
+  // Nobody else is called, or loses their place or pass.
+  claim every class: Class {
+    every was in before.lines[class].places {
+      was.driver == driver or @airport.fleet.lines[class].places.has(was)
+    }
+  }
+
   if not @airport.fleet.is_next(driver) { return false }
   _ = @call(@airport.fleet.cars[driver].class)
   true

@@ -33,3 +33,28 @@ These look deliberate, or README.md names them, but each could mislead or hurt s
 - **A rider can stand for half an hour while their car circles.** On the Hotel convention after seven presses of "New flights", calling 15 minutes ahead from 4:00, Wei L. is given a rider at 6:07:30, and circles until 6:36:45. For 21 of those minutes, some space was empty or held by a car that wasn't loading. Should a car that has a rider get the next space?
 
 README.md's other gaps did no harm that I saw. A wait for room held a driver in a lane of 16 places for at most 3¼ minutes on the four first evenings. Its question about "Call forward" is still open.
+
+## 2027-01-09, of 5dd789f
+
+The code is as it was for the review above, so its bugs and questions still stand. This one looked elsewhere, mostly at the controls.
+
+**Tried, in Chromium:** scrolling by touch at 390 px; dragging and clicking the chart; the three speeds against a real clock; Back and reload; keeping and removing plans while one is being compared; 100 kept plans, which took 3 seconds to compare; and a full line of 64, scrolled to its end and then emptied. Only scrolling by touch went wrong.
+
+**Tried, without the page:** every preset on the 77 evenings out of 1,200 whose last rider asks at 10:28 or later, and every rider was picked up. Also 720 rewinds through changes of rules and calls by hand, and each gave back the same cars, lines and figures.
+
+### Bug
+
+**On a touch screen, scrolling the page can move the clock, forget calls by hand and change the rules.** This was seen with Chromium's emulated touch, and not on a real phone.
+
+- Input: at 390 by 800 px, pause the first Friday at 5:40, pick Nadia G. and press "Call forward". Scroll back to the map with a straight vertical swipe that happens to start on the chart, a tenth of the way along it.
+- Right answer: the page scrolls, it's still 5:40, and she's still called. The ticket wants the button to work at this width, where the chart and all five sliders lie between the map and the phone.
+- What it did: the page scrolled, and the clock went back to 4:41. That forgot the call, with no message and no undo: at 5:40 again, her phone says "Stay in the lot until you're called." A swipe that starts in the middle of the chart skips to 7:30. One that starts just above the chart only scrolls.
+- The rules change in the same way. Vertical swipes that started near the right ends of two sliders took "Call ahead by" from 10 to 17 min, and the top-up from $0 to $17. A bare slider in Chromium does this too, but the chart is 73 px tall and doesn't look like one.
+
+### For the owner to decide
+
+These look deliberate, and each was seen on the first Friday.
+
+- **Trying a plan in "Compare rules" changes the evening that's being watched, even if you put it back.** With 8 places in the lane from 4:00, pause at 9:38, use "House rules" and then "Feeder lane" again. The lane has gone from "8 of 8" to "0 of 8", and the closing card says 14 cars at worst, where it would have said 9. The note that a change applies from now on isn't shown on that screen. Should a change wait until you go back to the evening?
+- **A spare car can stay far longer than "Send spare cars back after" says.** With that at 3 min, Imani R. (Premium) is at the curb from 5:08 until after 5:17, and is spare for 8½ minutes of it. README.md does say that the last car called goes back first, but the slider doesn't. Should it say so, or should her time count by itself?
+- **A driver is shown as "Returning" before they've picked up their rider.** From 6:48 to 6:51 Wei M. (XL) is circling the terminal while the rider waits. The phone says only "That's a short fare, so a place is held for you", and not to go round again. Should it show "Circling" until the rider is in?

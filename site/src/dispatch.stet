@@ -113,6 +113,10 @@ fn send_back(edit airport: Airport, class: Class) {
 
 // If the line has run dry, and too few are on their way back, a driver is asked to come from town.
 fn cover_shortage(edit airport: Airport, class: Class, shortage: Int) {
+  // There's always someone to ask, whoever has been to the airport so far.
+  spec coming = cars_coming(old airport.fleet, class)
+  claim cars_coming(airport.fleet, class) == if coming < shortage { coming + 1 } else { coming }
+
   if shortage <= 0 { return }
   if airport.fleet.cars.count((_, car) => car.class == class and car.spot == :returning)
       >= shortage {
@@ -127,4 +131,8 @@ fn cover_shortage(edit airport: Airport, class: Class, shortage: Int) {
     airport.fleet.add(driver, class, airport.now, drive: drive_from_town)
     return
   }
+}
+
+spec fn cars_coming(fleet: Fleet, class: Class) -> Int {
+  fleet.cars.values().count(car => car.class == class and car.spot == :returning)
 }

@@ -26,3 +26,33 @@ test "drivers come from town for the first Premium crowd, and nobody in it waits
   expect longest <= 25 * minute
   expect from_town > 0
 }
+
+type Few = Int where 0 <= it <= 40
+
+test "no class is left short of cars, however few drivers turn up by themselves" (
+  scenario: Scenario,
+  seed: u16,
+  rules: Rules,
+  few: Few,
+) {
+  set_time_limit(120s)
+  var evening = Evening(scenario, seed)
+  evening.visitors = List.filled_by(few, nth => evening.visitors[nth * 12])
+  var airport = Airport(Frozen.of(evening), rules)
+  while airport.now < clock.closing {
+    simulation.step(edit airport)
+    for class, line in airport.fleet.lines {
+      coming =
+        airport.fleet.cars.values().filter(car => car.class == class and car.spot == :returning)
+
+      // Either enough are on their way, or one has just set out from town, ten minutes from the
+      // lot.
+      expect line.called_count() + coming.size >= airport.cars_wanted(class)
+        or coming.any(car => car.from == airport.now and car.until == airport.now + 10 * minute)
+    }
+
+    for driver, visitor in airport.evening.visitors {
+      if visitor.arrives > airport.now { expect not airport.fleet.cars.has(driver) }
+    }
+  }
+}

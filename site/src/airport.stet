@@ -179,14 +179,15 @@ pub fn Airport.settle_quote(edit self, driver: Int) {
 // The driver goes to work in town, and any time since their last fare was unpaid.
 pub fn Airport.depart(edit self, driver: Int) {
   car = @fleet.remove(driver)
+  @ledger.departed.add(driver)
   @ledger.record_work(0, @now - car.unpaid_since, @ledger.drew_nearby.get(driver) == true)
 }
 
 // The drivers who have come and gone, and never had a fare.
 pub fn Airport.left_without_fare(self) -> Int {
-  List
-    .filled_by(@visitors_seen, driver => driver)
-    .count(driver => not @fleet.cars.has(driver) and not @ledger.drew_nearby.has(driver))
+  @ledger.departed.count(
+    driver => not @fleet.cars.has(driver) and not @ledger.drew_nearby.has(driver)
+  )
 }
 
 // A new pass goes ahead of the queue alone, so nobody else's quote depends on whether they're

@@ -160,9 +160,11 @@ test "a pass is quoted for a driver who gets a rider just before them, in the sa
     lane_places: 1,
   }
 
-  told = follow(evening, rules).first_where(one => one.at == 80 * minute and one.entry.driver == 37)
-    else panic("no quote")
-  expect told.entry.quote.ahead.forward == 11 and told.fares_before == 11
+  [just_before, told] = follow(evening, rules)
+      .filter(one => one.at == 80 * minute and one.entry.driver is 36 | 37)
+    else panic("two quotes")
+  expect just_before.fare?.wait == told.fare?.wait
+  expect told.entry.quote.ahead.forward == 10 and told.fares_before == 10
   expect_counted(told, evening, rules)
 }
 

@@ -123,14 +123,18 @@ fn cover_shortage(edit airport: Airport, class: Class, shortage: Int) {
     return
   }
 
-  for driver in 0..airport.visitors_seen {
-    if airport.evening.visitors[driver].class != class or airport.fleet.cars.has(driver) {
-      continue
-    }
-
-    airport.fleet.add(driver, class, airport.now, drive: drive_from_town)
-    return
+  var driver = 0
+  while not is_in_town(airport, driver) or airport.evening.driver(driver).class != class {
+    driver += 1
   }
+
+  airport.fleet.add(driver, class, airport.now, drive: drive_from_town)
+}
+
+// A visitor who has yet to turn up can't be asked, so that they keep their time.
+fn is_in_town(airport: Airport, driver: Int) -> Bool {
+  is_yet_to_come = airport.visitors_seen <= driver < airport.evening.visitors.size
+  not is_yet_to_come and not airport.fleet.cars.has(driver)
 }
 
 spec fn cars_coming(fleet: Fleet, class: Class) -> Int {

@@ -15,8 +15,9 @@ pub table Scenario | label: Str         | flights: Int | delays: Int | late_bags
 
 pub data Rider { requests: Int, class: Class, miles: Int, flight: Int }
 pub data Visitor { name: Text, arrives: Int, class: Class, heeds_advice: Bool }
+pub data Driver { name: Text, class: Class, heeds_advice: Bool }
 
-// Each list is in order of time. A driver's id is their position among the visitors.
+// Each list is in order of time. The visitors are the drivers who turn up by themselves.
 pub data Evening {
   scenario: Scenario = :friday,
   flights: List<Flight> = [],
@@ -80,6 +81,16 @@ pub fn Evening.new(scenario: Scenario, seed: Int) -> Evening {
   }
 }
 
+// A visitor's id is their position among the visitors. Every later id is that of a driver in town,
+// who comes only when asked. Those take the classes in turn, and four in five heed advice.
+pub fn Evening.driver(self, id: Int) -> Driver {
+  if @visitors.get(id) is some(visitor) {
+    return Driver { name: visitor.name, class: visitor.class, heeds_advice: visitor.heeds_advice }
+  }
+
+  Driver { name: name_for(id), class: Class.all[id % Class.all.size], heeds_advice: id % 5 != 0 }
+}
+
 // The mean length of a trip, to the nearest mile.
 pub fn Scenario.typical_miles(self) -> Int {
   nearby = @nearby * (shortest_miles + nearby_miles)
@@ -134,12 +145,26 @@ fn draw_class(edit rng: Rng) -> Class {
   ]
 }
 
-// The two lists' sizes have no common factor, so no name comes up twice in an evening.
 fn draw_visitor(edit rng: Rng, number: Int) -> Visitor {
   Visitor {
-    name: "{first_names[number * 12 % first_names.size]} {Char(initials[number * 5 % initials.size])}.",
+    name: name_for(number),
     arrives: if number < drivers_at_opening { 0 } else { rng.below(last_arrival) },
     class: draw_class(edit rng),
     heeds_advice: happens(edit rng, 80),
   }
 }
+
+// No two numbers have the same name. The two lists' sizes have no common factor, so every pair
+// comes up before any does again, and further initials then count how often they all have.
+fn name_for(number: Int) -> Text {
+  var name = "{first_names[number * 12 % first_names.size]} {initial(number * 5)}"
+  var rounds = number / (first_names.size * initials.size)
+  while rounds > 0 {
+    name.add(initial(rounds))
+    rounds /= initials.size
+  }
+
+  name
+}
+
+fn initial(number: Int) -> Text { "{Char(initials[number % initials.size])}." }

@@ -16,8 +16,18 @@ test "an evening is in order, and is over in time to close" (scenario: Scenario,
 
 test "no two drivers share a name, and no two flights a code" {
   evening = Evening(:convention, 1)
-  expect Set.of(evening.visitors.map(visitor => visitor.name)).size == evening.visitors.size
+
+  // That's the visitors, and enough from town to need a third initial.
+  expect Set.of(List.filled_by(10_000, id => evening.driver(id).name)).size == 10_000
   expect Set.of(evening.flights.map(flight => flight.code)).size == evening.flights.size
+}
+
+test "the town has every class, and four in five of each heed advice" {
+  (evening, class) = (Evening(:friday, 1), each(Class.all))
+  in_town = List
+    .filled_by(150, nth => evening.driver(evening.visitors.size + nth))
+    .filter(driver => driver.class == class)
+  expect in_town.size == 50 and in_town.count(driver => driver.heeds_advice) == 40
 }
 
 test "what the console assumes about trips matches the trips that are drawn" {

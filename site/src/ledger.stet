@@ -25,6 +25,8 @@ pub data Ledger {
   drew_nearby: Map<Int, Bool> = Map(),
   // The drivers for whom it did, over all of their fares.
   unlucky: Earnings = Earnings {},
+  // The drivers who have left for town, whether or not they've come back since.
+  departed: Set<Int> = Set(),
   sent_back: Int = 0,
   // The cars that had to leave the feeder lane because it was too full.
   moved_on: Int = 0,

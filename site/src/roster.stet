@@ -54,7 +54,7 @@ pub fn entries(airport: Airport, class: Class) -> List<Entry> {
     quote = airport.quote(class, position)
     Entry {
       driver: place.driver,
-      name: airport.evening.visitors[place.driver].name,
+      name: airport.evening.driver(place.driver).name,
       place: position + 1,
       status: status_of(place.standing, car),
       has_pass: place.has_pass,

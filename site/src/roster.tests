@@ -18,7 +18,7 @@ test "no more of the line is served before a driver than their quote counted" {
   }
 
   in_line = served.filter(driver => quoted.any(entry => entry.driver == driver))
-  stayed = quoted.filter(entry => not airport.evening.visitors[entry.driver].heeds_advice)
+  stayed = quoted.filter(entry => not airport.evening.driver(entry.driver).heeds_advice)
   expect stayed.size > 3
   for entry in stayed {
     // The line doesn't stop for a driver who's still out on a short fare.
@@ -81,7 +81,7 @@ fn expect_in_turn(edit promise: Promise, served: Int) {
 fn expect_chose_to_leave(driver: Int, before: Airport, after: Airport) {
   expect before.fleet.cars[driver].spot is :lot | :to_lot | :returning
   expect after.riders_seen == after.evening.riders.size
-    or (after.rules.sends_advice and after.evening.visitors[driver].heeds_advice)
+    or (after.rules.sends_advice and after.evening.driver(driver).heeds_advice)
 }
 
 // Plays an evening, quoting every place in every line each ten minutes, and compares those quotes

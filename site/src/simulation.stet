@@ -20,9 +20,7 @@ pub fn step(edit airport: Airport) {
   }
 
   // A driver comes with a car of their own class, and so joins that class's line.
-  claim before Fleet.add(_, driver, class) {
-    (old airport.evening).visitors.get(driver)?.class == class
-  }
+  claim before Fleet.add(_, driver, class) { (old airport.evening).driver(driver).class == class }
 
   claim fits_in_lane(airport)
 

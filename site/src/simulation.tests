@@ -81,8 +81,11 @@ test "an unlucky driver's earnings have the time that they then wait in vain" {
 test "drivers called for a crowd that doesn't come go back, and are first for the next rider" {
   var airport = small_airport(3, [(90, 10)], Rules { sends_advice: false })
   run_until(edit airport, 80 * minute)
-  expect airport.ledger.sent_back == 3 and airport.fleet.cars.all((_, car) => car.spot == :lot)
-  expect airport.fleet.lines[:standard].places.map(place => place.driver) == [0, 1, 2]
+
+  // The forecast has nine more called from town, six of them Standard.
+  expect airport.ledger.sent_back == 3 + 9 and airport.fleet.cars.all((_, car) => car.spot == :lot)
+  places = airport.fleet.lines[:standard].places.filter(place => place.standing == :sent_back)
+  expect places.map(place => place.driver) == [0, 1, 2, 3, 6, 9, 12, 15, 18]
   run_until(edit airport, 100 * minute)
   expect airport.fleet.cars[0].spot is :loading(_)
 }
@@ -111,6 +114,12 @@ test "a rider who finds the lot empty gets a driver from town" {
   expect airport.mean_rider_wait() == 720
   run_until(edit airport, clock.closing)
   expect airport.ledger.rider_waits == [600, 1200]
+}
+
+test "a rider gets a driver from town, though nobody of their class has been to the airport" {
+  var airport = small_airport(0, [(120, 10)], on_request, class: each(Class.all))
+  run_until(edit airport, clock.closing)
+  expect airport.ledger.rider_waits == [1200] and airport.left_without_fare() == 0
 }
 
 test "a driver who's asked back from town still has the first fare that they had" {
@@ -421,9 +430,11 @@ test "the figures about drivers go by each one's whole evening" (
 ) {
   set_time_limit(120s)
   var airport = Airport(Frozen.of(Evening(scenario, seed)), rules), fares = Map<Int, List<Rider>>()
+  var came = Set.of(List.filled_by(airport.evening.visitors.size, driver => driver))
   while airport.now < clock.closing {
     step(edit airport)
     for driver, car in airport.fleet.cars {
+      came.add(driver)
       if car.spot is :loading(_) and car.from == airport.now and car.rider is some(rider) {
         fares.get_or_insert(driver, []).push(rider)
       }
@@ -435,5 +446,5 @@ test "the figures about drivers go by each one's whole evening" (
     rider => rider.class.fare_cents(rider.miles) + rules.top_up_cents(rider.miles)
   )
   still_hoping = airport.fleet.cars.count((driver, _) => not fares.has(driver))
-  expect airport.left_without_fare() == airport.evening.visitors.size - fares.size - still_hoping
+  expect airport.left_without_fare() == came.size - fares.size - still_hoping
 }

@@ -149,30 +149,29 @@ fn gives_up(airport: Airport, driver: Int, quote: Quote) -> Bool {
   }
 
   // While riders are still to come, a driver leaves only by taking advice to.
-  spec chooser = airport.evening.visitors.get(driver)
+  spec chooser = airport.evening.driver(driver)
   claim if result and airport.riders_seen != airport.evening.riders.size {
     airport.rules.sends_advice
-      and chooser is some(visitor)
-      and visitor.heeds_advice
+      and chooser.heeds_advice
       and airport.advise(car, quote).verdict == :leave
   }
 
   // One who heeds advice stays against it only if they're among the cars that the console wants
   // now.
   spec at_airport_ahead = quote.ahead.forward + quote.ahead.with_pass + quote.ahead.queued
-  claim if not result and airport.rules.sends_advice and chooser is some(visitor) {
-    not visitor.heeds_advice
+  claim if not result and airport.rules.sends_advice {
+    not chooser.heeds_advice
       or airport.advise(car, quote).verdict != :leave
-      or at_airport_ahead < airport.cars_wanted(visitor.class)
+      or at_airport_ahead < airport.cars_wanted(chooser.class)
   }
 
-  visitor = airport.evening.visitors[driver]
-  if quote.ahead.total() - quote.ahead.returning < airport.cars_wanted(visitor.class) {
+  person = airport.evening.driver(driver)
+  if quote.ahead.total() - quote.ahead.returning < airport.cars_wanted(person.class) {
     return false
   }
 
   if airport.riders_seen == airport.evening.riders.size { return true }
   airport.rules.sends_advice
-    and visitor.heeds_advice
+    and person.heeds_advice
     and airport.advise(airport.fleet.cars[driver], quote).verdict == :leave
 }

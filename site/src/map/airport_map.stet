@@ -147,7 +147,7 @@ view CarMarker(marker: Marker) {
 }
 
 view Callout(marker: Marker) {
-  live label = console.tonight.visitors[marker.driver].name
+  live label = console.tonight.driver(marker.driver).name
     + (following.entry.map(
       entry => " · #{entry.place} · {wording.quoted_wait(entry.quote.minutes)}"
     ) else "")

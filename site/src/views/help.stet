@@ -13,7 +13,8 @@ pub view Help() {
         <p>
           "Drivers wait ten minutes from a curb with six spaces. Call them late, and riders stand "
           "about. Call them early, and they circle the terminal. The console calls them from its "
-          "forecast, by the rules that you set."
+          "forecast, by the rules that you set. If a line runs dry, it asks drivers from town, which "
+          "is ten minutes from the lot and never runs out."
         </p>
         <CallingByHand/>
         <FeederLane/>

@@ -41,7 +41,7 @@ pub view Lines() {
 
   fn call_next() {
     driver = console.call(@class) else return
-    toasts.show(wording.called(console.tonight.visitors[driver].name))
+    toasts.show(wording.called(console.tonight.driver(driver).name))
   }
 
   <section class="panel padded lines">

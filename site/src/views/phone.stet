@@ -27,17 +27,17 @@ pub view Phone() {
       <span>{clock.time_of_day(console.now)}</span><span>"Driver's phone"</span>
     </p>
     if following.driver is some(driver) {
-      visitor = console.tonight.visitors[driver]
+      person = console.tonight.driver(driver)
       <h2>
-        "{visitor.name} "
-        <small class="muted">{visitor.class.label}</small>
+        "{person.name} "
+        <small class="muted">{person.class.label}</small>
         if following.entry?.has_pass == true { <span class="pass">"Pass"</span> }
       </h2>
       if following.entry is some(entry) {
         if following.is_chosen and entry.status is :parked | :sent_back {
-          <CallForward entry={entry} class={visitor.class}/>
+          <CallForward entry={entry} class={person.class}/>
         }
-        <PlaceInLine entry={entry} class={visitor.class}/>
+        <PlaceInLine entry={entry} class={person.class}/>
       } else {
         <p class="message">{whereabouts(driver)}</p>
       }
@@ -73,7 +73,7 @@ view CallForward(entry: Entry, class: Class) {
     <button on.click={call()}><Icon name={icons.megaphone}/>"Call forward"</button>
   } else if console.airport.fleet.next_to_call(class) is some(next) {
     <small class="muted turn">
-      "Drivers are called in order, and {console.tonight.visitors[next].name} is next."
+      "Drivers are called in order, and {console.tonight.driver(next).name} is next."
     </small>
   }
 }

@@ -239,3 +239,17 @@ test "the button works by keyboard on a narrow screen, and leaves the focus on t
   expect tab.texts(css(".phone .message")) == ["You're called. Drive to the curb."]
   expect tab.is_focused(css(".phone"))
 }
+
+test "a driver from town can be followed, even back to before they were asked" {
+  set_time_limit(120s)
+  tab = open_paused()
+  tab.type("Evening", "Hotel convention")
+  for _ in 0..9 { tab.click("New flights") }
+  tab.click("Premium")
+  tab.click("Minh G.B.")
+  expect tab.texts(css(".phone h2")) == ["Minh G.B. Premium"]
+  expect tab.has_text(css(".callout"), "Minh G.B.")
+  tab.type("Time", "10")
+  expect tab.texts(css(".phone h2")) == ["Minh G.B. Premium"]
+  expect tab.is_visible("You're working in town.")
+}

@@ -1,4 +1,8 @@
-import ./evening { Rider }
+import ./clock
+import ./evening { Evening, Rider }
+import ./helpers { at, driver_named, spot_at }
+import ./rules { Rules }
+import ./shift { Shift }
 
 const rider = Rider { requests: 0, class: :standard, miles: 9, flight: 0 }
 
@@ -43,4 +47,39 @@ test "cars that are turned away together come round at different times" {
   }
 
   expect cars.values().last_items(5).map(car => car.until) == [150, 165, 180, 195, 210]
+}
+
+test "a car that's given its rider as it reaches a full curb starts loading at once" {
+  var shift = Shift(Frozen.of(Evening(:friday, 1)), Rules {})
+  (samir, nadia) = (driver_named(shift, "Samir F."), driver_named(shift, "Nadia G."))
+  expect spot_at(edit shift, at(4, 42) - tick, samir) == :to_curb
+  before = copy shift.airport.fleet
+  expect before.cars.count((_, car) => car.space() is not none) == spaces
+  expect before.cars[nadia].spot is :idling(_) and before.cars[nadia].from == at(4, 38, seconds: 45)
+
+  expect spot_at(edit shift, at(4, 42), samir) is :loading(_)
+  after = shift.airport.fleet
+  expect after.cars[samir].space() == before.cars[nadia].space()
+  expect after.cars[nadia].spot == :circling
+  place =
+    before.lines[:standard].places.first_where(one => one.driver == nadia) else panic("no place")
+  expect place.standing == :called and after.lines[:standard].places.has(place)
+}
+
+test "calling 15 minutes ahead of a convention, every car loads within six minutes of its rider" {
+  var shift = Shift(Frozen.of(Evening(:convention, 8)), Rules { call_ahead_minutes: 15 })
+  var assigned = Map<Int, Int>(), longest = 0
+  while shift.airport.now < clock.closing {
+    shift.go_to(shift.airport.now + tick)
+    for driver, car in shift.airport.fleet.cars {
+      if car.rider is none or car.spot is :loading(_) | :on_trip {
+        since = assigned.swap_remove(driver) else continue
+        longest = max(longest, shift.airport.now - since)
+      } else if not assigned.has(driver) {
+        assigned[driver] = shift.airport.now
+      }
+    }
+  }
+
+  expect assigned.size == 0 and 0 < longest <= 6 * minute
 }

@@ -1,6 +1,6 @@
 import ./clock
-import ./evening { Evening, Rider }
-import ./helpers { at, driver_named, spot_at }
+import ./evening { Evening, Rider, Scenario }
+import ./helpers { Meddling, at, driver_named, meddle, spot_at }
 import ./rules { Rules }
 import ./shift { Shift }
 
@@ -82,4 +82,46 @@ test "calling 15 minutes ahead of a convention, every car loads within six minut
   }
 
   expect assigned.size == 0 and 0 < longest <= 6 * minute
+}
+
+// The car has a rider who's still outside, and isn't on a lap.
+fn is_held_up(car: Car) -> Bool {
+  car.rider is not none and car.spot is not :circling | :loading(_) | :on_trip
+}
+
+fn asked(car: Car) -> Int { car.rider?.requests else panic("it has a rider") }
+
+// These are the owner's rules for one step, from the riders' side.
+fn expect_no_rider_put_off(before: Map<Int, Car>, after: Map<Int, Car>, now: Int) {
+  for driver, car in after {
+    was = before.get(driver) else continue
+    if was.spot == :circling and was.rider is not none and was.until > now { expect car == was }
+    if car.spot == :circling and car.rider is not none {
+      expect was.spot == :circling and was.until == car.until > now
+    }
+
+    if not is_held_up(car) { continue }
+
+    expect car.is_at_terminal() and after.count((_, other) => other.spot is :loading(_)) == 6
+    for _, other in after {
+      if not is_held_up(was) or other.space() is none or other.from < now { continue }
+      expect is_held_up(before[other.driver]) and asked(other) <= asked(car)
+    }
+  }
+}
+
+test "a rider waits only for a lap that had begun, or for six others to load, on any evening" (
+  scenario: Scenario,
+  seed: u16,
+  rules: Rules,
+  meddling: List<Meddling>,
+) {
+  set_time_limit(120s)
+  var shift = Shift(Frozen.of(Evening(scenario, seed)), rules)
+  while shift.airport.now < clock.closing {
+    before = copy shift.airport.fleet.cars
+    shift.go_to(shift.airport.now + tick)
+    meddle(edit shift, meddling)
+    expect_no_rider_put_off(before, shift.airport.fleet.cars, shift.airport.now)
+  }
 }

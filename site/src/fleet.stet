@@ -58,6 +58,14 @@ pub type Fleet {
       }
     }
   }
+  // No car is sent on a lap once it has a rider.
+  claim every method {
+    every driver, car in @cars {
+      if car.spot == :circling and car.rider is not none {
+        (old @cars).get(driver) is some(was) and was.spot == :circling and was.until == car.until
+      }
+    }
+  }
   // There's just one way to get a rider, or to earn a top-up or a pass.
   claim every method except [give_rider] {
     every driver, car in @cars {

@@ -46,7 +46,9 @@ pub fn Airport.cars_wanted(self, class: Class) -> Int {
 pub fn Airport.waiting_riders(self) -> List<Rider> {
   var waiting = copy @requests
   for _, car in @fleet.cars {
-    if car.spot is :circling | :idling(_) and car.rider is some(rider) { waiting.push(rider) }
+    if car.spot is :at_entrance | :circling | :idling(_) and car.rider is some(rider) {
+      waiting.push(rider)
+    }
   }
 
   waiting
@@ -90,7 +92,7 @@ pub fn Airport.quote(self, class: Class, position: Int) -> Quote {
   spec own_drive = @fleet.cars[own.driver].time_to_curb(@now)
   spec own_spot = @fleet.cars[own.driver].spot
   spec has_passed = own.standing == :called
-    and (own_spot is :from_lane | :circling | :idling(_)
+    and (own_spot is :from_lane | :at_entrance | :circling | :idling(_)
       or (own_spot == :to_curb and own_drive <= minute))
   spec own_turns = @turns(class, own.standing, is_past_lane: has_passed)
   claim result.ahead.total() == position

@@ -32,6 +32,7 @@ test "the guide opens and closes" {
   tab.click("How it works")
   expect tab.is_visible("You run the airport queue") and tab.is_visible("The feeder lane")
   expect tab.has_text(css("dialog"), "it has a Call forward button")
+  expect tab.has_text(css("dialog"), "A car with a rider never starts a lap")
   tab.click("Got it")
   expect not tab.is_visible("You run the airport queue")
 }

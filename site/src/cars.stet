@@ -10,6 +10,8 @@ pub type Spot =
   // The last minute's drive, for a car that pulled into the feeder lane.
   | from_lane
   | to_lot
+  // Every car comes to the curb by its entrance. Only one with a rider stays there, for a space.
+  | at_entrance
   | circling
   | idling(space: Int)
   | loading(space: Int)
@@ -60,7 +62,9 @@ pub fn Car.space(self) -> Int? {
 
 pub fn Car.trip_miles(self) -> Int { @rider?.miles else panic("a car on a fare has a rider") }
 
-pub fn Car.is_at_terminal(self) -> Bool { @spot is :circling | :idling(_) | :loading(_) }
+pub fn Car.is_at_terminal(self) -> Bool {
+  @spot is :at_entrance | :circling | :idling(_) | :loading(_)
+}
 
 // The drive back is shorter from the feeder lane than from the terminal.
 pub fn Car.head_for_lot(edit self, now: Int) {
@@ -105,7 +109,7 @@ pub fn Car.time_to_curb(self, now: Int) -> Int {
     :in_lane => vehicles.lane_drive
     :to_lot => vehicles.curb_drive - left
     :lot | :on_trip | :returning => left + vehicles.curb_drive
-    :circling | :idling(_) | :loading(_) => 0
+    :at_entrance | :circling | :idling(_) | :loading(_) => 0
   }
 }
 

@@ -1,4 +1,5 @@
-// The curb has only a few spaces, and a car that can't have one drives round the terminal.
+// The curb has only a few spaces. A car that can't have one waits at the entrance if it has a
+// rider, and otherwise drives round the terminal.
 import ./cars { Car }
 import ./clock { minute, tick }
 
@@ -15,24 +16,66 @@ pub spec fn has_no_clash(cars: Map<Int, Car>) -> Bool {
   }
 }
 
-// A car has come up to the curb. If it's full, one that has a rider takes the space of the car that
-// has idled longest, which is waved on.
-pub fn pull_in(edit cars: Map<Int, Car>, driver: Int, now: Int) {
+// A car waits at the entrance only if it has a rider, and so has the car in every space.
+pub spec fn has_no_needless_wait(cars: Map<Int, Car>) -> Bool {
+  opaque
+
+  every _, car in cars {
+    if car.spot == :at_entrance { car.rider is not none and is_full_of_riders(cars) }
+  }
+}
+
+spec fn is_full_of_riders(cars: Map<Int, Car>) -> Bool {
+  every space in 0..spaces {
+    any _, car in cars { car.space() == space and car.rider is not none }
+  }
+}
+
+// The next car to leave the entrance. Those that were waiting there already go first, and then any
+// others with riders, each in the order that their riders asked.
+pub fn next_to_admit(cars: Map<Int, Car>, now: Int) -> Int? {
+  proved require every _, car in cars {
+    if car.spot is :loading(_) { car.rider is not none }
+  }
+
+  claim if result is none { has_no_needless_wait(cars) }
+
+  here = cars.filter((_, car) => car.spot == :at_entrance).values()
+  if here.is_empty() { return none }
+  has_room = free_space(cars) is not none or longest_idle(cars) is not none
+  here
+    .filter(car => has_room or car.rider is none)
+    .min_by(car => (car.rider is none, car.from == now, car.rider?.requests else 0))?.driver
+}
+
+// A car leaves the entrance. If the curb is full, one that has a rider takes the space of the car
+// that has idled longest, which is waved on, and one that has none drives a lap.
+pub fn admit(edit cars: Map<Int, Car>, driver: Int, now: Int) {
   claim if has_no_clash(old cars) { has_no_clash(cars) }
   claim cars[driver].spot is :idling(_) | :circling
 
-  if cars[driver].rider is not none and free_space(cars) is none { wave_on(edit cars, now) }
-  match free_space(cars) {
-    some(space) => cars[driver].go(:idling(space), now)
-    none => cars[driver].go(:circling, now, duration: lap_time(driver))
+  if free_space(cars) is none {
+    if cars[driver].rider is none { return start_lap(edit cars[driver], now) }
+    idler = longest_idle(cars) else panic("a car with a rider is admitted only if there's room")
+    start_lap(edit cars[idler], now)
   }
+
+  cars[driver].go(:idling(free_space(cars) else panic("a space has been freed")), now)
 }
 
 // A lap takes about three minutes. If it were the same for everyone, cars that arrived together
 // would keep coming round together, and the curb would stand empty in between.
-fn lap_time(driver: Int) -> Int { 3 * minute + (driver % 5 - 2) * tick }
+fn start_lap(edit car: Car, now: Int) {
+  car.go(:circling, now, duration: 3 * minute + (car.driver % 5 - 2) * tick)
+}
 
 fn free_space(cars: Map<Int, Car>) -> Int? {
+  claim if result is none {
+    every space in 0..spaces {
+      any _, car in cars { car.space() == space }
+    }
+  }
+
   claim if result is some(space) {
     0 <= space < spaces and every _, car in cars { car.space() != space }
   }
@@ -45,14 +88,20 @@ fn free_space(cars: Map<Int, Car>) -> Int? {
       }
     }
 
+    invariant every space in 0..spaces {
+      if is_taken[space] {
+        any _, seen in cars { seen.space() == space }
+      }
+    }
+
     if car.space() is some(space) { is_taken[space] = true }
   }
 
   is_taken.find(false)
 }
 
-fn wave_on(edit cars: Map<Int, Car>, now: Int) {
-  idle = cars.values().filter(car => car.spot is :idling(_) and car.rider is none)
-  longest = idle.min_by(car => car.from) else return
-  cars[longest.driver].go(:circling, now, duration: lap_time(longest.driver))
+fn longest_idle(cars: Map<Int, Car>) -> Int? {
+  cars.values()
+    .filter(car => car.spot is :idling(_) and car.rider is none)
+    .min_by(car => car.from)?.driver
 }

@@ -1,3 +1,4 @@
+import ./cars { Spot }
 import ./clock
 import ./evening { Evening, Rider, Scenario }
 import ./helpers { Meddling, at, driver_named, meddle, spot_at }
@@ -6,12 +7,18 @@ import ./shift { Shift }
 
 const rider = Rider { requests: 0, class: :standard, miles: 9, flight: 0 }
 
+// These cars come to the entrance together, and go on as far as they can.
+fn arrive(edit cars: Map<Int, Car>, drivers: [Int], now: Int) {
+  for driver in drivers { cars[driver].go(:at_entrance, now) }
+  while next_to_admit(cars, now) is some(driver) { admit(edit cars, driver, now) }
+}
+
 // Seven cars come to the six spaces, a second apart.
 fn crowded() -> Map<Int, Car> {
   var cars = Map<Int, Car>()
   for driver in 0..7 {
     cars[driver] = Car { driver, class: :standard }
-    pull_in(edit cars, driver, driver)
+    arrive(edit cars, [driver], driver)
   }
 
   cars
@@ -27,7 +34,7 @@ test "a car with a rider displaces the longest idler that has none" {
   var cars = crowded()
   cars[0].rider = rider
   cars[6].rider = rider
-  pull_in(edit cars, 6, 200)
+  arrive(edit cars, [6], 200)
   expect cars[6].spot == :idling(1) and cars[1].spot == :circling
 }
 
@@ -35,15 +42,39 @@ test "a car that's loading is never waved on" {
   var cars = crowded()
   for driver in 0..6 { cars[driver].spot = :loading(driver) }
   cars[6].rider = rider
-  pull_in(edit cars, 6, 200)
-  expect cars[6].spot == :circling
+  arrive(edit cars, [6], 200)
+  expect cars[6].spot == :at_entrance
+}
+
+test "spaces go to the cars that were waiting, oldest rider first, and then to those that arrive" {
+  var cars = crowded()
+  for driver in 0..6 { cars[driver].spot = :loading(driver) }
+  for (driver, requests) in [(7, 40), (8, 30), (9, 20), (10, 10)] {
+    cars[driver] = Car { driver, class: :standard, rider: Rider { ..rider, requests } }
+  }
+
+  arrive(edit cars, [7], 100)
+  arrive(edit cars, [8], 115)
+  freed = each(0..=5)
+  for driver in 0..freed { cars[driver].spot = :on_trip }
+  arrive(edit cars, [6, 9, 10], 130)
+  for turn, driver in [8, 7, 10, 9, 6] {
+    expect cars[driver].spot
+      == if turn < freed {
+        Spot.idling(turn)
+      } else if driver == 6 {
+        :circling
+      } else {
+        :at_entrance
+      }
+  }
 }
 
 test "cars that are turned away together come round at different times" {
   var cars = crowded()
   for driver in 10..15 {
     cars[driver] = Car { driver, class: :standard }
-    pull_in(edit cars, driver, 0)
+    arrive(edit cars, [driver], 0)
   }
 
   expect cars.values().last_items(5).map(car => car.until) == [150, 165, 180, 195, 210]

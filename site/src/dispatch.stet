@@ -1,9 +1,10 @@
 // What the console does. It decides how many cars to have forward, and the line decides whose.
 import ./airport { Airport, fits_in_lane }
 import ./clock { minute }
+import ./curb
 import ./evening { Rider }
 import ./feeder
-import ./fleet { Fleet, cars_with, next_to_serve }
+import ./fleet { Fleet, cars_with, keeps_terminal, next_to_serve }
 import ./rules { Rules }
 import ./vehicles { Class }
 
@@ -32,18 +33,32 @@ pub fn run(edit airport: Airport) {
 
 // A lane that's made smaller can't wait for the next step.
 pub fn set_rules(edit airport: Airport, rules: Rules) {
+  claim if curb.has_no_needless_wait(old airport.fleet.cars) {
+    curb.has_no_needless_wait(airport.fleet.cars)
+  }
+
   airport.rules = rules
   feeder.move_on(edit airport)
 }
 
 // Calls the next driver of a class forward by hand, and returns who that is.
 pub fn call(edit airport: Airport, class: Class) -> Int? {
+  claim if curb.has_no_needless_wait(old airport.fleet.cars) {
+    curb.has_no_needless_wait(airport.fleet.cars)
+  }
+
   driver = call_next(edit airport, class)
   feeder.run(edit airport)
+  proof if curb.has_no_needless_wait(old airport.fleet.cars) {
+    fleet.same_terminal_waits_alike(old airport.fleet, airport.fleet)
+  }
+
   driver
 }
 
 fn call_next(edit airport: Airport, class: Class) -> Int? {
+  claim keeps_terminal(old airport.fleet, airport.fleet)
+
   driver = try airport.fleet.call(class, airport.now)
 
   // A car that was sent back may turn round right at the lane.

@@ -2,7 +2,7 @@
 import ./airport { Airport, fits_in_lane }
 import ./cars { Car }
 import ./curb
-import ./fleet { Fleet }
+import ./fleet { Fleet, keeps_terminal }
 import ./vehicles { Class }
 
 // A car pulls in if it has just reached the lane, and that's open.
@@ -14,6 +14,7 @@ pub fn pull_in(edit airport: Airport, driver: Int) {
 
 // The cars that can be let through go first, so that no other is moved on for their sake.
 pub fn run(edit airport: Airport) {
+  claim keeps_terminal(old airport.fleet, airport.fleet)
   claim fits_in_lane(airport) and identical(airport.fleet.lines, old airport.fleet.lines)
 
   if airport.rules.is_lane_open() {
@@ -26,6 +27,8 @@ pub fn run(edit airport: Airport) {
 
 // Takes the riders oldest first, and lets each one's driver through while there's room.
 fn let_through(edit airport: Airport) {
+  claim keeps_terminal(old airport.fleet, airport.fleet)
+
   // Nobody is let through without a rider who's waiting for them.
   claim before Fleet.leave_lane(cars, class, _) {
     cars.first_in_lane(class) is some(first) and first < old airport.requests_for(class)
@@ -55,6 +58,8 @@ fn is_busy(airport: Airport, car: Car) -> Bool {
 
 // Moves cars on to the terminal, room or no room, until the rest fit.
 pub fn move_on(edit airport: Airport) {
+  claim keeps_terminal(old airport.fleet, airport.fleet)
+
   // No more are moved on than have to be, and each is counted.
   spec too_many = max(old airport.fleet.cars_in_lane() - old airport.rules.lane_places, 0)
   claim airport.fleet.cars_in_lane() == old airport.fleet.cars_in_lane() - too_many
@@ -62,6 +67,9 @@ pub fn move_on(edit airport: Airport) {
   claim fits_in_lane(airport) and airport.rules == old airport.rules
 
   while airport.fleet.cars_in_lane() > airport.rules.lane_places {
+    invariant airport.ledger.moved_on + airport.fleet.cars_in_lane()
+      == old airport.ledger.moved_on + old airport.fleet.cars_in_lane()
+
     airport.fleet.leave_lane(longest_in_lane(airport), airport.now)
     airport.ledger.moved_on += 1
   }

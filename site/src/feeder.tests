@@ -302,7 +302,7 @@ test "on the first Friday, 8 places take away most of the overflow, and 16 take 
   [house, eight, sixteen] = [Rules {}, Rules { lane_places: 8 }, Rules { lane_places: 16 }].map(
     rules => friday_at(420, rules: rules)
   ) else panic("three evenings")
-  expect house.ledger.overflow_minutes() == 114 and house.ledger.moved_on == 0
+  expect house.ledger.overflow_minutes() == 105 and house.ledger.moved_on == 0
   expect eight.ledger.overflow_minutes() < 20
     and (eight.mean_rider_wait() else panic("no riders")) < 147
   expect sixteen.ledger.overflow_minutes() == 0 and sixteen.ledger.moved_on == 0
@@ -357,7 +357,7 @@ fn expect_lane_as_modeled(edit watch: Watch, before: Airport, after: Airport) {
   wanted = awaited(after)
   var busy = after.fleet.cars.count((driver, car) => {
     left = car.until - after.now
-    is_near = car.spot is :circling | :idling(_) | :from_lane
+    is_near = car.spot is :at_entrance | :circling | :idling(_) | :from_lane
       or (car.spot == :to_curb and left <= 60)
       or (car.spot is :loading(_) and left >= 60)
     is_near and not lane.has(driver) and (car.rider is not none or wanted.has(driver))
@@ -429,7 +429,8 @@ fn expect_no_harm(edit watch: Watch, before: Airport, after: Airport) {
 
   if after.rules.lane_places == 0 { watch.was_always_open = false }
   if watch.was_always_open and after.ledger.moved_on == 0 {
-    expect after.cars_at_terminal() <= 6 and after.fleet.cars.all((_, car) => car.spot != :circling)
+    expect after.cars_at_terminal() <= 6
+      and after.fleet.cars.all((_, car) => car.spot is not :at_entrance | :circling)
   }
 }
 

@@ -28,7 +28,8 @@ pub type Fleet {
   // A rider is in a car of their own class, and no car loads or leaves on a trip without one.
   claim every _, car in @cars {
     if car.rider is some(rider) {
-      rider.class == car.class and car.spot is :circling | :idling(_) | :loading(_) | :on_trip
+      rider.class == car.class
+        and car.spot is :at_entrance | :circling | :idling(_) | :loading(_) | :on_trip
     } else {
       car.spot is not :loading(_) | :on_trip
     }
@@ -106,9 +107,25 @@ spec fn changes_only(before: Fleet, after: Fleet, driver: Int, class: Class) -> 
   are_cars_same and are_lines_same
 }
 
+// The same cars are at the terminal, and each is as it was.
+pub spec fn keeps_terminal(before: Fleet, after: Fleet) -> Bool {
+  every driver: Int { at_terminal(after, driver) == at_terminal(before, driver) }
+}
+
+spec fn at_terminal(fleet: Fleet, driver: Int) -> Car? {
+  car = try fleet.cars.get(driver)
+  if car.is_at_terminal() { car } else { none }
+}
+
+pub proof fn same_terminal_waits_alike(before: Fleet, after: Fleet) {
+  require keeps_terminal(before, after) and curb.has_no_needless_wait(before.cars)
+  claim curb.has_no_needless_wait(after.cars)
+}
+
 // The car is at the terminal, in the feeder lane or on its way, and has no rider yet.
 spec fn is_forward(car: Car) -> Bool {
-  car.rider is none and car.spot is :to_curb | :in_lane | :from_lane | :circling | :idling(_)
+  car.rider is none
+    and car.spot is :to_curb | :in_lane | :from_lane | :at_entrance | :circling | :idling(_)
 }
 
 spec fn is_waiting(car: Car) -> Bool { is_forward(car) or car.spot is :lot | :to_lot }
@@ -179,6 +196,7 @@ pub fn Fleet.is_next(self, driver: Int) -> Bool {
 
 // Calls the next driver of a class forward, and returns who that is.
 pub fn Fleet.call(edit self, class: Class, now: Int) -> Int? {
+  claim keeps_terminal(old self, self)
   claim result
     == (old @lines)[class].places.first_where(place => place.standing.can_be_called)?.driver
   claim if result is some(driver) {
@@ -198,7 +216,7 @@ pub fn Fleet.call(edit self, class: Class, now: Int) -> Int? {
 
 pub fn Fleet.enter_lane(edit self, driver: Int, now: Int) {
   require @cars[driver].spot == :to_curb
-  claim identical(@lines, old @lines)
+  claim identical(@lines, old @lines) and keeps_terminal(old self, self)
 
   @cars[driver].go(:in_lane, now)
   @cars[driver].waiting_since = now
@@ -214,18 +232,27 @@ pub fn Fleet.first_in_lane(self, class: Class) -> Int? {
 // That driver sets off for the curb.
 pub fn Fleet.leave_lane(edit self, class: Class, now: Int) {
   claim identical(@lines, old @lines) and @cars_in_lane() == old @cars_in_lane() - 1
+  claim keeps_terminal(old self, self)
 
   position = @first_in_lane(class) else panic("only a car that's in the lane can leave it")
   driver = @lines[class].places[position].driver
   @cars[driver].go(:from_lane, now, duration: vehicles.lane_drive)
 }
 
-// A car comes up to the curb, from the road or from a lap of the terminal.
+// A car comes up to the curb's entrance, from the road or from a lap of the terminal.
 pub fn Fleet.pull_in(edit self, driver: Int, now: Int) {
   require @cars[driver].spot is :to_curb | :from_lane | :circling
 
   if @cars[driver].spot == :to_curb { @cars[driver].waiting_since = now }
-  curb.pull_in(edit @cars, driver, now)
+  @cars[driver].go(:at_entrance, now)
+}
+
+// It goes on from there to a space, or round the terminal.
+pub fn Fleet.admit(edit self, driver: Int, now: Int) {
+  require @cars[driver].spot == :at_entrance
+  claim @cars_in_lane() == old @cars_in_lane()
+
+  curb.admit(edit @cars, driver, now)
 }
 
 // Sends the last of a class's called drivers back to the lot, and returns who that is.
@@ -256,7 +283,11 @@ pub fn Fleet.park(edit self, driver: Int, now: Int) {
 pub spec fn next_to_serve(fleet: Fleet, class: Class) -> Int? {
   front = try fleet.lines[class].places.first()
   car = fleet.cars[front.driver]
-  if car.rider is none and car.spot is :circling | :idling(_) { front.driver } else { none }
+  if car.rider is none and car.spot is :at_entrance | :circling | :idling(_) {
+    front.driver
+  } else {
+    none
+  }
 }
 
 pub spec fn cars_with(fleet: Fleet, rider: Rider) -> Int {
@@ -303,6 +334,7 @@ pub fn Fleet.give_rider(edit self, rider: Rider, rules: Rules) -> Int? {
 pub fn Fleet.load(edit self, driver: Int, now: Int) {
   require @cars[driver].spot is :idling(_) and @cars[driver].rider is not none
   claim @cars_in_lane() == old @cars_in_lane()
+  claim if curb.has_no_needless_wait(old @cars) { curb.has_no_needless_wait(@cars) }
 
   space = @cars[driver].space() else panic("a car that's idling has a space")
   @cars[driver].go(:loading(space), now, duration: curb.loading_time)
@@ -342,4 +374,8 @@ pub fn Fleet.set_promise(edit self, driver: Int, time: Int?) {
   @cars[driver].promised = time
 }
 
-pub fn Fleet.set_paid(edit self, driver: Int, until: Int) { @cars[driver].unpaid_since = until }
+pub fn Fleet.set_paid(edit self, driver: Int, until: Int) {
+  claim if curb.has_no_needless_wait(old @cars) { curb.has_no_needless_wait(@cars) }
+
+  @cars[driver].unpaid_since = until
+}

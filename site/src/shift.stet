@@ -1,5 +1,6 @@
 // The manager's evening: the airport, and what she has done to it, so that it can be rewound.
 import ./airport { Airport, fits_in_lane }
+import ./curb
 import ./dispatch
 import ./evening { Evening }
 import ./rules { Rules }
@@ -11,6 +12,13 @@ type Order = set_rules(Rules) | call(Class)
 pub type Shift { pub readonly airport: Airport, orders: List<(Int, Order)> }
   // The feeder lane never has more cars than places, even after a change of rules or a rewind.
   claim fits_in_lane(@airport)
+  // No car waits at the entrance while a space is empty, or held by a car without a rider.
+  claim curb.has_no_needless_wait(@airport.fleet.cars)
+
+// What those claims ask of an airport that's being replayed.
+spec fn is_sound(airport: Airport) -> Bool {
+  fits_in_lane(airport) and curb.has_no_needless_wait(airport.fleet.cars)
+}
 
 pub fn Shift.new(evening: Frozen<Evening>, rules: Rules) -> Shift {
   Shift { airport: Airport(evening, rules), orders: [(0, :set_rules(rules))] }
@@ -67,7 +75,12 @@ pub fn Shift.go_to(edit self, time: Int) {
 }
 
 fn replay(take airport: Airport, orders: [(Int, Order)]) -> Airport {
+  proved require is_sound(airport)
+  claim is_sound(result)
+
   for (at, order) in orders {
+    invariant is_sound(airport)
+
     simulation.run_until(edit airport, at)
     match order {
       :set_rules(rules) => dispatch.set_rules(edit airport, rules)

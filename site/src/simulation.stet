@@ -1,5 +1,6 @@
 import ./airport { Airport, fits_in_lane }
 import ./clock { minute }
+import ./curb
 import ./dispatch
 import ./fleet { Fleet }
 import ./forecast { Forecast }
@@ -9,6 +10,9 @@ import ./traffic
 // Runs the airport up to a time, or to closing if that's sooner.
 pub fn run_until(edit airport: Airport, time: Int) {
   claim if fits_in_lane(old airport) { fits_in_lane(airport) }
+  claim if curb.has_no_needless_wait(old airport.fleet.cars) {
+    curb.has_no_needless_wait(airport.fleet.cars)
+  }
 
   while airport.now < min(time, clock.closing) { step(edit airport) }
 }
@@ -22,7 +26,9 @@ pub fn step(edit airport: Airport) {
   // A driver comes with a car of their own class, and so joins that class's line.
   claim before Fleet.add(_, driver, class) { (old airport.evening).driver(driver).class == class }
 
-  claim fits_in_lane(airport)
+  // Riders are handed out before any car is sent on a lap, so none starts one as it gets its rider.
+  claim before Fleet.give_rider { Fleet.admit never called }
+  claim fits_in_lane(airport) and curb.has_no_needless_wait(airport.fleet.cars)
 
   airport.now += clock.tick
   is_new_minute = airport.now % minute == 0
@@ -33,6 +39,7 @@ pub fn step(edit airport: Airport) {
   expire_quotes(edit airport)
   traffic.move(edit airport)
   dispatch.run(edit airport)
+  traffic.fill_curb(edit airport)
   traffic.board(edit airport)
 
   if is_new_minute {

@@ -16,7 +16,7 @@ pub fn move(edit airport: Airport) {
 
   var due = List<Int>(), at_lane = List<Int>()
   for driver, car in airport.fleet.cars {
-    if car.spot is not :lot | :in_lane | :idling(_) and car.until <= airport.now {
+    if car.spot is not :lot | :in_lane | :at_entrance | :idling(_) and car.until <= airport.now {
       due.push(driver)
     }
 
@@ -28,8 +28,23 @@ pub fn move(edit airport: Airport) {
   if airport.now % rethink_time == 0 { rethink(edit airport) }
 }
 
+// The cars at the entrance take what spaces there are.
+pub fn fill_curb(edit airport: Airport) {
+  claim curb.has_no_needless_wait(airport.fleet.cars)
+  claim airport.fleet.cars_in_lane() == old airport.fleet.cars_in_lane()
+  claim airport.rules == old airport.rules
+
+  while curb.next_to_admit(airport.fleet.cars, airport.now) is some(driver) {
+    airport.fleet.admit(driver, airport.now)
+  }
+}
+
 // Riders get into the cars that have a space.
 pub fn board(edit airport: Airport) {
+  claim if curb.has_no_needless_wait(old airport.fleet.cars) {
+    curb.has_no_needless_wait(airport.fleet.cars)
+  }
+
   claim airport.fleet.cars_in_lane() == old airport.fleet.cars_in_lane()
   claim airport.rules == old airport.rules
 
@@ -40,6 +55,9 @@ pub fn board(edit airport: Airport) {
 
   for (driver, rider) in ready {
     invariant airport.fleet.cars_in_lane() == old airport.fleet.cars_in_lane()
+    invariant if curb.has_no_needless_wait(old airport.fleet.cars) {
+      curb.has_no_needless_wait(airport.fleet.cars)
+    }
 
     airport.fleet.load(driver, airport.now)
     airport.ledger.rider_waits.push(airport.now - rider.requests)
@@ -49,6 +67,10 @@ pub fn board(edit airport: Airport) {
 
 // A fare is booked as it starts, against all of the driver's time up to the drop-off.
 fn pay(edit airport: Airport, driver: Int, miles: Int) {
+  claim if curb.has_no_needless_wait(old airport.fleet.cars) {
+    curb.has_no_needless_wait(airport.fleet.cars)
+  }
+
   // The top-up is the one that was settled, whatever the rules are by now.
   spec settled = (old airport.fleet).cars[driver]
   claim airport.ledger.top_up_cents == old airport.ledger.top_up_cents + settled.top_up_cents
@@ -92,7 +114,7 @@ fn finish_leg(edit airport: Airport, driver: Int) {
     :on_trip => drop_off(edit airport, driver)
     :returning => reach_lot(edit airport, driver)
     :to_lot => airport.fleet.park(driver, airport.now)
-    :lot | :in_lane | :idling(_) => {}
+    :lot | :in_lane | :at_entrance | :idling(_) => {}
   }
 }
 

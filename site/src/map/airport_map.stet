@@ -69,14 +69,18 @@ view Roads() {
 
 view Curb() {
   live circling = console.airport.fleet.cars.count((_, car) => car.spot == :circling)
+  live at_entrance = console.airport.fleet.cars.count((_, car) => car.spot == :at_entrance)
 
-  <rect class="pavement" x="156" y="292" width="288" height="32"/>
+  <rect class="pavement" x="156" y="292" width="440" height="32"/>
   for number in 0..curb.spaces {
     pose = layout.curb_space(number)
     <rect class="space" x={pose.x - 20.0} y={pose.y - 11.0} width="40" height="22" rx="3"/>
   }
-  <g class="crowding" class.crowded={@circling > 0}>
-    <text class="count middle" x="300" y="384">"{@circling} circling"</text>
+  <g class="crowding" class.crowded={@circling + @at_entrance > 0}>
+    <text class="count middle" x="300" y="384">
+      "{@circling} circling"
+      if @at_entrance > 0 { ", {@at_entrance} at the entrance" }
+    </text>
     <text class="caption middle" x="300" y="402">"The curb has {curb.spaces} spaces"</text>
   </g>
 }

@@ -1,4 +1,6 @@
 import test_tabs { BrowserTab, css }
+import ../airport { Airport }
+import ../evening { Evening }
 import ../helpers { friday_at, open_paused, open_with_lane }
 import ../roster
 import ../rules { Rules }
@@ -24,6 +26,7 @@ test "each car is drawn where it is, and no two share a stall or a space" {
       :to_curb => 469.0 < x < 750.0
       // A lane is 5.5 to either side of the middle of the road.
       :circling => x <= 515.5 and y >= 330.5
+      :at_entrance => 450.0 < x < 590.0 and 292.0 < y < 324.0
       else => y == 307.0
     }
 
@@ -70,6 +73,26 @@ test "each stall is colored by its driver's outlook" {
     expect tab.count(css(".kept.verdict-{verdict.name}"))
       == waiting.count(entry => entry.advice.verdict == verdict)
   }
+}
+
+test "cars that wait at the entrance are on the map, and count as at the terminal" {
+  set_time_limit(120s)
+  var airport = Airport(Frozen.of(Evening(:convention, 8)), Rules { call_ahead_minutes: 15 })
+  simulation.run_until(edit airport, 148 * 60)
+  waiting = airport.fleet.cars.values()
+    .filter(car => car.spot == :at_entrance)
+    .sorted_by(car => car.rider?.requests else 0)
+
+  tab = open_paused()
+  tab.type("Evening", "Hotel convention")
+  for _ in 0..7 { tab.click("New flights") }
+  tab.type("Call ahead by", "15")
+  tab.type("Time", "0")
+  tab.type("Time", "148")
+  expect waiting.map(car => center(tab, car.driver))
+    == [(460.0, 301.0), (460.0, 315.0), (484.0, 301.0)]
+  expect tab.texts(css(".crowding .count")) == ["9 circling, 3 at the entrance"]
+  expect tab.is_visible("{6 + 9 + 3} cars for 6 spaces now")
 }
 
 test "the feeder lane shows how full it is, with each car in a place of its own" {

@@ -47,6 +47,13 @@ pub fn lane_place(number: Int) -> Pose {
   Pose { x: 547.0 + 24.0 * F64(number / 2), y: 366.0 + 16.0 * F64(number % 2), dx: -1, dy: 0 }
 }
 
+// Cars wait two abreast at the curb's entrance, and close up if there are more than it has room
+// for.
+fn entrance_place(number: Int, cars: Int) -> Pose {
+  gap = 120.0 / F64(max((cars - 1) / 2, 5))
+  Pose { x: 460.0 + gap * F64(number / 2), y: 301.0 + 14.0 * F64(number % 2), dx: -1, dy: 0 }
+}
+
 // A stall is kept for everyone in line who isn't called, even while they're away.
 pub fn stall_holders(entries: [Entry]) -> List<Entry> {
   entries.filter(entry => not entry.is_forward())
@@ -59,10 +66,15 @@ pub fn markers(airport: Airport, rosters: Map<Class, List<Entry>>) -> List<Marke
   cars = airport.fleet.cars.values().sorted_by(car => car.driver)
   in_lane =
     cars.filter(car => car.spot == :in_lane).sorted_by(car => car.from).map(car => car.driver)
+  at_entrance = cars
+    .filter(car => car.spot == :at_entrance)
+    .sorted_by(car => car.rider?.requests else 0)
+    .map(car => car.driver)
   cars.filter_map(car => {
     entries = rosters[car.class]
     has_pass = entries.any(entry => entry.driver == car.driver and entry.has_pass)
-    pose = (try pose_of(car, airport.now, entries, in_lane)).moved_right(lane_offset(car))
+    pose =
+      (try pose_of(car, airport.now, entries, in_lane, at_entrance)).moved_right(lane_offset(car))
     Marker {
       driver: car.driver,
       class: car.class,
@@ -75,11 +87,11 @@ pub fn markers(airport: Airport, rosters: Map<Class, List<Entry>>) -> List<Marke
 
 // The roads have two lanes, so that cars that set off together are less likely to hide each other.
 fn lane_offset(car: Car) -> F64 {
-  if car.spot is :lot | :in_lane or car.space() is not none { return 0.0 }
+  if car.spot is :lot | :in_lane | :at_entrance or car.space() is not none { return 0.0 }
   if car.driver % 2 == 0 { 5.5 } else { -5.5 }
 }
 
-fn pose_of(car: Car, now: Int, entries: [Entry], in_lane: [Int]) -> Pose? {
+fn pose_of(car: Car, now: Int, entries: [Entry], in_lane: [Int], at_entrance: [Int]) -> Pose? {
   part = progress(now, car.from, car.until)
   position = entries.find_where(entry => entry.driver == car.driver)
   is_coming_back = position is not none or (car.rider?.miles else 0) <= evening.nearby_miles
@@ -91,6 +103,7 @@ fn pose_of(car: Car, now: Int, entries: [Entry], in_lane: [Int]) -> Pose? {
     // Only the drive from the feeder lane is this short.
     :to_lot if car.until - car.from < vehicles.curb_drive => lane_to_lot.pose_at(part)
     :to_lot => to_lot.pose_at(part)
+    :at_entrance => entrance_place(try at_entrance.find(car.driver), at_entrance.size)
     :circling => lap.pose_at(part)
     :idling(space) | :loading(space) => curb_space(space)
     :on_trip if is_coming_back => to_hotels.pose_at(part)
@@ -98,4 +111,11 @@ fn pose_of(car: Car, now: Int, entries: [Entry], in_lane: [Int]) -> Pose? {
     :on_trip => to_city.pose_at(progress(now, car.from, car.from + time_to_leave_map))
     :returning => from_hotels.pose_at(part)
   }
+}
+
+test "however many cars wait at the entrance, each has a place of its own on its pavement" {
+  cars = each(1, 12, 13, 96)
+  poses = List.filled_by(cars, number => entrance_place(number, cars))
+  expect poses.all(pose => 450.0 < pose.x < 585.0)
+  expect Set.of(poses.map(pose => "{pose.x} {pose.y}")).size == cars
 }

@@ -85,7 +85,7 @@ test "a plan that was kept before the feeder lane has it closed, and gives the s
   tab.click("Use Plan 1")
   expect tab.is_visible("$8 top-up") and tab.value("Places in the feeder lane") == "0"
   expect tab.texts(css(".amount"))
-    == ["2.0 min", "114 min", "36.9 min", "$28.92", "$29.43", "$904.00"]
+    == ["1.8 min", "107 min", "36.8 min", "$29.06", "$29.92", "$904.00"]
 }
 
 test "a plan keeps its places in the feeder lane, and says so" {

@@ -28,6 +28,6 @@ test "the figures match the evening's records" with test_tabs {
 test "the first Friday closes with these figures under the house rules" with test_tabs {
   tab = open_paused()
   tab.type("Time", "420")
-  expect tab.texts(css(".figure")) == ["2.1 min", "114 min", "32.9 min", "$28.99"]
+  expect tab.texts(css(".figure")) == ["1.9 min", "105 min", "32.8 min", "$29.15"]
   expect tab.is_visible("Quotes kept: 92%")
 }

@@ -17,6 +17,7 @@ pub view Help() {
           "is ten minutes from the lot and never runs out."
         </p>
         <CallingByHand/>
+        <Curb/>
         <FeederLane/>
         <Promises/>
         <Glossary/>
@@ -32,6 +33,15 @@ view CallingByHand() {
     "Pick a car or a name to see that driver's phone. If they're the next to be called in their "
     "class, it has a " <b>"Call forward"</b> " button, which calls them at once, even while the "
     "evening is paused. If they're waiting behind someone else, it says who's next."
+  </p>
+}
+
+view Curb() {
+  <h3>"At a full curb"</h3>
+  <p>
+    "A car with a rider never starts a lap, though it finishes one that it's on. It takes the space "
+    "of the car that has idled longest without a rider. If all six have riders, it waits at the "
+    "entrance. Cars there get the next spaces, in the order that their riders asked."
   </p>
 }
 

@@ -1,6 +1,7 @@
 import test_tabs { BrowserTab, css, open_tab, wait }
 import ../helpers { friday_at, open_paused }
 import ../rules { Rules }
+import ../simulation
 import ../wording
 
 with test_tabs
@@ -24,6 +25,38 @@ test "the comparison gives the figures that watching the whole evening does" {
   tab.type("Time", "420")
   expect tab.texts(css(".figure")) == compared[..4]
   expect tab.is_visible("After short fare: {compared[4]}")
+}
+
+test "the crowding that's reported is what playing a step at a time shows" {
+  set_time_limit(120s)
+  name = each("House rules", "Feeder lane", "Clear curb")
+  plan = comparison.presets.first_where(one => one.name == name) else panic("no such plan")
+  var airport = friday_at(0, rules: plan.rules), cars = 0, riders = 0, crowded_steps = 0
+  while airport.now < clock.closing {
+    simulation.step(edit airport)
+    cars = max(cars, airport.cars_at_terminal())
+    riders = max(riders, airport.waiting_riders().size)
+    if airport.cars_at_terminal() > 6 { crowded_steps += 1 }
+  }
+
+  overflow = "{(crowded_steps + 3) / 4} min"
+  tab = open_comparison()
+  if plan.rules != Rules {} { tab.click("Use {plan.name}") }
+  tab.type("Compare against", plan.name)
+  expect tab.texts(css("figcaption")) == [
+    "Cars at the terminal Peak of {cars}, against {cars}",
+    "Riders waiting Peak of {riders}, against {riders}",
+  ]
+  expect tab.texts(css(".amount"))[1] == overflow
+  for (chart, peak) in [("Cars at the terminal", cars), ("Riders waiting", riders)] {
+    expect (tab.attribute(css("[aria-label='{chart}'] .ours"), "d") else "").contains(" V-{peak} ")
+  }
+
+  tab.click("Watch the evening")
+  tab.type("Time", "0")
+  tab.type("Time", "420")
+  expect tab.texts(css(".closing li"))[1] == "{cars} cars at the terminal at worst"
+  expect tab.texts(css(".figure"))[1] == overflow
 }
 
 test "the differences and the charts are between her rules and the chosen plan" {

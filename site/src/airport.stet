@@ -5,7 +5,7 @@ import ./clock { minute }
 import ./evening { Evening, Rider }
 import ./fleet { Fleet, cars_with, next_to_serve }
 import ./forecast { Forecast }
-import ./ledger { Ledger }
+import ./ledger { Ledger, Sample }
 import ./line { Standing }
 import ./quotes { Quote }
 import ./rules { Rules }
@@ -64,6 +64,12 @@ pub spec fn fits_in_lane(airport: Airport) -> Bool {
 }
 
 pub fn Airport.cars_at_terminal(self) -> Int { @fleet.cars.count((_, car) => car.is_at_terminal()) }
+
+// The last sample is of this very moment. Before the first, the terminal is empty.
+pub spec fn is_sampled(airport: Airport) -> Bool {
+  last = airport.ledger.samples.last() else Sample { cars: 0, riders: 0 }
+  last.cars == airport.cars_at_terminal() and last.riders == airport.waiting_riders().size
+}
 
 // The share of this kind of evening's fares that are short, under the rules in force.
 fn Airport.short_percent(self) -> Int { @evening.scenario.percent_within(@rules.short_fare_miles) }

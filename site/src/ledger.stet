@@ -45,7 +45,12 @@ pub fn Ledger.record_work(edit self, cents: Int, seconds: Int, is_unlucky: Bool)
 // The minutes in which the terminal had more cars than spaces.
 pub fn Ledger.overflow_minutes(self) -> Int { @samples.count(sample => sample.cars > curb.spaces) }
 
-pub fn Ledger.peak_cars(self) -> Int { @samples.map(sample => sample.cars).max() else 0 }
+pub fn Ledger.peak_cars(self) -> Int {
+  claim every sample in @samples { sample.cars <= result }
+  claim result == 0 or any sample in @samples { sample.cars == result }
+
+  @samples.map(sample => sample.cars).max() else 0
+}
 
 pub fn Ledger.quotes_kept_percent(self) -> Int? {
   mean(@quote_errors.map(error => if error <= quote_grace { 100 } else { 0 }))

@@ -136,3 +136,29 @@ test "of all an evening's drivers, just each line's next can be called, as by an
 
   expect shift == by_class
 }
+
+test "no moment that's watched is more crowded than is reported, whatever the manager does" (
+  scenario: Scenario,
+  seed: u16,
+  rules: Rules,
+  meddling: List<Meddling>,
+) {
+  set_time_limit(120s)
+  var shift = Shift(Frozen.of(Evening(scenario, seed)), rules)
+  var cars = 0
+  var riders = 0
+  var crowded_seconds = 0
+  while shift.airport.now < clock.closing {
+    shift.go_to(shift.airport.now + tick)
+    meddle(edit shift, meddling)
+    cars = max(cars, shift.airport.cars_at_terminal())
+    riders = max(riders, shift.airport.waiting_riders().size)
+    if shift.airport.cars_at_terminal() > 6 { crowded_seconds += 15 }
+
+    overflow = shift.airport.ledger.overflow_minutes()
+    expect (overflow - 1) * minute < crowded_seconds <= overflow * minute
+  }
+
+  expect shift.airport.ledger.peak_cars() == cars
+  expect shift.airport.ledger.samples.map(sample => sample.riders).max() == riders
+}

@@ -1,4 +1,4 @@
-import ./airport { Airport, fits_in_lane }
+import ./airport { Airport, fits_in_lane, is_sampled }
 import ./clock { minute }
 import ./curb
 import ./dispatch
@@ -29,6 +29,12 @@ pub fn step(edit airport: Airport) {
   // Riders are handed out before any car is sent on a lap, so none starts one as it gets its rider.
   claim before Fleet.give_rider { Fleet.admit never called }
   claim fits_in_lane(airport) and curb.has_no_needless_wait(airport.fleet.cars)
+
+  // Every step is counted once, as it ends, and no earlier one is forgotten.
+  spec earlier = old airport.ledger.samples
+  claim is_sampled(airport)
+  claim airport.ledger.samples.size == earlier.size + 1
+    and airport.ledger.samples[..earlier.size] == earlier
 
   airport.now += clock.tick
   is_new_minute = airport.now % minute == 0

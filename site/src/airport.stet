@@ -44,11 +44,11 @@ pub fn Airport.cars_wanted(self, class: Class) -> Int {
 
 // The riders who are standing at the curb, whether or not they have a driver yet.
 pub fn Airport.waiting_riders(self) -> List<Rider> {
+  claim result.size == @requests.size + @fleet.cars.count((_, car) => car.is_picking_up())
+
   var waiting = copy @requests
   for _, car in @fleet.cars {
-    if car.spot is :at_entrance | :circling | :idling(_) and car.rider is some(rider) {
-      waiting.push(rider)
-    }
+    if car.is_picking_up() and car.rider is some(rider) { waiting.push(rider) }
   }
 
   waiting
@@ -68,7 +68,9 @@ pub fn Airport.cars_at_terminal(self) -> Int { @fleet.cars.count((_, car) => car
 // The last sample is of this very moment. Before the first, the terminal is empty.
 pub spec fn is_sampled(airport: Airport) -> Bool {
   last = airport.ledger.samples.last() else Sample { cars: 0, riders: 0 }
-  last.cars == airport.cars_at_terminal() and last.riders == airport.waiting_riders().size
+  last.cars == airport.cars_at_terminal()
+    and last.riders
+      == airport.requests.size + airport.fleet.cars.count((_, car) => car.is_picking_up())
 }
 
 // The share of this kind of evening's fares that are short, under the rules in force.

@@ -66,6 +66,11 @@ pub fn Car.is_at_terminal(self) -> Bool {
   @spot is :at_entrance | :circling | :idling(_) | :loading(_)
 }
 
+// The car has been given a rider, who has yet to get in.
+pub fn Car.is_picking_up(self) -> Bool {
+  @rider is not none and @spot is :at_entrance | :circling | :idling(_)
+}
+
 // The drive back is shorter from the feeder lane than from the terminal.
 pub fn Car.head_for_lot(edit self, now: Int) {
   saved = if @spot == :in_lane { vehicles.lane_drive } else { 0 }

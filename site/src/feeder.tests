@@ -302,7 +302,7 @@ test "on the first Friday, 8 places take away most of the overflow, and 16 take 
   [house, eight, sixteen] = [Rules {}, Rules { lane_places: 8 }, Rules { lane_places: 16 }].map(
     rules => friday_at(420, rules: rules)
   ) else panic("three evenings")
-  expect house.ledger.overflow_minutes() == 105 and house.ledger.moved_on == 0
+  expect house.ledger.overflow_minutes() == 107 and house.ledger.moved_on == 0
   expect eight.ledger.overflow_minutes() < 20
     and (eight.mean_rider_wait() else panic("no riders")) < 147
   expect sixteen.ledger.overflow_minutes() == 0 and sixteen.ledger.moved_on == 0

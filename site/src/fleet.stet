@@ -110,6 +110,10 @@ spec fn changes_only(before: Fleet, after: Fleet, driver: Int, class: Class) -> 
 // The same cars are at the terminal, and each is as it was.
 pub spec fn keeps_terminal(before: Fleet, after: Fleet) -> Bool {
   every driver: Int { at_terminal(after, driver) == at_terminal(before, driver) }
+    and after.cars.count((_, car) => car.is_at_terminal())
+      == before.cars.count((_, car) => car.is_at_terminal())
+    and after.cars.count((_, car) => car.is_picking_up())
+      == before.cars.count((_, car) => car.is_picking_up())
 }
 
 spec fn at_terminal(fleet: Fleet, driver: Int) -> Car? {

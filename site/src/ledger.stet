@@ -1,5 +1,5 @@
 // What has happened so far, and the figures that are worked out from it.
-import ./clock { hour, minute }
+import ./clock { hour, minute, tick }
 import ./curb
 
 // A quote counts as kept if the rider comes no more than this much later.
@@ -11,7 +11,7 @@ pub fn Earnings.hourly_cents(self) -> Int? {
   if @seconds == 0 { none } else { @cents * hour / @seconds }
 }
 
-// The terminal at the end of one minute.
+// The terminal at the end of one step.
 pub data Sample { cars: Int, riders: Int }
 
 pub data Ledger {
@@ -42,8 +42,12 @@ pub fn Ledger.record_work(edit self, cents: Int, seconds: Int, is_unlucky: Bool)
   @unlucky.seconds += seconds
 }
 
-// The minutes in which the terminal had more cars than spaces.
-pub fn Ledger.overflow_minutes(self) -> Int { @samples.count(sample => sample.cars > curb.spaces) }
+// The time for which the terminal had more cars than spaces, rounded up to whole minutes.
+pub fn Ledger.overflow_minutes(self) -> Int {
+  claim 4 * result - 3 <= @samples.count(sample => sample.cars > 6) <= 4 * result
+
+  (@samples.count(sample => sample.cars > curb.spaces) * tick).ceil_div(minute)
+}
 
 pub fn Ledger.peak_cars(self) -> Int {
   claim every sample in @samples { sample.cars <= result }

@@ -13,8 +13,14 @@ test "hourly earnings count the time of drivers who got no fare" {
 }
 
 test "a curb that's exactly full hasn't overflowed" {
-  ledger = Ledger { samples: [6, 7, 11, 2].map(cars => Sample { cars, riders: 20 }) }
-  expect ledger.overflow_minutes() == 2 and ledger.peak_cars() == 11
+  ledger = Ledger { samples: [6, 6, 6, 7, 11, 2].map(cars => Sample { cars, riders: 20 }) }
+  expect ledger.overflow_minutes() == 1 and ledger.peak_cars() == 11
+}
+
+test "a crowded step is a quarter of a minute, and the total is rounded up" {
+  (steps, minutes) = each((0, 0), (1, 1), (4, 1), (5, 2))
+  expect Ledger { samples: List.filled(steps, Sample { cars: 7, riders: 0 }) }.overflow_minutes()
+    == minutes
 }
 
 expect Ledger { quote_errors: [-900, 0, 600, 601] }.quotes_kept_percent() == 75

@@ -1,5 +1,5 @@
 // The manager's evening: the airport, and what she has done to it, so that it can be rewound.
-import ./airport { Airport, fits_in_lane }
+import ./airport { Airport, fits_in_lane, is_sampled }
 import ./curb
 import ./dispatch
 import ./evening { Evening }
@@ -14,10 +14,12 @@ pub type Shift { pub readonly airport: Airport, orders: List<(Int, Order)> }
   claim fits_in_lane(@airport)
   // No car waits at the entrance while a space is empty, or held by a car without a rider.
   claim curb.has_no_needless_wait(@airport.fleet.cars)
+  // Whatever moment is being watched has been counted toward the peaks and the overflow.
+  claim is_sampled(@airport)
 
 // What those claims ask of an airport that's being replayed.
 spec fn is_sound(airport: Airport) -> Bool {
-  fits_in_lane(airport) and curb.has_no_needless_wait(airport.fleet.cars)
+  fits_in_lane(airport) and curb.has_no_needless_wait(airport.fleet.cars) and is_sampled(airport)
 }
 
 pub fn Shift.new(evening: Frozen<Evening>, rules: Rules) -> Shift {

@@ -10,6 +10,7 @@ import ./traffic
 // Runs the airport up to a time, or to closing if that's sooner.
 pub fn run_until(edit airport: Airport, time: Int) {
   claim if fits_in_lane(old airport) { fits_in_lane(airport) }
+  claim if is_sampled(old airport) { is_sampled(airport) }
   claim if curb.has_no_needless_wait(old airport.fleet.cars) {
     curb.has_no_needless_wait(airport.fleet.cars)
   }
@@ -37,8 +38,7 @@ pub fn step(edit airport: Airport) {
     and airport.ledger.samples[..earlier.size] == earlier
 
   airport.now += clock.tick
-  is_new_minute = airport.now % minute == 0
-  if is_new_minute {
+  if airport.now % minute == 0 {
     airport.forecast = Forecast(airport.evening.flights, airport.now)
   }
 
@@ -48,10 +48,8 @@ pub fn step(edit airport: Airport) {
   traffic.fill_curb(edit airport)
   traffic.board(edit airport)
 
-  if is_new_minute {
-    sample = Sample { cars: airport.cars_at_terminal(), riders: airport.waiting_riders().size }
-    airport.ledger.samples.push(sample)
-  }
+  sample = Sample { cars: airport.cars_at_terminal(), riders: airport.waiting_riders().size }
+  airport.ledger.samples.push(sample)
 }
 
 // A quote is broken as soon as its time runs out, so that it counts even if no rider ever comes.

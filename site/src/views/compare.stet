@@ -68,7 +68,7 @@ view Overlay(title: Str, ours: List<Int>, rival: List<Int>, limit: Int? = none) 
       " Peak of {ours.max() else 0}, against {rival.max() else 0}"
     </figcaption>
     <svg
-      viewBox="0 {-@top} {clock.closing / clock.minute} {@top}"
+      viewBox="0 {-@top} {clock.closing / clock.tick} {@top}"
       preserveAspectRatio="none"
       role="img"
       aria-label={title}

@@ -50,6 +50,8 @@ test "the crowding that's reported is what playing a step at a time shows" {
   expect tab.texts(css(".amount"))[1] == overflow
   for (chart, peak) in [("Cars at the terminal", cars), ("Riders waiting", riders)] {
     expect (tab.attribute(css("[aria-label='{chart}'] .ours"), "d") else "").contains(" V-{peak} ")
+    expect tab.attribute(css("[aria-label='{chart}']"), "viewBox")
+      == "0 -{max(peak, 10) + 1} 1680 {max(peak, 10) + 1}"
   }
 
   tab.click("Watch the evening")
@@ -118,7 +120,7 @@ test "a plan that was kept before the feeder lane has it closed, and gives the s
   tab.click("Use Plan 1")
   expect tab.is_visible("$8 top-up") and tab.value("Places in the feeder lane") == "0"
   expect tab.texts(css(".amount"))
-    == ["1.8 min", "107 min", "36.8 min", "$29.06", "$29.92", "$904.00"]
+    == ["1.8 min", "108 min", "36.8 min", "$29.06", "$29.92", "$904.00"]
 }
 
 test "a plan keeps its places in the feeder lane, and says so" {

@@ -13,13 +13,13 @@ test "the figures match the evening's records" with test_tabs {
   tab = open_paused()
   expect tab.texts(css(".figure")) == [
     mean_minutes(books.rider_waits + standing),
-    "{books.samples.count(sample => sample.cars >= 7)} min",
+    "{(books.samples.count(sample => sample.cars >= 7) + 3) / 4} min",
     mean_minutes(books.driver_waits),
     wording.dollars(books.everyone.cents * 3600 / books.everyone.seconds),
   ]
   expect tab.texts(css(".figures .note")) == [
-    "{books.samples[47].riders} at the curb now",
-    "{books.samples[47].cars} cars for 6 spaces now",
+    "{books.samples[48 * 4 - 1].riders} at the curb now",
+    "{books.samples[48 * 4 - 1].cars} cars for 6 spaces now",
     "Quotes kept: {kept}%",
     "After short fare: {wording.dollars(books.unlucky.cents * 3600 / books.unlucky.seconds)}",
   ]
@@ -28,6 +28,6 @@ test "the figures match the evening's records" with test_tabs {
 test "the first Friday closes with these figures under the house rules" with test_tabs {
   tab = open_paused()
   tab.type("Time", "420")
-  expect tab.texts(css(".figure")) == ["1.9 min", "105 min", "32.8 min", "$29.15"]
+  expect tab.texts(css(".figure")) == ["1.9 min", "107 min", "32.8 min", "$29.15"]
   expect tab.is_visible("Quotes kept: 92%")
 }

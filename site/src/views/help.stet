@@ -69,7 +69,12 @@ view Glossary() {
   <h3>"The figures"</h3>
   <ul>
     <li><b>"Rider wait"</b>" is the mean time from asking for a car to getting in."</li>
-    <li><b>"Curb overflow"</b>" is the time with more cars at the terminal than spaces."</li>
+    <li>
+      <b>"Curb overflow"</b>
+      " is the time with more cars at the terminal than spaces, rounded up to whole minutes. Cars "
+      "that circle or wait at the entrance count too."
+    </li>
+    <li><b>"A peak"</b>" is the most cars, or waiting riders, at any 15-second step."</li>
     <li><b>"Driver wait"</b>" is the mean time from reaching the lot to getting a rider."</li>
     <li>
       <b>"A quote is kept"</b>

@@ -206,17 +206,17 @@ test "rewinding to before a call from the phone brings back the button, and the 
   tab.type("Time", "100")
   expect row_at(tab, 4) == ["4", "Nadia G.Pass", "In the lot"] and tab.is_visible("Call forward")
   tab.type("Time", "420")
-  expect tab.texts(css(".figure")) == ["1.9 min", "105 min", "32.8 min", "$29.15"]
+  expect tab.texts(css(".figure")) == ["1.9 min", "107 min", "32.8 min", "$29.15"]
 }
 
 test "the comparison leaves out a call from the phone" {
   set_time_limit(120s)
-  tab = open_following("Priya A.", :xl, 48)
+  tab = open_following("Zoe G.", :xl, 55)
   tab.click("Call forward")
   tab.type("Time", "420")
-  expect tab.texts(css(".figure"))[1] == "106 min"
+  expect tab.texts(css(".figure"))[1] == "108 min"
   tab.click("Compare rules")
-  expect tab.texts(css(".amount")).first_items(4) == ["1.9 min", "105 min", "32.8 min", "$29.15"]
+  expect tab.texts(css(".amount")).first_items(4) == ["1.9 min", "107 min", "32.8 min", "$29.15"]
 }
 
 test "the button works while the evening plays" {

@@ -1,4 +1,4 @@
-import test_tabs { BrowserTab, open_tab }
+import test_tabs { BrowserTab, css, open_blank_tab, open_tab }
 import ./airport { Airport }
 import ./cars { Spot }
 import ./clock { hour, minute }
@@ -14,6 +14,28 @@ pub fn open_paused() -> BrowserTab {
   tab = open_tab("/")
   tab.click("Pause")
   tab
+}
+
+// The same, on a phone.
+pub fn open_on_phone() -> BrowserTab {
+  tab = open_blank_tab()
+  tab.add_touch_screen()
+  tab.resize(390, 800)
+  tab.visit("/")
+  tab.click("Pause")
+  tab
+}
+
+// Puts a finger some part of the way along a target, slides it by some pixels, and lifts it.
+// Returns whether the page scrolled.
+pub fn swipe(tab: BrowserTab, target: Str, along: F64, right: F64 = 0.0, down: F64 = 0.0) -> Bool {
+  box = tab.bounding_box(target)
+  (x, y) = (box.width * along, box.height / 2.0)
+  tab.finger_down(target, x, y)
+  top = tab.bounding_box(css("h1")).y
+  if right != 0.0 or down != 0.0 { tab.finger_move(target, x + right, y + down) }
+  tab.finger_up()
+  tab.bounding_box(css("h1")).y != top
 }
 
 // Opens the page at some minute of an evening that has had a feeder lane from the start.

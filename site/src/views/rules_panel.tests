@@ -1,5 +1,5 @@
 import test_tabs { css }
-import ../helpers { friday_at, open_paused }
+import ../helpers { friday_at, open_on_phone, open_paused, swipe }
 import ../wording
 
 with test_tabs
@@ -51,4 +51,10 @@ test "the house rules can be brought back" {
   expect tab.value("Call ahead by") == "0"
   tab.click("Back to the house rules")
   expect tab.value("Call ahead by") == "10"
+}
+
+test "a swipe up from a slider scrolls the page, and keeps the rule" {
+  tab = open_on_phone()
+  expect swipe(tab, "Call ahead by", 0.85, down: -150.0)
+  expect tab.value("Call ahead by") == "10" and tab.is_disabled("Back to the house rules")
 }

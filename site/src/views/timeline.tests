@@ -1,6 +1,8 @@
 import test_tabs { BrowserTab, css, wait }
 import ../evening { Evening, Scenario }
-import ../helpers { as_forecast, forecasts_that_stood, friday_at, open_paused }
+import ../helpers {
+  as_forecast, forecasts_that_stood, friday_at, open_on_phone, open_paused, swipe,
+}
 import ../rules { Rules }
 
 with test_tabs
@@ -105,4 +107,14 @@ test "the line has what stood ten minutes before each past bar, however the cloc
       == as_forecast(forecasts_that_stood(Evening(scenario, seed), Rules {}), now)
         .map(total => (F64(total) / 1000.0).to_fixed(1))
   }
+}
+
+test "a swipe down from the chart scrolls the page, and keeps the time and a call by hand" {
+  tab = open_on_phone()
+  tab.type("Time", "100")
+  tab.click("Nadia G.")
+  tab.click("Call forward")
+  expect swipe(tab, "Time", 0.1, down: 150.0)
+  expect tab.texts(css("time")) == ["5:40"]
+  expect tab.texts(css(".phone .message")) == ["You're called. Drive to the curb."]
 }

@@ -1,5 +1,5 @@
-import test_tabs { css, open_tab, wait }
-import ./helpers { friday_at, open_paused }
+import test_tabs { BrowserTab, css, open_tab, wait }
+import ./helpers { friday_at, open_on_phone, open_paused, swipe }
 
 with test_tabs
 
@@ -43,6 +43,53 @@ test "both screens fit a phone" {
   expect not tab.overflows_horizontally(css("html"))
   tab.click("Compare rules")
   expect not tab.overflows_horizontally(css("html"))
+}
+
+// One of each kind of control that's on a screen, and every slider.
+fn controls(tab: BrowserTab, screen: Screen) -> List<Text> {
+  sliders = tab.texts(css(".setting > span")) + (if screen == :watch { ["Time"] } else { [] })
+  expect sliders.size == tab.count(css("input[type=range]"))
+  others: List<Text> = match screen {
+    :watch => [
+      "Compare rules",
+      css(".placed:has([data-driver='19']) .body"),
+      "Play",
+      "600×",
+      "XL",
+      "Call next driver",
+      "Uma D.",
+    ]
+    :compare => [
+      "Watch the evening",
+      "Compare against",
+      css("th", text: "Rider wait"),
+      "Use Clear curb",
+    ]
+  }
+
+  sliders
+    + others
+    + ["Evening", "New flights", "Tell drivers if waiting pays", "Back to the house rules"]
+}
+
+test "a swipe that scrolls changes nothing, even for a moment, whatever it starts on" {
+  set_time_limit(120s)
+  screen = each(Screen.all)
+  tab = open_on_phone()
+  tab.type("Places in the feeder lane", "8")
+  tab.type("Time", "0")
+  tab.type("Time", "48")
+  tab.click(screen.label)
+  (words, fields) = (tab.texts(css("main")), tab.screen())
+  for target in controls(tab, screen) {
+    for (along, right, down) in [(0.1, 0.0, -80.0), (0.9, -60.0, 60.0)] {
+      always(
+        () => tab.texts(css("main")) == words,
+        () => _ = swipe(tab, target, along, right: right, down: down),
+      )
+      expect tab.screen() == fields
+    }
+  }
 }
 
 test "random use doesn't break the page" {

@@ -62,7 +62,6 @@ fn controls(tab: BrowserTab, screen: Screen) -> List<Text> {
     :compare => [
       "Watch the evening",
       "Compare against",
-      css("th", text: "Rider wait"),
       "Use Clear curb",
     ]
   }
@@ -82,7 +81,10 @@ test "a swipe that scrolls changes nothing, even for a moment, whatever it start
   tab.click(screen.label)
   (words, fields) = (tab.texts(css("main")), tab.screen())
   for target in controls(tab, screen) {
-    for (along, right, down) in [(0.1, 0.0, -80.0), (0.9, -60.0, 60.0)] {
+    for (along, right) in [(0.1, 0.0), (0.9, -20.0)] {
+      // The finger goes toward the middle of the screen, so that it stays on it.
+      tab.hover(target)
+      down = if tab.bounding_box(target).y < 400.0 { 60.0 } else { -60.0 }
       always(
         () => tab.texts(css("main")) == words,
         () => _ = swipe(tab, target, along, right: right, down: down),

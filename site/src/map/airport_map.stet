@@ -125,13 +125,18 @@ view Stall(pose: Pose, ...rect) {
   <rect x={pose.x - 9.0} y={pose.y - 14.0} width="18" height="28" rx="3" .../>
 }
 
+// A car may drive off before a click ends, so a mouse picks it as it's pressed. A finger or a pen
+// picks it as it lifts, which the car doesn't hear of if the touch has become a scroll.
+fn can_scroll(event: PointerEvent) -> Bool { event.touch or event.pen }
+
 view CarMarker(marker: Marker) {
   <Placed pose={marker.pose}>
     <g
       class="car class-{marker.class.name}"
       class.with-pass={marker.has_pass}
       data-driver={marker.driver}
-      on.pointerdown={following.follow(marker.driver)}
+      on.pointerdown={if not can_scroll(event) { following.follow(marker.driver) }}
+      on.pointerup={if can_scroll(event) { following.follow(marker.driver) }}
     >
       <rect
         class="body"

@@ -1,7 +1,7 @@
 import test_tabs { BrowserTab, css }
 import ../airport { Airport }
 import ../evening { Evening }
-import ../helpers { friday_at, open_paused, open_with_lane }
+import ../helpers { friday_at, open_on_phone, open_paused, open_with_lane }
 import ../roster
 import ../rules { Rules }
 import ../simulation
@@ -125,4 +125,13 @@ test "a car that's sent back from the lane doesn't go by the terminal" {
   }
 
   expect seen > 0
+}
+
+test "a tap picks a car" {
+  airport = friday_at(48)
+  driver =
+    airport.fleet.cars.values().first_where(car => car.space() == 0)?.driver else panic("no car")
+  tab = open_on_phone()
+  tab.tap(css("[data-driver='{driver}']"))
+  expect tab.has_text(css(".callout"), airport.evening.driver(driver).name)
 }

@@ -10,7 +10,7 @@ aside > button, aside > small { grid-column: 1 / -1 }
 .setting { display: grid; grid-template-columns: 1fr auto; gap: 0 8px }
 .slider, .setting small { grid-column: 1 / -1 }
 .setting strong { color: var(--amber) }
-input[type="range"] { display: block; width: 100%; margin: 0 }
+.slider :global(input) { display: block; width: 100%; margin: 0 }
 
 /* The rules come beside a screen's first panel, or straight after it if there's no room. */
 aside { grid-area: 1 / 2 }

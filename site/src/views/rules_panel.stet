@@ -1,6 +1,7 @@
 // The controls for the rules. A change takes effect at once.
 import ../console
 import ../rules { Rules }
+import ./slider { Slider }
 
 pub view RulesPanel() {
   live current = console.rules
@@ -13,13 +14,12 @@ pub view RulesPanel() {
         shown={@current.short_fare_miles.with_noun("mile", "miles")}
         hint="The hotels are 2 to 5 miles away."
       >
-        <input
-          type="range"
+        <Slider
           aria-label="A fare is short up to"
           min="0"
           max="12"
-          value={@current.short_fare_miles}
-          on.input={console.set_rules(Rules { ..@current, short_fare_miles: value })}
+          at={@current.short_fare_miles}
+          on.slide={console.set_rules(Rules { ..@current, short_fare_miles: value })}
         />
       </Setting>
       <Switch
@@ -38,13 +38,12 @@ pub view RulesPanel() {
         shown="${@current.top_up_dollars}"
         hint="The company pays, and nobody moves up."
       >
-        <input
-          type="range"
+        <Slider
           aria-label="Top up short fares by"
           min="0"
           max="20"
-          value={@current.top_up_dollars}
-          on.input={console.set_rules(Rules { ..@current, top_up_dollars: value })}
+          at={@current.top_up_dollars}
+          on.slide={console.set_rules(Rules { ..@current, top_up_dollars: value })}
         />
       </Setting>
       <Switch
@@ -60,13 +59,12 @@ pub view RulesPanel() {
         shown="{@current.call_ahead_minutes} min"
         hint="The curb is a 10 minute drive away."
       >
-        <input
-          type="range"
+        <Slider
           aria-label="Call ahead by"
           min="0"
           max="20"
-          value={@current.call_ahead_minutes}
-          on.input={console.set_rules(Rules { ..@current, call_ahead_minutes: value })}
+          at={@current.call_ahead_minutes}
+          on.slide={console.set_rules(Rules { ..@current, call_ahead_minutes: value })}
         />
       </Setting>
       <Setting
@@ -74,13 +72,12 @@ pub view RulesPanel() {
         shown="{@current.send_back_minutes} min"
         hint="They keep their place in line."
       >
-        <input
-          type="range"
+        <Slider
           aria-label="Send spare cars back after"
           min="1"
           max="15"
-          value={@current.send_back_minutes}
-          on.input={console.set_rules(Rules { ..@current, send_back_minutes: value })}
+          at={@current.send_back_minutes}
+          on.slide={console.set_rules(Rules { ..@current, send_back_minutes: value })}
         />
       </Setting>
       <Setting
@@ -88,13 +85,12 @@ pub view RulesPanel() {
         shown={if @current.is_lane_open() { "{@current.lane_places}" } else { "Closed" }}
         hint="Cars wait there, a minute from the curb."
       >
-        <input
-          type="range"
+        <Slider
           aria-label="Places in the feeder lane"
           min="0"
           max="16"
-          value={@current.lane_places}
-          on.input={console.set_rules(Rules { ..@current, lane_places: value })}
+          at={@current.lane_places}
+          on.slide={console.set_rules(Rules { ..@current, lane_places: value })}
         />
       </Setting>
     </div>

@@ -10,7 +10,7 @@ rect { fill: var(--tone) }
 .playhead { --tone: var(--amber) }
 
 /* The slider lies unseen over the chart. Its thumb has no width, so that the two line up. */
-input {
+.scrubber {
   position: absolute;
   inset: 0;
   width: 100%;
@@ -21,8 +21,8 @@ input {
   appearance: none;
   cursor: ew-resize;
 }
-input::-webkit-slider-thumb { appearance: none; width: 1px; height: 74px; border: 0 }
-input::-moz-range-thumb { width: 1px; border: 0 }
+.scrubber::-webkit-slider-thumb { appearance: none; width: 1px; height: 74px; border: 0 }
+.scrubber::-moz-range-thumb { width: 1px; border: 0 }
 
 .hours {
   display: flex;

@@ -4,6 +4,7 @@ import ../console
 import ../forecast
 import ../forecast_line { bar_minutes }
 import ./charts
+import ./slider { Slider }
 
 const evening_minutes = closing / minute
 
@@ -55,14 +56,14 @@ pub view Timeline() {
         <path class="forecast" d={charts.line_path(@expected, bar_minutes)}/>
         <path class="playhead" d="M{F64(console.now) / F64(minute)} 0 V{-@top}"/>
       </svg>
-      <input
-        type="range"
+      <Slider
+        class="scrubber"
         aria-label="Time"
         aria-valuetext="{clock.time_of_day(console.now)} pm"
         min="0"
         max={evening_minutes}
-        value={console.now / minute}
-        on.input={console.go_to(value * minute)}
+        at={console.now / minute}
+        on.slide={console.go_to(value * minute)}
       />
     </div>
     <HourAxis/>

@@ -1,5 +1,5 @@
 import test_tabs { css }
-import ../helpers { friday_at, open_paused }
+import ../helpers { friday_at, open_paused, open_with_lane }
 
 fn mean_minutes(seconds: [Int]) -> Text {
   "{(F64(seconds.sum()) / F64(seconds.size) / 60.0).to_fixed(1)} min"
@@ -30,4 +30,10 @@ test "the first Friday closes with these figures under the house rules" with tes
   tab.type("Time", "420")
   expect tab.texts(css(".figure")) == ["1.9 min", "107 min", "32.8 min", "$29.15"]
   expect tab.is_visible("Quotes kept: 92%")
+}
+
+test "with 16 places in the lane, the first Friday closes with these" with test_tabs {
+  tab = open_with_lane(16, 420)
+  expect tab.texts(css(".figure")) == ["2.1 min", "0 min", "32.8 min", "$29.42"]
+  expect tab.texts(css(".closing b")) == ["448", "6", "19", "0", "148"]
 }

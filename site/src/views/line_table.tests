@@ -1,5 +1,5 @@
 import test_tabs { css }
-import ../helpers { friday_at, open_paused }
+import ../helpers { friday_at, open_paused, open_with_lane }
 import ../line { Standing }
 
 with test_tabs
@@ -30,6 +30,29 @@ test "a line is listed in order, and each quote has a rider for everyone above i
     // A typical XL fare is $36.58 for 25 minutes, and the town pays $27 an hour.
     expect (verdicts[ahead] == "Not worth it") == (wait > 56)
   }
+}
+
+test "the tally tells the passes that were used from those that were given up" {
+  set_time_limit(120s)
+  at_10_04: List<Text> = ["Passes: 72 earned, 51 used, 0 given up"]
+  tab = open_with_lane(16, 364)
+  expect tab.texts(css(".tally")) == at_10_04 and tab.is_visible("Priya C.")
+  tab.type("Time", "365")
+  expect tab.texts(css(".tally")) == ["Passes: 72 earned, 52 used, 1 given up"]
+  expect not tab.is_visible("Priya C.")
+
+  tab.type("Time", "420")
+  for (class, tally) in [
+    ("XL", "Passes: 26 earned, 16 used, 10 given up"),
+    ("Premium", "Passes: 14 earned, 11 used, 3 given up"),
+    ("Standard", "Passes: 73 earned, 57 used, 16 given up"),
+  ] {
+    tab.click(class)
+    expect tab.texts(css(".tally")) == [tally]
+  }
+
+  tab.type("Time", "364")
+  expect tab.texts(css(".tally")) == at_10_04
 }
 
 test "calling by hand takes the next driver who's there, until nobody is left" {

@@ -45,6 +45,8 @@ pub type Line {
   }
   // Every pass that was earned is either held by one driver, or spent.
   claim @passes_earned == @places.count(place => place.has_pass) + @passes_spent
+  // A pass counts as spent only when it gets its holder a fare.
+  claim every method except [give_fare] { @passes_spent == old @passes_spent }
   claim every place in @places { place.ticket < @next_ticket }
   // Whatever happens to the line, nobody new gets ahead of a driver who's at the airport.
   claim every method { is_nobody_overtaken(old @places, @places) }

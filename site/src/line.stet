@@ -22,7 +22,8 @@ pub spec fn is_entitled_before(first: Place, second: Place) -> Bool {
 pub type Line {
   pub readonly places: List<Place> = [],
   pub readonly passes_earned: Int = 0,
-  pub readonly passes_spent: Int = 0,
+  pub readonly passes_used: Int = 0,
+  pub readonly passes_given_up: Int = 0,
   next_ticket: Int = 0,
 }
   // The places are in order of entitlement.
@@ -43,10 +44,11 @@ pub type Line {
   claim every place in @places {
     place.standing.tier == 0 or place.has_pass == (place.standing.tier == 1)
   }
-  // Every pass that was earned is either held by one driver, or spent.
-  claim @passes_earned == @places.count(place => place.has_pass) + @passes_spent
-  // A pass counts as spent only when it gets its holder a fare.
-  claim every method except [give_fare] { @passes_spent == old @passes_spent }
+  // Every pass that was earned is held by one driver, used or given up, and only one of those.
+  claim @passes_earned == @places.count(place => place.has_pass) + @passes_used + @passes_given_up
+  // A pass is used only when it gets its holder a fare, and given up only when they leave.
+  claim every method except [give_fare] { @passes_used == old @passes_used }
+  claim every method except [leave] { @passes_given_up == old @passes_given_up }
   claim every place in @places { place.ticket < @next_ticket }
   // Whatever happens to the line, nobody new gets ahead of a driver who's at the airport.
   claim every method { is_nobody_overtaken(old @places, @places) }
@@ -160,7 +162,7 @@ pub fn Line.send_back(edit self) -> Int? {
   @places[last].driver
 }
 
-// Gives a fare to the driver at the front. That spends their place and any pass. A short fare earns
+// Gives a fare to the driver at the front. That uses their place and any pass. A short fare earns
 // a new pass, which holds a place for them from now on, so that every quote counts them.
 pub fn Line.give_fare(edit self, miles: Int, rules: Rules) {
   require @places.size > 0 and @places[0].standing == :called
@@ -168,7 +170,7 @@ pub fn Line.give_fare(edit self, miles: Int, rules: Rules) {
   spec is_earned = rules.gives_passes
     and miles <= rules.short_fare_miles
     and (if served.has_pass { rules.repeats_passes })
-  claim @passes_spent == old @passes_spent + (if served.has_pass { 1 } else { 0 })
+  claim @passes_used == old @passes_used + (if served.has_pass { 1 } else { 0 })
   claim @passes_earned == old @passes_earned + (if is_earned { 1 } else { 0 })
   claim @places.size == old @places.size - (if is_earned { 0 } else { 1 })
   claim is_earned == any place in @places { place.driver == served.driver }
@@ -188,7 +190,7 @@ pub fn Line.give_fare(edit self, miles: Int, rules: Rules) {
   claim every other in old @places { other == served or @places.has(other) }
 
   front = @places.remove(0)
-  if front.has_pass { @passes_spent += 1 }
+  if front.has_pass { @passes_used += 1 }
   if not rules.earns_pass(miles, front.has_pass) { return }
 
   held = Place { driver: front.driver, ticket: @next_ticket, standing: :returning, has_pass: true }
@@ -218,10 +220,12 @@ pub fn Line.check_in(edit self, driver: Int) {
 pub fn Line.leave(edit self, driver: Int) {
   claim every place in @places { place.driver != driver and (old @places).has(place) }
   claim every other in old @places { other.driver == driver or @places.has(other) }
+  spec had_pass = any place in old @places { place.driver == driver and place.has_pass }
+  claim @passes_given_up == old @passes_given_up + (if had_pass { 1 } else { 0 })
   claim @passes_earned == old @passes_earned
 
   at = @position_of(driver) else return
-  if @places.remove(at).has_pass { @passes_spent += 1 }
+  if @places.remove(at).has_pass { @passes_given_up += 1 }
 }
 
 fn end_of_tier(places: [Place], tier: Int) -> Int {

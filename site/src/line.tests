@@ -40,7 +40,7 @@ test "a pass works once" {
   line.join(1)
   line.check_in(1)
   expect order(line) == [2, 3, 1]
-  expect (line.passes_earned, line.passes_spent) == (1, 1)
+  expect (line.passes_earned, line.passes_used, line.passes_given_up) == (1, 1, 0)
 }
 
 test "a second short fare earns a new pass only if the rules say so" {
@@ -61,15 +61,15 @@ test "a driver who is sent back goes next, even before a pass" {
   expect [call(edit line), call(edit line), call(edit line)] == [some(2), some(3), some(1)]
 }
 
-test "a wasted call doesn't spend a pass, but leaving does" {
+test "a wasted call doesn't use a pass, and leaving gives it up" {
   var line = line_of([1, 2])
   serve(edit line, short)
   line.check_in(1)
   expect call(edit line) == 1 and line.send_back() == 1
-  expect line.places[0].has_pass and line.passes_spent == 0
+  expect line.places[0].has_pass and (line.passes_used, line.passes_given_up) == (0, 0)
   line.leave(1)
   line.join(1)
-  expect order(line) == [2, 1] and line.passes_spent == 1
+  expect order(line) == [2, 1] and (line.passes_used, line.passes_given_up) == (0, 1)
 }
 
 // The README's order as plain lists, with no tiers or tickets. The first `called` of `forward` are
@@ -81,6 +81,8 @@ data Model {
   queue: List<Int> = [],
   away: List<Int> = [],
   holders: List<Int> = [],
+  used: Int = 0,
+  given_up: Int = 0,
 }
 
 fn Model.order(self) -> List<Int> { @forward + @passes + @queue }
@@ -115,6 +117,7 @@ fn Model.send_back(edit self) -> Int? {
 fn Model.give_fare(edit self, is_short: Bool, repeats_passes: Bool) {
   driver = copy @forward[0]
   is_earned = is_short and (repeats_passes or not @holders.has(driver))
+  if @holders.has(driver) { @used += 1 }
   @remove(driver)
   if not is_earned { return }
   @passes.push(driver)
@@ -160,6 +163,7 @@ fn take_step(edit line: Line, edit model: Model, step: Step) {
     }
     :leave(driver) => {
       line.leave(driver)
+      if model.holders.has(driver) { model.given_up += 1 }
       model.remove(driver)
     }
   }
@@ -173,6 +177,7 @@ test "a line agrees with plain lists, whatever happens to it" (steps: List<Step>
   for step in opening + steps {
     take_step(edit line, edit model, step)
     expect order(line) == model.order()
+    expect (line.passes_used, line.passes_given_up) == (model.used, model.given_up)
     for place in line.places {
       expect place.standing == model.standing(place.driver)
       expect place.has_pass == model.holders.has(place.driver)

@@ -81,6 +81,11 @@ view Glossary() {
       " if the rider comes at most 10 minutes after the time given on joining. It isn't "
       "counted if the driver leaves before then."
     </li>
+    <li>
+      <b>"A pass is used"</b>
+      " when its holder gets their next rider, and " <b>"given up"</b> " if they leave first. "
+      "Either way it's gone."
+    </li>
     <li><b>"Hourly pay"</b>" counts waiting too, even by drivers who leave with no fare."</li>
     <li>
       <b>"After short fare"</b>" is the hourly pay of those whose first fare was 5 miles or less."

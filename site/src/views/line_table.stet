@@ -48,7 +48,8 @@ pub view Lines() {
     <div class="row">
       <h2>"The line"</h2>
       <small class="muted tally">
-        "Passes: {@line.passes_earned} earned, {@line.passes_spent} spent"
+        "Passes: {@line.passes_earned} earned, {@line.passes_used} used, "
+        "{@line.passes_given_up} given up"
       </small>
       <button
         class="small end"

@@ -15,8 +15,9 @@ test "a line is listed in order, and each quote has a rider for everyone above i
     airport.evening.visitors[place.driver].name + (if place.has_pass { "Pass" } else { "" })
   })
 
-  expect tab.texts(css(".tally"))
-    == ["Passes: {line.passes_earned} earned, {line.passes_spent} spent"]
+  expect tab.texts(css(".tally")) == [
+    "Passes: {line.passes_earned} earned, {line.passes_used} used, {line.passes_given_up} given up",
+  ]
 
   (waits, verdicts) =
     (tab.texts(css(".lines td:nth-child(4)")), tab.texts(css(".lines td:nth-child(5)")))

@@ -16,6 +16,10 @@ pub view Help() {
           "forecast, by the rules that you set. If a line runs dry, it asks drivers from town, which "
           "is ten minutes from the lot and never runs out."
         </p>
+        <p>
+          "On a touch screen, tap the chart or a slider, or drag it sideways. A swipe that scrolls "
+          "the page changes nothing."
+        </p>
         <CallingByHand/>
         <Curb/>
         <FeederLane/>

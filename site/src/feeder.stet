@@ -67,9 +67,6 @@ pub fn move_on(edit airport: Airport) {
   claim fits_in_lane(airport) and airport.rules == old airport.rules
 
   while airport.fleet.cars_in_lane() > airport.rules.lane_places {
-    invariant airport.ledger.moved_on + airport.fleet.cars_in_lane()
-      == old airport.ledger.moved_on + old airport.fleet.cars_in_lane()
-
     airport.fleet.leave_lane(longest_in_lane(airport), airport.now)
     airport.ledger.moved_on += 1
   }

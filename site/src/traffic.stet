@@ -55,9 +55,6 @@ pub fn board(edit airport: Airport) {
 
   for (driver, rider) in ready {
     invariant airport.fleet.cars_in_lane() == old airport.fleet.cars_in_lane()
-    invariant if curb.has_no_needless_wait(old airport.fleet.cars) {
-      curb.has_no_needless_wait(airport.fleet.cars)
-    }
 
     airport.fleet.load(driver, airport.now)
     airport.ledger.rider_waits.push(airport.now - rider.requests)

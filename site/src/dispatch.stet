@@ -33,6 +33,7 @@ pub fn run(edit airport: Airport) {
 
 // A lane that's made smaller can't wait for the next step.
 pub fn set_rules(edit airport: Airport, rules: Rules) {
+  claim airport.ledger.samples == old airport.ledger.samples
   claim if is_sampled(old airport) { is_sampled(airport) }
   claim if curb.has_no_needless_wait(old airport.fleet.cars) {
     curb.has_no_needless_wait(airport.fleet.cars)
@@ -44,6 +45,7 @@ pub fn set_rules(edit airport: Airport, rules: Rules) {
 
 // Calls the next driver of a class forward by hand, and returns who that is.
 pub fn call(edit airport: Airport, class: Class) -> Int? {
+  claim airport.ledger.samples == old airport.ledger.samples
   claim if is_sampled(old airport) { is_sampled(airport) }
   claim if curb.has_no_needless_wait(old airport.fleet.cars) {
     curb.has_no_needless_wait(airport.fleet.cars)

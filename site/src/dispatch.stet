@@ -45,6 +45,12 @@ pub fn set_rules(edit airport: Airport, rules: Rules) {
 
 // Calls the next driver of a class forward by hand, and returns who that is.
 pub fn call(edit airport: Airport, class: Class) -> Int? {
+  claim every other: Class {
+    every was in (old airport.fleet).lines[other].places {
+      result == was.driver or airport.fleet.lines[other].places.has(was)
+    }
+  }
+
   claim airport.ledger.samples == old airport.ledger.samples
   claim if is_sampled(old airport) { is_sampled(airport) }
   claim if curb.has_no_needless_wait(old airport.fleet.cars) {

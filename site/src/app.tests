@@ -16,6 +16,14 @@ test "the evening plays at the chosen speed, and stops while it's paused" {
   expect tab.texts(css("time")) == ["5:00"]
 }
 
+test "at 120×, two seconds are four minutes" {
+  tab = open_paused()
+  tab.click("120×")
+  tab.click("Play")
+  wait(2050ms)
+  expect tab.texts(css("time")) == ["4:52"]
+}
+
 test "each evening has its own figures, and coming back to one repeats it" {
   tab = open_paused()
   friday = tab.texts(css(".figure"))

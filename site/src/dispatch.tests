@@ -1,5 +1,6 @@
 import ./evening { Evening, Scenario }
-import ./helpers { at }
+import ./helpers { at, driver_named, spot_at }
+import ./shift { Shift }
 import ./simulation
 
 test "drivers come from town for the first Premium crowd, and nobody in it waits over 25 minutes" {
@@ -25,6 +26,18 @@ test "drivers come from town for the first Premium crowd, and nobody in it waits
 
   expect longest <= 25 * minute
   expect from_town > 0
+}
+
+test "a full line turns away drivers from town, so a rider can wait over half an hour" {
+  var shift = Shift(Frozen.of(Evening(:convention, 1 + 24)), Rules { short_fare_miles: 12 })
+  shift.go_to(at(5, 16))
+  expect shift.airport.fleet.lines[:xl].places.size == Class.xl.stalls
+
+  uma = driver_named(shift, "Uma O.")
+  expect spot_at(edit shift, at(5, 43, seconds: 45), uma) is :loading(_)
+  car = shift.airport.fleet.cars[uma]
+  expect car.class == :xl and car.from == at(5, 43, seconds: 45)
+  expect car.rider?.requests == at(5, 10, seconds: 42)
 }
 
 type Few = Int where 0 <= it <= 40

@@ -15,3 +15,9 @@ test "the board shows a delay only once it's announced, and drops cleared flight
   tab.type("Time", "420")
   expect tab.is_visible("No more flights tonight.")
 }
+
+test "each arrival has its time, origin, flight, passengers and status" with test_tabs {
+  cells = open_paused().texts(css(".arrivals td"))
+  expect cells[..3] == ["4:29", "Cancún PA 309 · 177 aboard", "Bags out"]
+  expect cells[3..6] == ["4:39", "Atlanta NW 117 · 100 aboard", "Landed"]
+}

@@ -87,6 +87,31 @@ test "the shortest wait and the highest pay are marked as best" {
     == tab.texts(css("td:nth-child(5) .score")).max()
 }
 
+test "a press on a heading sorts the plans by it, and ties keep their order" {
+  tab = open_comparison()
+  tab.click("Curb overflow")
+  expect tab.texts(css(".name")) == [
+    "Feeder lane", "No console", "Clear curb", "Your rules", "House rules", "Generous passes",
+    "Strict order", "Cash, not passes",
+  ]
+  expect tab.texts(css("td:nth-child(3) .score"))
+    == [5, 7, 15, 107, 107, 108, 112, 113].map(minutes => "{minutes} min")
+}
+
+test "kept plans are listed in order, and a removed plan's number isn't used again" {
+  set_time_limit(120s)
+  tab = open_comparison()
+  for dollars in ["3", "4"] {
+    tab.type("Top up short fares by", dollars)
+    tab.click("Keep my rules as a plan")
+  }
+
+  tab.click("Remove Plan 2")
+  tab.click("Keep my rules as a plan")
+  expect tab.texts(css(".name"))[..4] == ["Your rules", "Plan 1", "Plan 3", "House rules"]
+  expect tab.texts(css(".changes"))[1..3] == ["$3 top-up", "$4 top-up"]
+}
+
 test "a plan is kept once, outlasts a reload, and can be removed while it's being compared" {
   set_time_limit(120s)
   tab = open_comparison()

@@ -37,3 +37,32 @@ test "with 16 places in the lane, the first Friday closes with these" with test_
   expect tab.texts(css(".figure")) == ["2.1 min", "0 min", "32.8 min", "$29.42"]
   expect tab.texts(css(".closing b")) == ["448", "6", "19", "0", "148"]
 }
+
+const other_closings: List<(Text, List<Text>, List<Text>)> = [
+  ("Thunderstorms", ["2.0 min", "182 min", "38.0 min", "$27.25"], ["441", "27", "12", "135"]),
+  ("Hotel convention", ["2.2 min", "97 min", "27.4 min", "$26.81"], ["482", "28", "16", "165"]),
+  ("Quiet Tuesday", ["1.8 min", "56 min", "47.9 min", "$23.32"], ["252", "20", "12", "290"]),
+]
+
+test "the first evening of each other kind closes with these" with test_tabs {
+  set_time_limit(120s)
+  (evening, figures, counts) = each(other_closings)
+  tab = open_paused()
+  tab.type("Evening", evening)
+  tab.type("Time", "420")
+  expect tab.texts(css(".figure")) == figures and tab.texts(css(".closing b")) == counts
+}
+
+test "an evening on which a full line turns drivers away closes with these" with test_tabs {
+  set_time_limit(120s)
+  tab = open_paused()
+  tab.type("Evening", "Hotel convention")
+  for _ in 0..24 { tab.click("New flights") }
+  tab.type("A fare is short up to", "12")
+  tab.type("Time", "0")
+  tab.type("Time", "76")
+  expect tab.is_visible("XL · 16 in line, 7 called")
+  tab.type("Time", "420")
+  expect tab.texts(css(".figure")) == ["2.6 min", "109 min", "27.6 min", "$25.66"]
+  expect tab.texts(css(".closing b")) == ["511", "21", "27", "238"]
+}

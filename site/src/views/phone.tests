@@ -119,6 +119,49 @@ fn row_at(tab: BrowserTab, place: Int) -> List<Text> {
   tab.texts(css(".lines tr[aria-rowindex='{place + 1}'] td")).first_items(3)
 }
 
+test "a driver's phone tells her what to do, from the lot to her next fare" {
+  tab = open_following("Nadia G.", :standard, 20)
+  for (minutes, message) in [
+    (20, "Stay in the lot until you're called."),
+    (40, "Wait at the curb for your rider."),
+    (43, "The curb is full. Go round again."),
+    (45, "That's a short fare, so a place is held for you."),
+    (120, "You have a rider. Drive safely."),
+  ] {
+    tab.type("Time", "{minutes}")
+    expect tab.texts(css(".phone .message")) == [message]
+  }
+}
+
+test "a driver who's been sent back is told that she keeps her place" {
+  tab = open_following("Zoe G.", :xl, 80)
+  expect tab.texts(css(".phone .message"))
+    == ["No rider yet. Wait in the lot. You keep your place."]
+}
+
+test "a driver who's coming back without a pass is told that she'll join the back" {
+  tab = open_following("Amara A.", :xl, 1)
+  tab.click("A short fare earns a pass")
+  tab.type("Time", "0")
+  tab.type("Time", "38")
+  expect tab.texts(css(".phone .message")) == ["You'll join the back of the line at the lot."]
+}
+
+test "with nobody picked and nobody in line, the phone says so" {
+  tab = open_paused()
+  tab.type("Time", "0")
+  expect tab.texts(css(".phone .message")) == ["Nobody is in the Standard line."]
+}
+
+test "the table, the map and the phone all say when no rider is in sight for a driver" {
+  tab = open_following("Rosa N.", :standard, 365)
+  expect tab.texts(css(".lines tr[aria-rowindex='10'] td"))
+    == ["9", "Rosa N.Pass", "Returning", "None in sight", "Not worth it"]
+  expect tab.texts(css(".callout text")) == ["Rosa N. · #9 · None in sight"]
+  expect tab.texts(css(".advice > *"))
+    == ["Not worth it", "The forecast has no rider for your place. Town pays $22.00 an hour."]
+}
+
 test "a picked driver is called from her phone, and keeps her place and pass" {
   tab = open_following("Nadia G.", :standard, 100)
   expect row_at(tab, 4) == ["4", "Nadia G.Pass", "In the lot"]

@@ -1,5 +1,6 @@
 import test_tabs { BrowserTab, css, open_tab, wait }
-import ./helpers { friday_at, open_on_phone, open_paused, swipe }
+import ./helpers/evenings { at, friday }
+import ./helpers/page { open_on_phone, open_paused, swipe }
 
 with test_tabs
 
@@ -108,7 +109,7 @@ test "random use doesn't break the page" {
 }
 
 test "the end of the evening is summed up, and leads to the comparison" {
-  airport = friday_at(420)
+  airport = friday(at(11, 0)).airport
   books = airport.ledger
   tab = open_paused()
   expect not tab.is_visible("The lot is closed")
@@ -134,7 +135,7 @@ test "the closing card counts the cars that were moved on, if the lane was ever 
   tab.click("Watch the evening")
   tab.type("Time", "0")
   tab.type("Time", "420")
-  moved_on = friday_at(420, rules: Rules { lane_places: 8 }).ledger.moved_on
+  moved_on = friday(at(11, 0), rules: Rules { lane_places: 8 }).airport.ledger.moved_on
   expect moved_on > 0
   expect tab.texts(css(".closing li"))[3] == "{moved_on} moved on from the feeder lane"
 

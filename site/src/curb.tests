@@ -1,9 +1,9 @@
 import ./cars { Spot }
 import ./clock
 import ./evening { Evening, Rider, Scenario }
-import ./helpers { Meddling, at, driver_named, meddle, spot_at }
+import ./helpers/evenings { at, driver_named, friday, shift_on, spot_at }
+import ./helpers/playing { Meddling, meddle }
 import ./rules { Rules }
-import ./shift { Shift }
 
 const rider = Rider { requests: 0, class: :standard, miles: 9, flight: 0 }
 
@@ -81,7 +81,7 @@ test "cars that are turned away together come round at different times" {
 }
 
 test "a car that's given its rider as it reaches a full curb starts loading at once" {
-  var shift = Shift(Frozen.of(Evening(:friday, 1)), Rules {})
+  var shift = friday(0)
   (samir, nadia) = (driver_named(shift, "Samir F."), driver_named(shift, "Nadia G."))
   expect spot_at(edit shift, at(4, 42) - tick, samir) == :to_curb
   before = copy shift.airport.fleet
@@ -98,7 +98,7 @@ test "a car that's given its rider as it reaches a full curb starts loading at o
 }
 
 test "calling 15 minutes ahead of a convention, every car loads within six minutes of its rider" {
-  var shift = Shift(Frozen.of(Evening(:convention, 8)), Rules { call_ahead_minutes: 15 })
+  var shift = shift_on(:convention, 8, rules: Rules { call_ahead_minutes: 15 })
   var assigned = Map<Int, Int>(), longest = 0
   while shift.airport.now < clock.closing {
     shift.go_to(shift.airport.now + tick)
@@ -148,7 +148,7 @@ test "a rider waits only for a lap that had begun, or for six others to load, on
   meddling: List<Meddling>,
 ) {
   set_time_limit(120s)
-  var shift = Shift(Frozen.of(Evening(scenario, seed)), rules)
+  var shift = shift_on(scenario, seed, rules: rules)
   while shift.airport.now < clock.closing {
     before = copy shift.airport.fleet.cars
     shift.go_to(shift.airport.now + tick)

@@ -1,6 +1,5 @@
 import ./evening { Evening, Scenario }
-import ./helpers { at, driver_named, spot_at }
-import ./shift { Shift }
+import ./helpers/evenings { at, driver_named, shift_on, spot_at }
 import ./simulation
 
 test "drivers come from town for the first Premium crowd, and nobody in it waits over 25 minutes" {
@@ -29,7 +28,7 @@ test "drivers come from town for the first Premium crowd, and nobody in it waits
 }
 
 test "a full line turns away drivers from town, so a rider can wait over half an hour" {
-  var shift = Shift(Frozen.of(Evening(:convention, 1 + 24)), Rules { short_fare_miles: 12 })
+  var shift = shift_on(:convention, 1 + 24, rules: Rules { short_fare_miles: 12 })
   shift.go_to(at(5, 16))
   expect shift.airport.fleet.lines[:xl].places.size == Class.xl.stalls
 

@@ -1,7 +1,7 @@
 import ./cars { Spot }
 import ./clock { minute, tick }
 import ./evening { Evening, Rider, Scenario, Visitor }
-import ./helpers { at, driver_named, friday_at, spot_at }
+import ./helpers/evenings { at, driver_named, friday, shift_on, spot_at }
 import ./rules { LanePlaces, Rules, SendBackMinutes }
 import ./shift { Shift }
 
@@ -36,7 +36,7 @@ fn drivers_in(shift: Shift, spot: Spot) -> List<Int> {
 }
 
 test "the first Friday's first drivers wait in the lane until their riders ask" {
-  var shift = Shift(Frozen.of(Evening(:friday, 1)), Rules { lane_places: 8 })
+  var shift = friday(0, rules: Rules { lane_places: 8 })
   hassan = driver_named(shift, "Hassan S.")
   (amara, tenzin) = (driver_named(shift, "Amara A."), driver_named(shift, "Tenzin D."))
   expect spot_at(edit shift, at(4, 11, seconds: 45), hassan) == :lot
@@ -300,7 +300,7 @@ test "a driver in the lane whose rider is waiting is quoted a minute, and counte
 
 test "on the first Friday, 8 places take away most of the overflow, and 16 take all of it" {
   [house, eight, sixteen] = [Rules {}, Rules { lane_places: 8 }, Rules { lane_places: 16 }].map(
-    rules => friday_at(420, rules: rules)
+    rules => friday(at(11, 0), rules: rules).airport
   ) else panic("three evenings")
   expect house.ledger.overflow_minutes() == 107 and house.ledger.moved_on == 0
   expect eight.ledger.overflow_minutes() < 20
@@ -474,21 +474,21 @@ test "the lane keeps its rules on any evening, whatever the manager does" (
   pause: Ticks,
 ) {
   set_time_limit(120s)
-  var shift = Shift(Frozen.of(Evening(scenario, seed)), rules)
+  var shift = shift_on(scenario, seed, rules: rules)
   _ = watch_evening(edit shift, moves, pause)
 }
 
 test "until a car is moved on, the lane keeps the curb from overflowing in crowds that fill it" {
   set_time_limit(120s)
   rules = Rules { lane_places: 16, call_ahead_minutes: each(0, 7), send_back_minutes: 1 }
-  var shift = Shift(Frozen.of(Evening(Scenario.all[each(0..3)], 1)), rules)
+  var shift = shift_on(Scenario.all[each(0..3)], 1, rules: rules)
   watch = watch_evening(edit shift, [:call(:xl), :call(:premium)], 20)
   expect watch.held_for_room > 0
 }
 
 test "the lane keeps its rules while cars are called by hand as fast as they're sent back" {
   set_time_limit(120s)
-  var shift = Shift(Frozen.of(Evening(:storm, 1)), Rules { send_back_minutes: 1 })
+  var shift = shift_on(:storm, 1, rules: Rules { send_back_minutes: 1 })
   moves: List<Move> = [
     :call(:xl), :resize(16), :call(:premium), :call(:xl), :resize(each(0, 3)), :call(:standard),
     :call(:xl),

@@ -1,5 +1,5 @@
 import ./evening { Evening, Scenario }
-import ./helpers { as_forecast, forecasts_that_stood }
+import ./helpers/chart_model { as_forecast, forecasts_that_stood }
 import ./rules { Rules }
 
 test "the first Thunderstorms evening's line is as far off as its forecasts were" {

@@ -1,12 +1,13 @@
 import ./clock
 import ./evening { Evening, Scenario }
-import ./helpers { Meddling, friday_at, meddle, restless }
+import ./helpers/evenings { friday, shift_on }
+import ./helpers/playing { Meddling, meddle, restless }
 import ./rules { Rules }
 import ./shift { Shift }
 import ./simulation
 
 test "no more of the line is served before a driver than their quote counted" {
-  var airport = friday_at(each(50, 95, 150, 250))
+  var airport = friday(each(50, 95, 150, 250) * clock.minute).airport
   quoted = entries(airport, :standard)
   var served = List<Int>()
   while airport.now < clock.closing {
@@ -129,8 +130,7 @@ fn leavers(before: Airport, after: Airport) -> List<Int> {
 
 test "in every class, just those whom a quote counted go first, while the manager meddles" {
   set_time_limit(120s)
-  evening = Evening(Scenario.all[each(0..4)], 1)
-  kept = follow_quotes(Shift(Frozen.of(evening), Rules {}), restless)
+  kept = follow_quotes(shift_on(Scenario.all[each(0..4)], 1), restless)
 
   // The evening has to have tried each kind of place in each line.
   for class in Class.all {
@@ -148,7 +148,7 @@ test "just those whom a quote counted go first, from the feeder lane too" {
     :call(:premium, 2),
     :set_rules(Rules { lane_places: 2 }),
   ]
-  kept = follow_quotes(Shift(Frozen.of(Evening(:friday, 1)), Rules {}), lane + restless)
+  kept = follow_quotes(friday(0), lane + restless)
   for class in Class.all {
     expect kept.any(promise => promise.class == class and promise.entry.status == :in_lane)
   }
@@ -161,13 +161,13 @@ test "just those whom a quote counted go first, on any evening and under any rul
   meddling: List<Meddling>,
 ) {
   set_time_limit(120s)
-  expect follow_quotes(Shift(Frozen.of(Evening(scenario, seed)), rules), meddling).size > 100
+  expect follow_quotes(shift_on(scenario, seed, rules: rules), meddling).size > 100
 }
 
 test "each status agrees with where the car is" {
   var seen = Set<Status>()
   for rules in [Rules {}, Rules { lane_places: 4 }] {
-    var airport = friday_at(0, rules: rules)
+    var airport = friday(0, rules: rules).airport
     while airport.now < clock.closing {
       simulation.run_until(edit airport, airport.now + 5 * clock.minute)
       for entry in entries(airport, :standard) {

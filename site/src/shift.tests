@@ -1,14 +1,12 @@
 import ./clock { hour, minute, tick }
 import ./evening { Scenario }
-import ./helpers { Meddling, at, driver_named, meddle, spot_at }
+import ./helpers/evenings { at, driver_named, friday, shift_on, spot_at }
+import ./helpers/playing { Meddling, meddle }
 
 const eager = Rules { call_ahead_minutes: 20, gives_passes: false }
 
-fn friday(rules: Rules) -> Shift { Shift(Frozen.of(Evening(:friday, 1)), rules) }
-
 test "rewinding gives back the airport as it was, with the orders given until then" {
-  var shift = friday(Rules {})
-  shift.go_to(hour / 2)
+  var shift = friday(hour / 2)
   _ = shift.call(:xl)
   shift.set_rules(eager)
   shift.go_to(hour)
@@ -20,14 +18,12 @@ test "rewinding gives back the airport as it was, with the orders given until th
 }
 
 test "rewinding to the start plays the whole evening under the latest rules" {
-  var shift = friday(Rules {}), fresh = friday(eager)
-  shift.go_to(hour)
+  var shift = friday(hour)
   shift.set_rules(eager)
   shift.go_to(0)
   shift.go_to(3 * hour)
   shift.go_to(2 * hour)
-  fresh.go_to(2 * hour)
-  expect shift.airport == fresh.airport
+  expect shift.airport == friday(2 * hour, rules: eager).airport
 }
 
 type Minutes = Int where 0 <= it <= 180
@@ -37,7 +33,7 @@ test "rewinding to any minute gives back that minute, with the latest rules" (
   meddling: List<Meddling>,
   back_to: Minutes,
 ) {
-  var shift = Shift(Frozen.of(Evening(scenario, 1)), Rules {}), seen = List<Airport>()
+  var shift = shift_on(scenario, 1), seen = List<Airport>()
   for minutes in 0..=181 {
     shift.go_to(minutes * minute)
     meddle(edit shift, meddling)
@@ -54,8 +50,7 @@ test "rewinding to any minute gives back that minute, with the latest rules" (
 
 // The first Friday under the house rules, at some time, and one of its drivers.
 fn pick(name: Str, time: Int) -> (Shift, Int) {
-  var shift = friday(Rules {})
-  shift.go_to(time)
+  shift = friday(time)
   driver = driver_named(shift, name)
   (shift, driver)
 }
@@ -121,7 +116,7 @@ test "of all an evening's drivers, just each line's next can be called, as by an
   meddling: List<Meddling>,
   until: Minutes,
 ) {
-  var shift = Shift(Frozen.of(Evening(scenario, 1)), rules)
+  var shift = shift_on(scenario, 1, rules: rules)
   for minutes in 0..=until {
     shift.go_to(minutes * minute)
     meddle(edit shift, meddling)
@@ -144,7 +139,7 @@ test "no moment that's watched is more crowded than is reported, whatever the ma
   meddling: List<Meddling>,
 ) {
   set_time_limit(120s)
-  var shift = Shift(Frozen.of(Evening(scenario, seed)), rules)
+  var shift = shift_on(scenario, seed, rules: rules)
   var cars = 0
   var riders = 0
   var crowded_seconds = 0

@@ -2,12 +2,12 @@ import ./cars { Car }
 import ./curb
 import ./evening { Evening, Rider, Scenario, Visitor }
 import ./flights { Flight }
-import ./helpers { Meddling, meddle }
+import ./helpers/evenings { shift_on }
+import ./helpers/playing { Meddling, meddle }
 import ./ledger { Earnings }
 import ./quotes
 import ./roster
 import ./rules { Rules }
-import ./shift { Shift }
 import ./vehicles { Class }
 
 // Its 300 passengers make for a forecast of 22 standard requests, from minute 27 to minute 50.
@@ -375,7 +375,7 @@ test "any evening stays consistent, and the console calls enough cars, whatever 
   meddling: List<Meddling>,
 ) {
   set_time_limit(120s)
-  var shift = Shift(Frozen.of(Evening(scenario, seed)), rules)
+  var shift = shift_on(scenario, seed, rules: rules)
   while shift.airport.now < clock.closing {
     meddle(edit shift, meddling)
     expect_consistent(shift.airport)

@@ -1,8 +1,8 @@
 import ./cars { Car }
 import ./evening { Evening, Scenario }
-import ./helpers { Meddling, friday_at, meddle, restless }
+import ./helpers/evenings { at, friday, shift_on }
+import ./helpers/playing { Meddling, meddle, restless }
 import ./rules { Rules }
-import ./shift { Shift }
 import ./simulation
 
 const cash = Rules { gives_passes: false, top_up_dollars: 8 }
@@ -24,7 +24,7 @@ fn circling_with(airport: Airport, miles: Int) -> Car? {
 }
 
 test "a switch to cash doesn't add a top-up to a fare that has earned a pass" {
-  var airport = friday_at(45)
+  var airport = friday(at(4, 45)).airport
   (nadia, tenzin) = (18, 33)
   expect [nadia, tenzin].map(id => airport.evening.visitors[id].name) == ["Nadia G.", "Tenzin O."]
   expect circling_with(airport, 3)?.driver == nadia and airport.fleet.has_place(nadia)
@@ -40,7 +40,7 @@ test "a switch to cash doesn't add a top-up to a fare that has earned a pass" {
 }
 
 test "a fare that was assigned for cash gets it, though the rules change before its rider gets in" {
-  var airport = friday_at(0, rules: cash)
+  var airport = friday(0, rules: cash).airport
   while circling_with(airport, 3) is none { simulation.step(edit airport) }
   driver = circling_with(airport, 3)?.driver else panic("a car is circling")
   airport.rules = each(Rules {}, Rules { ..cash, short_fare_miles: 2 })
@@ -67,7 +67,7 @@ test "each fare gets the pass and the cash that were due as it was assigned, wha
   meddling: List<Meddling>,
 ) {
   set_time_limit(120s)
-  var shift = Shift(Frozen.of(Evening(scenario, seed)), Rules {})
+  var shift = shift_on(scenario, seed)
   var dues = Map<Int, Due>(), fares = 0, top_ups = 0
   changes = meddling + restless
   while shift.airport.now < clock.closing {

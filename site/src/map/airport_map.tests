@@ -1,7 +1,6 @@
 import test_tabs { BrowserTab, css }
-import ../airport { Airport }
-import ../evening { Evening }
-import ../helpers { friday_at, open_on_phone, open_paused, open_with_lane }
+import ../helpers/evenings { at, friday, shift_on }
+import ../helpers/page { open_on_phone, open_paused, open_with_lane }
 import ../roster
 import ../rules { Rules }
 import ../simulation
@@ -18,7 +17,7 @@ fn center(tab: BrowserTab, driver: Int) -> (F64, F64) {
 test "each car is drawn where it is, and no two share a stall or a space" {
   tab = open_paused()
   var parked = Set<Text>()
-  for driver, car in friday_at(48).fleet.cars {
+  for driver, car in friday(at(4, 48)).airport.fleet.cars {
     if car.spot is :on_trip | :returning | :to_lot { continue }
     (x, y) = center(tab, driver)
     expect match car.spot {
@@ -37,7 +36,7 @@ test "each car is drawn where it is, and no two share a stall or a space" {
 }
 
 test "the map counts the lines, the passes and the circling cars" {
-  airport = friday_at(48)
+  airport = friday(at(4, 48)).airport
   places = airport.fleet.lines.values().flat_map(line => line.places)
   tab = open_paused()
   expect tab.texts(css(".lane-name")) == airport.fleet.lines.map(
@@ -50,7 +49,7 @@ test "the map counts the lines, the passes and the circling cars" {
 }
 
 test "the terminal shows the flights that have landed, and their riders inside and out" {
-  airport = friday_at(48)
+  airport = friday(at(4, 48)).airport
   (schedule, now) = (airport.evening.flights, airport.now)
   at_belts = schedule.filter(flight => flight.lands <= now < flight.bags_start + 720)
   inside =
@@ -63,7 +62,7 @@ test "the terminal shows the flights that have landed, and their riders inside a
 }
 
 test "each stall is colored by its driver's outlook" {
-  airport = friday_at(48)
+  airport = friday(at(4, 48)).airport
   waiting = Class.all
     .flat_map(class => roster.entries(airport, class))
     .filter(entry => entry.status is :parked | :returning | :sent_back)
@@ -77,9 +76,9 @@ test "each stall is colored by its driver's outlook" {
 
 test "cars that wait at the entrance are on the map, and count as at the terminal" {
   set_time_limit(120s)
-  var airport = Airport(Frozen.of(Evening(:convention, 8)), Rules { call_ahead_minutes: 15 })
-  simulation.run_until(edit airport, 148 * 60)
-  waiting = airport.fleet.cars.values()
+  var shift = shift_on(:convention, 8, rules: Rules { call_ahead_minutes: 15 })
+  shift.go_to(at(6, 28))
+  waiting = shift.airport.fleet.cars.values()
     .filter(car => car.spot == :at_entrance)
     .sorted_by(car => car.rider?.requests else 0)
 
@@ -96,7 +95,7 @@ test "cars that wait at the entrance are on the map, and count as at the termina
 }
 
 test "the feeder lane shows how full it is, with each car in a place of its own" {
-  airport = friday_at(48, rules: Rules { lane_places: 16 })
+  airport = friday(at(4, 48), rules: Rules { lane_places: 16 }).airport
   held = airport.fleet.cars.values().filter(car => car.spot == :in_lane)
   tab = open_with_lane(16, 48)
   expect held.size > 2 and tab.texts(css(".feeder .count")) == ["{held.size} of 16"]
@@ -113,7 +112,7 @@ test "the feeder lane shows how full it is, with each car in a place of its own"
 }
 
 test "a car that's sent back from the lane doesn't go by the terminal" {
-  var airport = friday_at(0, rules: Rules { lane_places: 16 }), seen = 0
+  var airport = friday(0, rules: Rules { lane_places: 16 }).airport, seen = 0
   for minutes in 1..=120 {
     simulation.run_until(edit airport, minutes * 60)
     rosters = Map.of(Class.all, class => (class, roster.entries(airport, class)))
@@ -128,7 +127,7 @@ test "a car that's sent back from the lane doesn't go by the terminal" {
 }
 
 test "a tap picks a car" {
-  airport = friday_at(48)
+  airport = friday(at(4, 48)).airport
   driver =
     airport.fleet.cars.values().first_where(car => car.space() == 0)?.driver else panic("no car")
   tab = open_on_phone()

@@ -1,6 +1,6 @@
 import test_tabs { css }
 import ../evening { Evening }
-import ../helpers { open_paused }
+import ../helpers/page { open_paused }
 
 test "the board shows a delay only once it's announced, and drops cleared flights" with test_tabs {
   now = 270 * 60

@@ -1,5 +1,6 @@
 import test_tabs { BrowserTab, css, open_tab, wait }
-import ../helpers { friday_at, open_paused }
+import ../helpers/evenings { at, friday }
+import ../helpers/page { open_paused }
 import ../rules { Rules }
 import ../simulation
 import ../wording
@@ -31,7 +32,7 @@ test "the crowding that's reported is what playing a step at a time shows" {
   set_time_limit(120s)
   name = each("House rules", "Feeder lane", "Clear curb")
   plan = comparison.presets.first_where(one => one.name == name) else panic("no such plan")
-  var airport = friday_at(0, rules: plan.rules), cars = 0, riders = 0, crowded_steps = 0
+  var airport = friday(0, rules: plan.rules).airport, cars = 0, riders = 0, crowded_steps = 0
   while airport.now < clock.closing {
     simulation.step(edit airport)
     cars = max(cars, airport.cars_at_terminal())
@@ -62,8 +63,10 @@ test "the crowding that's reported is what playing a step at a time shows" {
 }
 
 test "the differences and the charts are between her rules and the chosen plan" {
-  (ours, rival) =
-    (friday_at(420).ledger, friday_at(420, rules: Rules { gives_passes: false }).ledger)
+  (ours, rival) = (
+    friday(at(11, 0)).airport.ledger,
+    friday(at(11, 0), rules: Rules { gives_passes: false }).airport.ledger,
+  )
   gain = (ours.everyone.hourly_cents() else 0) - (rival.everyone.hourly_cents() else 0)
   tab = open_comparison()
   tab.type("Compare against", "Strict order")

@@ -1,12 +1,13 @@
 import test_tabs { css }
-import ../helpers { friday_at, open_paused, open_with_lane }
+import ../helpers/evenings { at, friday }
+import ../helpers/page { friday_figures, open_paused, open_with_lane }
 
 fn mean_minutes(seconds: [Int]) -> Text {
   "{(F64(seconds.sum()) / F64(seconds.size) / 60.0).to_fixed(1)} min"
 }
 
 test "the figures match the evening's records" with test_tabs {
-  airport = friday_at(48)
+  airport = friday(at(4, 48)).airport
   books = airport.ledger
   standing = airport.waiting_riders().map(rider => 48 * 60 - rider.requests)
   kept = 100 * books.quote_errors.count(error => error <= 600) / books.quote_errors.size
@@ -28,7 +29,7 @@ test "the figures match the evening's records" with test_tabs {
 test "the first Friday closes with these figures under the house rules" with test_tabs {
   tab = open_paused()
   tab.type("Time", "420")
-  expect tab.texts(css(".figure")) == ["1.9 min", "107 min", "32.8 min", "$29.15"]
+  expect tab.texts(css(".figure")) == friday_figures
   expect tab.is_visible("Quotes kept: 92%")
 }
 

@@ -1,11 +1,12 @@
 import test_tabs { css }
-import ../helpers { friday_at, open_paused, open_with_lane }
+import ../helpers/evenings { at, friday }
+import ../helpers/page { open_paused, open_with_lane }
 import ../line { Standing }
 
 with test_tabs
 
 test "a line is listed in order, and each quote has a rider for everyone above it" {
-  airport = friday_at(48)
+  airport = friday(at(4, 48)).airport
   line = airport.fleet.lines[:xl]
   tab = open_paused()
   tab.click("XL")
@@ -57,7 +58,7 @@ test "the tally tells the passes that were used from those that were given up" {
 }
 
 test "calling by hand takes the next driver who's there, until nobody is left" {
-  airport = friday_at(48)
+  airport = friday(at(4, 48)).airport
   callable = airport.fleet.lines[:premium].places.filter(place => place.standing.can_be_called)
   tab = open_paused()
   tab.click("Premium")
@@ -78,7 +79,7 @@ test "every driver's pass can be read beside their name" {
   tab.resize(each(390, 1440), 900)
   tab.click("Premium")
   expect tab.count(css(".lines .pass")) > 0
-  for row in 1..=friday_at(48).fleet.lines[:premium].places.size {
+  for row in 1..=friday(at(4, 48)).airport.fleet.lines[:premium].places.size {
     expect not tab.overflows_horizontally(
       css(".lines tr[aria-rowindex='{row + 1}'] td:nth-child(2)")
     )

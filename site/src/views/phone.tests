@@ -1,5 +1,6 @@
 import test_tabs { BrowserTab, css, wait }
-import ../helpers { friday_at, open_paused, open_with_lane }
+import ../helpers/evenings { at, friday }
+import ../helpers/page { friday_figures, open_paused, open_with_lane }
 import ../line { Standing }
 import ../roster
 import ../rules { Rules }
@@ -7,7 +8,7 @@ import ../rules { Rules }
 with test_tabs
 
 test "the phone counts everyone who goes first, and works out what the wait pays" {
-  airport = friday_at(48)
+  airport = friday(at(4, 48)).airport
   places = airport.fleet.lines[:standard].places
   (before, name) = (places[..30], airport.evening.visitors[places[30].driver].name)
   counts = [Standing.called, Standing.priority, Standing.returning, Standing.queued].map(
@@ -29,7 +30,7 @@ test "the phone counts everyone who goes first, and works out what the wait pays
 // The first minute in which a Standard driver in the lot is quoted this wait, and who that is.
 fn first_quoted(wait: Int) -> (Int, Int) {
   for minutes in 0..420 {
-    for entry in roster.entries(friday_at(minutes), :standard) {
+    for entry in roster.entries(friday(minutes * 60).airport, :standard) {
       if entry.status == :parked and entry.quote.minutes == wait { return (minutes, entry.driver) }
     }
   }
@@ -57,7 +58,7 @@ test "the phone shows the average top-up beside the fare, and only if there is o
 }
 
 test "a driver who's out on a short fare is told how many will be called meanwhile" {
-  airport = friday_at(48)
+  airport = friday(at(4, 48)).airport
   places = airport.fleet.lines[:standard].places
   position = places.find_last_where(place => place.standing == :returning) else panic("nobody away")
   quote = airport.quote(:standard, position)
@@ -70,7 +71,7 @@ test "a driver who's out on a short fare is told how many will be called meanwhi
 }
 
 test "a driver is followed from the table until the manager stops, or changes the evening" {
-  airport = friday_at(48)
+  airport = friday(at(4, 48)).airport
   name = airport.evening.visitors[airport.fleet.lines[:standard].places[0].driver].name
   tab = open_paused()
   newest = tab.texts(css(".phone h2"))
@@ -94,7 +95,10 @@ test "with advice off, a driver gets a quote but no verdict" {
 }
 
 test "a driver in the feeder lane can be picked, and is told to wait there until let through" {
-  hassan = friday_at(22, rules: Rules { lane_places: 8 }).fleet.lines[:standard].places[0].driver
+  hassan = friday(at(4, 22), rules: Rules {
+    lane_places: 8,
+  }).airport.fleet.lines[:standard].places[0].driver
+
   tab = open_with_lane(8, 22)
   tab.click(css("[data-driver='{hassan}']"))
   expect tab.texts(css(".phone h2")) == ["Hassan S. Standard"]
@@ -213,7 +217,7 @@ test "there's no button for a driver who's called, on a fare, on the way back or
 }
 
 test "the newest arrival has no button until they're picked, even if they're next" {
-  airport = friday_at(1)
+  airport = friday(at(4, 1)).airport
   places = airport.fleet.lines[:standard].places
   name = airport.evening.visitors[places[places.size - 1].driver].name
   tab = open_paused()
@@ -249,7 +253,7 @@ test "rewinding to before a call from the phone brings back the button, and the 
   tab.type("Time", "100")
   expect row_at(tab, 4) == ["4", "Nadia G.Pass", "In the lot"] and tab.is_visible("Call forward")
   tab.type("Time", "420")
-  expect tab.texts(css(".figure")) == ["1.9 min", "107 min", "32.8 min", "$29.15"]
+  expect tab.texts(css(".figure")) == friday_figures
 }
 
 test "the comparison leaves out a call from the phone" {
@@ -259,7 +263,7 @@ test "the comparison leaves out a call from the phone" {
   tab.type("Time", "420")
   expect tab.texts(css(".figure"))[1] == "108 min"
   tab.click("Compare rules")
-  expect tab.texts(css(".amount")).first_items(4) == ["1.9 min", "107 min", "32.8 min", "$29.15"]
+  expect tab.texts(css(".amount")).first_items(4) == friday_figures
 }
 
 test "the button works while the evening plays" {

@@ -1,5 +1,6 @@
 import test_tabs { css }
-import ../helpers { friday_at, open_on_phone, open_paused, swipe }
+import ../helpers/evenings { at, friday }
+import ../helpers/page { open_on_phone, open_paused, swipe }
 import ../wording
 
 with test_tabs
@@ -28,7 +29,7 @@ test "each control sets its own rule, and the evening is played by them" {
     lane_places: 16,
   }
 
-  books = friday_at(240, rules: chosen).ledger
+  books = friday(at(8, 0), rules: chosen).airport.ledger
   expect tab.texts(css(".figure"))[1] == "{books.overflow_minutes()} min"
   expect tab.texts(css(".figure"))[3] == wording.dollars(books.everyone.hourly_cents())
 }

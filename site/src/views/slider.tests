@@ -1,5 +1,5 @@
 import test_tabs { BrowserTab, css }
-import ../helpers { open_on_phone, open_paused, swipe }
+import ../helpers/page { open_on_phone, open_paused, swipe }
 
 with test_tabs
 

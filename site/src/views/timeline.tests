@@ -1,14 +1,14 @@
 import test_tabs { BrowserTab, css, wait }
 import ../evening { Evening, Scenario }
-import ../helpers {
-  as_forecast, forecasts_that_stood, friday_at, open_on_phone, open_paused, swipe,
-}
+import ../helpers/chart_model { as_forecast, forecasts_that_stood }
+import ../helpers/evenings { at, friday }
+import ../helpers/page { open_on_phone, open_paused, swipe }
 import ../rules { Rules }
 
 with test_tabs
 
 test "the bars are the requests so far, and the line is the forecast" {
-  airport = friday_at(48)
+  airport = friday(at(4, 48)).airport
   tab = open_paused()
   for bar in 0..12 {
     count = airport.evening.riders.count(

@@ -1,7 +1,9 @@
 // If the riders come just as they were forecast to, a quote has no excuse for being wrong.
 import ./evening { Scenario, Visitor }
 import ./flights { Flight }
+import ./helpers/playing { each_step }
 import ./roster { Entry }
+import ./shift { Shift }
 import ./simulation
 
 // Of a flight this size, 12 standard riders are forecast with carry-ons, and 18 with bags.
@@ -55,28 +57,26 @@ data Fare { wait: Int, rider: Rider }
 
 // Quotes the whole line every four minutes, and follows each driver until they leave it.
 fn follow(evening: Evening, rules: Rules) -> List<Told> {
-  var airport = Airport(Frozen.of(evening), rules), open = List<Told>(), done = List<Told>()
-  while airport.now < 220 * minute {
-    if airport.now % (4 * minute) == 0 {
-      open.append(roster.entries(airport, :standard).map(entry => Told { entry, at: airport.now }))
+  var shift = Shift(Frozen.of(evening), rules), open = List<Told>(), done = List<Told>()
+  each_step(edit shift, [], until: 220 * minute, (before, airport) => {
+    if before.now % (4 * minute) == 0 {
+      open.append(roster.entries(before, :standard).map(entry => Told { entry, at: before.now }))
     }
 
-    before = copy airport.fleet
-    simulation.step(edit airport)
     served = airport.fleet.cars.values()
-      .filter(car => car.rider is not none and before.cars[car.driver].rider is none)
+      .filter(car => car.rider is not none and before.fleet.cars[car.driver].rider is none)
     is_dry = airport.fleet.lines[:standard].called_count() < airport.cars_wanted(:standard)
     for told in open.take() {
       if served.first_where(car => car.driver == told.entry.driver)?.rider is some(rider) {
         // Those who were ahead, and got their riders in this same step, went first too.
-        line = before.lines[:standard]
+        line = before.fleet.lines[:standard]
         ahead = line.places.first_items(line.position_of(told.entry.driver) else panic("no place"))
         fares_before =
           told.fares_before + served.count(car => ahead.any(place => place.driver == car.driver))
         done.push(Told { ..told, fares_before, fare: Fare { wait: airport.now - told.at, rider } })
       } else if airport.fleet.cars.has(told.entry.driver) {
         fares_before = told.fares_before + served.size
-        has_rider = before.cars[told.entry.driver].rider is not none
+        has_rider = before.fleet.cars[told.entry.driver].rider is not none
         open.push(Told {
           ..told,
           fares_before,
@@ -87,7 +87,7 @@ fn follow(evening: Evening, rules: Rules) -> List<Told> {
         done.push(told)
       }
     }
-  }
+  })
 
   done + open
 }

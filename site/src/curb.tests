@@ -2,7 +2,7 @@ import ./cars { Spot }
 import ./clock
 import ./evening { Evening, Rider, Scenario }
 import ./helpers/evenings { at, driver_named, friday, shift_on, spot_at }
-import ./helpers/playing { Meddling, meddle }
+import ./helpers/playing { Meddling, each_change, each_step, is_step }
 import ./rules { Rules }
 
 const rider = Rider { requests: 0, class: :standard, miles: 9, flight: 0 }
@@ -100,17 +100,16 @@ test "a car that's given its rider as it reaches a full curb starts loading at o
 test "calling 15 minutes ahead of a convention, every car loads within six minutes of its rider" {
   var shift = shift_on(:convention, 8, rules: Rules { call_ahead_minutes: 15 })
   var assigned = Map<Int, Int>(), longest = 0
-  while shift.airport.now < clock.closing {
-    shift.go_to(shift.airport.now + tick)
-    for driver, car in shift.airport.fleet.cars {
+  each_step(edit shift, [], (_, airport) => {
+    for driver, car in airport.fleet.cars {
       if car.rider is none or car.spot is :loading(_) | :on_trip {
         since = assigned.swap_remove(driver) else continue
-        longest = max(longest, shift.airport.now - since)
+        longest = max(longest, airport.now - since)
       } else if not assigned.has(driver) {
-        assigned[driver] = shift.airport.now
+        assigned[driver] = airport.now
       }
     }
-  }
+  })
 
   expect assigned.size == 0 and 0 < longest <= 6 * minute
 }
@@ -141,6 +140,11 @@ fn expect_no_rider_put_off(before: Map<Int, Car>, after: Map<Int, Car>, now: Int
   }
 }
 
+// The cars that no call by hand or change of rules may move.
+fn out_of_reach(cars: Map<Int, Car>) -> List<Car> {
+  cars.values().filter(car => car.is_at_terminal() or car.rider is not none)
+}
+
 test "a rider waits only for a lap that had begun, or for six others to load, on any evening" (
   scenario: Scenario,
   seed: u16,
@@ -149,10 +153,11 @@ test "a rider waits only for a lap that had begun, or for six others to load, on
 ) {
   set_time_limit(120s)
   var shift = shift_on(scenario, seed, rules: rules)
-  while shift.airport.now < clock.closing {
-    before = copy shift.airport.fleet.cars
-    shift.go_to(shift.airport.now + tick)
-    meddle(edit shift, meddling)
-    expect_no_rider_put_off(before, shift.airport.fleet.cars, shift.airport.now)
-  }
+  each_change(edit shift, meddling, (before, after) => {
+    if is_step(before, after) {
+      expect_no_rider_put_off(before.fleet.cars, after.fleet.cars, after.now)
+    } else {
+      expect out_of_reach(after.fleet.cars) == out_of_reach(before.fleet.cars)
+    }
+  })
 }

@@ -1,15 +1,14 @@
 import ./evening { Evening, Scenario }
 import ./helpers/evenings { at, driver_named, shift_on, spot_at }
-import ./simulation
+import ./helpers/playing { each_step }
+import ./shift { Shift }
 
 test "drivers come from town for the first Premium crowd, and nobody in it waits over 25 minutes" {
   (scenario, presses, rules) =
     each((Scenario.convention, 9, Rules {}), (Scenario.friday, 25, Rules { gives_passes: false }))
-  var airport = Airport(Frozen.of(Evening(scenario, 1 + presses)), rules)
+  var shift = shift_on(scenario, 1 + presses, rules: rules)
   var longest = 0, from_town = 0
-  while airport.now < at(6, 0) {
-    before = copy airport.fleet.cars
-    simulation.step(edit airport)
+  each_step(edit shift, [], until: at(6, 0), (before, airport) => {
     for rider in airport.waiting_riders() {
       if rider.class == :premium and rider.requests < at(5, 30) {
         // They get in at the next step, if not later.
@@ -17,11 +16,13 @@ test "drivers come from town for the first Premium crowd, and nobody in it waits
       }
     }
 
-    if airport.now > at(4, 46) { continue }
+    if airport.now > at(4, 46) { return }
     from_town += airport.fleet.cars.count(
-      (driver, car) => car.class == :premium and car.spot == :returning and not before.has(driver)
+      (driver, car) => car.class == :premium
+        and car.spot == :returning
+        and not before.fleet.cars.has(driver)
     )
-  }
+  })
 
   expect longest <= 25 * minute
   expect from_town > 0
@@ -50,9 +51,8 @@ test "no class is left short of cars, however few drivers turn up by themselves"
   set_time_limit(120s)
   var evening = Evening(scenario, seed)
   evening.visitors = List.filled_by(few, nth => evening.visitors[nth * 12])
-  var airport = Airport(Frozen.of(evening), rules)
-  while airport.now < clock.closing {
-    simulation.step(edit airport)
+  var shift = Shift(Frozen.of(evening), rules)
+  each_step(edit shift, [], (_, airport) => {
     for class, line in airport.fleet.lines {
       coming =
         airport.fleet.cars.values().filter(car => car.class == class and car.spot == :returning)
@@ -66,5 +66,5 @@ test "no class is left short of cars, however few drivers turn up by themselves"
     for driver, visitor in airport.evening.visitors {
       if visitor.arrives > airport.now { expect not airport.fleet.cars.has(driver) }
     }
-  }
+  })
 }

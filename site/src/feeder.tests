@@ -2,6 +2,7 @@ import ./cars { Spot }
 import ./clock { minute, tick }
 import ./evening { Evening, Rider, Scenario, Visitor }
 import ./helpers/evenings { at, driver_named, friday, shift_on, spot_at }
+import ./helpers/playing { Meddling, each_change }
 import ./rules { LanePlaces, Rules, SendBackMinutes }
 import ./shift { Shift }
 
@@ -434,34 +435,16 @@ fn expect_no_harm(edit watch: Watch, before: Airport, after: Airport) {
   }
 }
 
-type Move = wait | resize(LanePlaces) | set_rules(Rules) | call(Class)
 type Ticks = Int where 1 <= it <= 40
 
-fn make_move(edit shift: Shift, edit watch: Watch, move: Move) {
-  before = copy shift.airport
-  match move {
-    :wait => shift.go_to(before.now + tick)
-    :resize(lane_places) => shift.set_rules(Rules { ..before.rules, lane_places })
-    :set_rules(rules) => shift.set_rules(rules)
-    :call(class) => _ = shift.call(class)
-  }
-
-  expect_lane_as_modeled(edit watch, before, shift.airport)
-  expect_drives_as_modeled(edit watch, before, shift.airport)
-  expect_no_harm(edit watch, before, shift.airport)
-}
-
-// Makes the next of the moves every few ticks, and starts again when they run out.
-fn watch_evening(edit shift: Shift, moves: [Move], pause: Ticks) -> Watch {
+// The manager meddles every few ticks.
+fn watch_evening(edit shift: Shift, meddling: [Meddling], pause: Ticks) -> Watch {
   var watch = Watch { was_always_open: shift.airport.rules.lane_places > 0 }
-  while shift.airport.now < clock.closing {
-    ticks = shift.airport.now / tick
-    if not moves.is_empty() and ticks % pause == 0 {
-      make_move(edit shift, edit watch, moves[ticks / pause % moves.size])
-    }
-
-    make_move(edit shift, edit watch, :wait)
-  }
+  each_change(edit shift, meddling, pause: pause * tick, (before, after) => {
+    expect_lane_as_modeled(edit watch, before, after)
+    expect_drives_as_modeled(edit watch, before, after)
+    expect_no_harm(edit watch, before, after)
+  })
 
   watch
 }
@@ -470,29 +453,29 @@ test "the lane keeps its rules on any evening, whatever the manager does" (
   scenario: Scenario,
   seed: u16,
   rules: Rules,
-  moves: List<Move>,
+  meddling: List<Meddling>,
   pause: Ticks,
 ) {
   set_time_limit(120s)
   var shift = shift_on(scenario, seed, rules: rules)
-  _ = watch_evening(edit shift, moves, pause)
+  _ = watch_evening(edit shift, meddling, pause)
 }
 
 test "until a car is moved on, the lane keeps the curb from overflowing in crowds that fill it" {
   set_time_limit(120s)
   rules = Rules { lane_places: 16, call_ahead_minutes: each(0, 7), send_back_minutes: 1 }
   var shift = shift_on(Scenario.all[each(0..3)], 1, rules: rules)
-  watch = watch_evening(edit shift, [:call(:xl), :call(:premium)], 20)
+  watch = watch_evening(edit shift, [:call(:xl, 1), :call(:premium, 1)], 20)
   expect watch.held_for_room > 0
 }
 
 test "the lane keeps its rules while cars are called by hand as fast as they're sent back" {
   set_time_limit(120s)
   var shift = shift_on(:storm, 1, rules: Rules { send_back_minutes: 1 })
-  moves: List<Move> = [
-    :call(:xl), :resize(16), :call(:premium), :call(:xl), :resize(each(0, 3)), :call(:standard),
-    :call(:xl),
+  meddling: List<Meddling> = [
+    :call(:xl, 1), :resize_lane(16), :call(:premium, 1), :call(:xl, 1), :resize_lane(each(0, 3)),
+    :call(:standard, 1), :call(:xl, 1),
   ]
-  _ = watch_evening(edit shift, moves, each(1, 3))
+  _ = watch_evening(edit shift, meddling, each(1, 3))
   expect shift.airport.ledger.moved_on > 0 and shift.airport.ledger.sent_back > 0
 }

@@ -1,25 +1,22 @@
 import ./clock
 import ./evening { Evening, Scenario }
 import ./helpers/evenings { friday, shift_on }
-import ./helpers/playing { Meddling, meddle, restless }
+import ./helpers/playing { Meddling, each_step, restless }
 import ./rules { Rules }
 import ./shift { Shift }
-import ./simulation
 
 test "no more of the line is served before a driver than their quote counted" {
-  var airport = friday(each(50, 95, 150, 250) * clock.minute).airport
-  quoted = entries(airport, :standard)
+  var shift = friday(each(50, 95, 150, 250) * clock.minute)
+  quoted = entries(shift.airport, :standard)
   var served = List<Int>()
-  while airport.now < clock.closing {
-    front = airport.fleet.lines[:standard].places.filter(place => place.standing == :called)
-    simulation.step(edit airport)
-    for place in front {
-      if airport.fleet.cars[place.driver].rider is not none { served.push_unique(place.driver) }
+  each_step(edit shift, [], (before, after) => {
+    for place in before.fleet.lines[:standard].places.filter(place => place.standing == :called) {
+      if after.fleet.cars[place.driver].rider is not none { served.push_unique(place.driver) }
     }
-  }
+  })
 
   in_line = served.filter(driver => quoted.any(entry => entry.driver == driver))
-  stayed = quoted.filter(entry => not airport.evening.driver(entry.driver).heeds_advice)
+  stayed = quoted.filter(entry => not shift.airport.evening.driver(entry.driver).heeds_advice)
   expect stayed.size > 3
   for entry in stayed {
     // The line doesn't stop for a driver who's still out on a short fare.
@@ -89,17 +86,9 @@ fn expect_chose_to_leave(driver: Int, before: Airport, after: Airport) {
 // with who really gets a rider. Returns the ones whose drivers did.
 fn follow_quotes(take shift: Shift, meddling: [Meddling]) -> List<Promise> {
   var open = List<Promise>(), kept = List<Promise>()
-  while shift.airport.now < clock.closing {
-    if shift.airport.now % (10 * clock.minute) == 0 {
-      for class in Class.all { open.append(make_promises(shift.airport, class)) }
-    }
-
-    meddle(edit shift, meddling)
-    before = copy shift.airport
+  each_step(edit shift, meddling, (before, after) => {
     for edit promise in open { allow_for_absence(edit promise, before) }
-    shift.go_to(before.now + clock.tick)
-
-    for car in newly_served(before, shift.airport) {
+    for car in newly_served(before, after) {
       for edit promise in open {
         if promise.class == car.class { expect_in_turn(edit promise, car.driver) }
       }
@@ -108,12 +97,16 @@ fn follow_quotes(take shift: Shift, meddling: [Meddling]) -> List<Promise> {
       open.retain(promise => promise.entry.driver != car.driver)
     }
 
-    for driver in leavers(before, shift.airport) {
-      expect_chose_to_leave(driver, before, shift.airport)
+    for driver in leavers(before, after) {
+      expect_chose_to_leave(driver, before, after)
       open.retain(promise => promise.entry.driver != driver)
       for edit promise in open { promise.owed.retain(other => other != driver) }
     }
-  }
+
+    if after.now % (10 * clock.minute) == 0 {
+      for class in Class.all { open.append(make_promises(after, class)) }
+    }
+  })
 
   kept
 }
@@ -167,9 +160,9 @@ test "just those whom a quote counted go first, on any evening and under any rul
 test "each status agrees with where the car is" {
   var seen = Set<Status>()
   for rules in [Rules {}, Rules { lane_places: 4 }] {
-    var airport = friday(0, rules: rules).airport
-    while airport.now < clock.closing {
-      simulation.run_until(edit airport, airport.now + 5 * clock.minute)
+    var shift = friday(0, rules: rules)
+    each_step(edit shift, [], (_, airport) => {
+      if airport.now % (5 * clock.minute) != 0 { return }
       for entry in entries(airport, :standard) {
         car = airport.fleet.cars[entry.driver]
         seen.add(entry.status)
@@ -183,7 +176,7 @@ test "each status agrees with where the car is" {
           :parked => car.spot == :lot
         }
       }
-    }
+    })
   }
 
   expect seen.size == Status.all.size

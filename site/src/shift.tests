@@ -1,7 +1,7 @@
 import ./clock { hour, minute, tick }
 import ./evening { Scenario }
 import ./helpers/evenings { at, driver_named, friday, shift_on, spot_at }
-import ./helpers/playing { Meddling, meddle }
+import ./helpers/playing { Meddling, each_change, each_step, is_step }
 
 const eager = Rules { call_ahead_minutes: 20, gives_passes: false }
 
@@ -33,19 +33,18 @@ test "rewinding to any minute gives back that minute, with the latest rules" (
   meddling: List<Meddling>,
   back_to: Minutes,
 ) {
-  var shift = shift_on(scenario, 1), seen = List<Airport>()
-  for minutes in 0..=181 {
-    shift.go_to(minutes * minute)
-    meddle(edit shift, meddling)
-    if minutes == back_to { seen.push(shift.airport) }
-  }
+  var shift = shift_on(scenario, 1)
+  var seen = copy shift.airport
+  each_change(edit shift, meddling, until: 181 * minute, (_, airport) => {
+    if airport.now == back_to * minute { seen = airport }
+  })
 
   rules = copy shift.airport.rules
   shift.go_to(back_to * minute)
 
   // The latest rules may have a smaller lane, which moves cars on as it would have at the time.
-  dispatch.set_rules(edit seen[0], rules)
-  expect [shift.airport] == seen
+  dispatch.set_rules(edit seen, rules)
+  expect shift.airport == seen
 }
 
 // The first Friday under the house rules, at some time, and one of its drivers.
@@ -117,11 +116,7 @@ test "of all an evening's drivers, just each line's next can be called, as by an
   until: Minutes,
 ) {
   var shift = shift_on(scenario, 1, rules: rules)
-  for minutes in 0..=until {
-    shift.go_to(minutes * minute)
-    meddle(edit shift, meddling)
-  }
-
+  each_step(edit shift, meddling, until: until * minute, (_, _) => {})
   var by_class = copy shift
   for driver, visitor in copy shift.airport.evening.visitors {
     is_next = first_in_lot_or_sent_back(shift.airport, visitor.class) == driver
@@ -143,16 +138,18 @@ test "no moment that's watched is more crowded than is reported, whatever the ma
   var cars = 0
   var riders = 0
   var crowded_seconds = 0
-  while shift.airport.now < clock.closing {
-    shift.go_to(shift.airport.now + tick)
-    meddle(edit shift, meddling)
-    cars = max(cars, shift.airport.cars_at_terminal())
-    riders = max(riders, shift.airport.waiting_riders().size)
-    if shift.airport.cars_at_terminal() > 6 { crowded_seconds += 15 }
+  each_change(edit shift, meddling, (before, after) => {
+    cars = max(cars, after.cars_at_terminal())
+    riders = max(riders, after.waiting_riders().size)
+    if not is_step(before, after) {
+      expect after.cars_at_terminal() == before.cars_at_terminal()
+    } else if after.cars_at_terminal() > 6 {
+      crowded_seconds += 15
+    }
 
-    overflow = shift.airport.ledger.overflow_minutes()
+    overflow = after.ledger.overflow_minutes()
     expect (overflow - 1) * minute < crowded_seconds <= overflow * minute
-  }
+  })
 
   expect shift.airport.ledger.peak_cars() == cars
   expect shift.airport.ledger.samples.map(sample => sample.riders).max() == riders

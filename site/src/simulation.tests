@@ -3,7 +3,7 @@ import ./curb
 import ./evening { Evening, Rider, Scenario, Visitor }
 import ./flights { Flight }
 import ./helpers/evenings { shift_on }
-import ./helpers/playing { Meddling, meddle }
+import ./helpers/playing { Meddling, each_change, each_step, is_step }
 import ./ledger { Earnings }
 import ./quotes
 import ./roster
@@ -359,13 +359,9 @@ test "whole evenings stay consistent, and every rider gets home, under extreme r
       send_back_minutes: 15,
     },
   )
-  var airport = Airport(Frozen.of(Evening(scenario, each(1, 2))), rules)
-  while airport.now < clock.closing {
-    step(edit airport)
-    expect_consistent(airport)
-  }
-
-  expect airport.ledger.rider_waits.size == airport.evening.riders.size
+  var shift = shift_on(scenario, each(1, 2), rules: rules)
+  each_step(edit shift, [], (_, airport) => expect_consistent(airport))
+  expect shift.airport.ledger.rider_waits.size == shift.airport.evening.riders.size
 }
 
 test "any evening stays consistent, and the console calls enough cars, whatever the manager does" (
@@ -376,16 +372,14 @@ test "any evening stays consistent, and the console calls enough cars, whatever 
 ) {
   set_time_limit(120s)
   var shift = shift_on(scenario, seed, rules: rules)
-  while shift.airport.now < clock.closing {
-    meddle(edit shift, meddling)
-    expect_consistent(shift.airport)
-    shift.go_to(shift.airport.now + clock.tick)
-    expect_consistent(shift.airport)
-    for class, line in shift.airport.fleet.lines {
-      expect line.called_count() >= shift.airport.cars_wanted(class)
+  each_change(edit shift, meddling, (before, after) => {
+    expect_consistent(after)
+    if not is_step(before, after) { return }
+    for class, line in after.fleet.lines {
+      expect line.called_count() >= after.cars_wanted(class)
         or line.places.all(place => place.standing is :called | :returning)
     }
-  }
+  })
 
   expect shift.airport.ledger.rider_waits.size == shift.airport.evening.riders.size
 }
@@ -396,10 +390,9 @@ test "the share of quotes kept is what the drivers would say, at every moment" (
   rules: Rules,
 ) {
   set_time_limit(120s)
-  var airport = Airport(Frozen.of(Evening(scenario, seed)), rules)
+  var shift = shift_on(scenario, seed, rules: rules)
   var deadlines = Map<Int, Int>(), kept = 0, broken = 0
-  while airport.now < clock.closing {
-    step(edit airport)
+  each_step(edit shift, [], (_, airport) => {
     for driver, deadline in copy deadlines {
       if airport.now > deadline {
         broken += 1
@@ -420,7 +413,7 @@ test "the share of quotes kept is what the drivers would say, at every moment" (
 
     expect airport.ledger.quotes_kept_percent()
       == if kept + broken == 0 { none } else { some(100 * kept / (kept + broken)) }
-  }
+  })
 }
 
 test "the figures about drivers go by each one's whole evening" (
@@ -429,18 +422,18 @@ test "the figures about drivers go by each one's whole evening" (
   rules: Rules,
 ) {
   set_time_limit(120s)
-  var airport = Airport(Frozen.of(Evening(scenario, seed)), rules), fares = Map<Int, List<Rider>>()
-  var came = Set.of(List.filled_by(airport.evening.visitors.size, driver => driver))
-  while airport.now < clock.closing {
-    step(edit airport)
+  var shift = shift_on(scenario, seed, rules: rules), fares = Map<Int, List<Rider>>()
+  var came = Set.of(List.filled_by(shift.airport.evening.visitors.size, driver => driver))
+  each_step(edit shift, [], (_, airport) => {
     for driver, car in airport.fleet.cars {
       came.add(driver)
       if car.spot is :loading(_) and car.from == airport.now and car.rider is some(rider) {
         fares.get_or_insert(driver, []).push(rider)
       }
     }
-  }
+  })
 
+  airport = shift.airport
   unlucky_fares = fares.values().filter(riders => riders[0].miles <= 5).flatten()
   expect airport.ledger.unlucky.cents == unlucky_fares.sum(
     rider => rider.class.fare_cents(rider.miles) + rules.top_up_cents(rider.miles)

@@ -1,7 +1,7 @@
 import ./cars { Car }
 import ./evening { Evening, Scenario }
 import ./helpers/evenings { at, friday, shift_on }
-import ./helpers/playing { Meddling, meddle, restless }
+import ./helpers/playing { Meddling, each_step, restless }
 import ./rules { Rules }
 import ./simulation
 
@@ -69,23 +69,19 @@ test "each fare gets the pass and the cash that were due as it was assigned, wha
   set_time_limit(120s)
   var shift = shift_on(scenario, seed)
   var dues = Map<Int, Due>(), fares = 0, top_ups = 0
-  changes = meddling + restless
-  while shift.airport.now < clock.closing {
-    meddle(edit shift, changes)
-    before = copy shift.airport
-    shift.go_to(before.now + clock.tick)
-    for driver, car in shift.airport.fleet.cars {
+  each_step(edit shift, meddling + restless, (before, after) => {
+    for driver, car in after.fleet.cars {
       rider = car.rider else continue
       if before.fleet.cars[driver].rider is none { dues[driver] = due_for(car, before) }
-      expect shift.airport.fleet.has_place(driver) == dues[driver].has_pass
-      if car.spot is :loading(_) and car.from == shift.airport.now {
+      expect after.fleet.has_place(driver) == dues[driver].has_pass
+      if car.spot is :loading(_) and car.from == after.now {
         fares += rider.class.fare_cents(rider.miles)
         top_ups += dues[driver].top_up_cents
       }
     }
 
     // The money is booked as each rider gets in, and no sooner.
-    expect shift.airport.ledger.top_up_cents == top_ups
-    expect shift.airport.ledger.everyone.cents == fares + top_ups
-  }
+    expect after.ledger.top_up_cents == top_ups
+    expect after.ledger.everyone.cents == fares + top_ups
+  })
 }

@@ -1,9 +1,9 @@
 import test_tabs { BrowserTab, css }
 import ../helpers/evenings { at, friday, shift_on }
 import ../helpers/page { open_on_phone, open_paused, open_with_lane }
+import ../helpers/playing { each_step }
 import ../roster
 import ../rules { Rules }
-import ../simulation
 
 with test_tabs
 
@@ -112,16 +112,15 @@ test "the feeder lane shows how full it is, with each car in a place of its own"
 }
 
 test "a car that's sent back from the lane doesn't go by the terminal" {
-  var airport = friday(0, rules: Rules { lane_places: 16 }).airport, seen = 0
-  for minutes in 1..=120 {
-    simulation.run_until(edit airport, minutes * 60)
+  var shift = friday(0, rules: Rules { lane_places: 16 }), seen = 0
+  each_step(edit shift, [], until: at(6, 0), (_, airport) => {
     rosters = Map.of(Class.all, class => (class, roster.entries(airport, class)))
     for marker in layout.markers(airport, rosters) {
       if airport.fleet.cars[marker.driver].spot != :to_lot { continue }
       expect marker.pose.x > 700.0
       seen += 1
     }
-  }
+  })
 
   expect seen > 0
 }

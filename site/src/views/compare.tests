@@ -1,8 +1,8 @@
 import test_tabs { BrowserTab, css, open_tab, wait }
 import ../helpers/evenings { at, friday }
 import ../helpers/page { open_paused }
+import ../helpers/playing { each_step }
 import ../rules { Rules }
-import ../simulation
 import ../wording
 
 with test_tabs
@@ -32,13 +32,12 @@ test "the crowding that's reported is what playing a step at a time shows" {
   set_time_limit(120s)
   name = each("House rules", "Feeder lane", "Clear curb")
   plan = comparison.presets.first_where(one => one.name == name) else panic("no such plan")
-  var airport = friday(0, rules: plan.rules).airport, cars = 0, riders = 0, crowded_steps = 0
-  while airport.now < clock.closing {
-    simulation.step(edit airport)
+  var shift = friday(0, rules: plan.rules), cars = 0, riders = 0, crowded_steps = 0
+  each_step(edit shift, [], (_, airport) => {
     cars = max(cars, airport.cars_at_terminal())
     riders = max(riders, airport.waiting_riders().size)
     if airport.cars_at_terminal() > 6 { crowded_steps += 1 }
-  }
+  })
 
   overflow = "{(crowded_steps + 3) / 4} min"
   tab = open_comparison()

@@ -3,9 +3,8 @@ import ./clock
 import ./evening { Evening, Rider, Scenario }
 import ./helpers/evenings { at, driver_named, friday, shift_on, spot_at }
 import ./helpers/playing { Meddling, each_change, each_step, is_step }
+import ./helpers/small { asks }
 import ./rules { Rules }
-
-const rider = Rider { requests: 0, class: :standard, miles: 9, flight: 0 }
 
 // These cars come to the entrance together, and go on as far as they can.
 fn arrive(edit cars: Map<Int, Car>, drivers: [Int], now: Int) {
@@ -32,8 +31,8 @@ test "the seventh car has to circle" {
 
 test "a car with a rider displaces the longest idler that has none" {
   var cars = crowded()
-  cars[0].rider = rider
-  cars[6].rider = rider
+  cars[0].rider = asks(0)
+  cars[6].rider = asks(0)
   arrive(edit cars, [6], 200)
   expect cars[6].spot == :idling(1) and cars[1].spot == :circling
 }
@@ -41,7 +40,7 @@ test "a car with a rider displaces the longest idler that has none" {
 test "a car that's loading is never waved on" {
   var cars = crowded()
   for driver in 0..6 { cars[driver].spot = :loading(driver) }
-  cars[6].rider = rider
+  cars[6].rider = asks(0)
   arrive(edit cars, [6], 200)
   expect cars[6].spot == :at_entrance
 }
@@ -50,7 +49,7 @@ test "spaces go to the cars that were waiting, oldest rider first, and then to t
   var cars = crowded()
   for driver in 0..6 { cars[driver].spot = :loading(driver) }
   for (driver, requests) in [(7, 40), (8, 30), (9, 20), (10, 10)] {
-    cars[driver] = Car { driver, class: :standard, rider: Rider { ..rider, requests } }
+    cars[driver] = Car { driver, class: :standard, rider: asks(requests) }
   }
 
   arrive(edit cars, [7], 100)

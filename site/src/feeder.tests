@@ -3,6 +3,7 @@ import ./clock { minute, tick }
 import ./evening { Evening, Rider, Scenario, Visitor }
 import ./helpers/evenings { at, driver_named, friday, shift_on, spot_at }
 import ./helpers/playing { Meddling, each_change }
+import ./helpers/small { asks, small_evening, standards }
 import ./rules { LanePlaces, Rules, SendBackMinutes }
 import ./shift { Shift }
 
@@ -11,26 +12,15 @@ fn with_places(lane_places: LanePlaces) -> Rules {
   Rules { lane_places, sends_advice: false, send_back_minutes: 15 }
 }
 
-fn asks(requests: Int, class: Class = :standard, miles: Int = 10) -> Rider {
-  Rider { requests, class, miles, flight: 0 }
-}
-
 // With no flights, the console calls nobody ahead. A last rider keeps the drivers from going home.
-fn small_shift(drivers: [Class], riders: [Rider], rules: Rules) -> Shift {
-  evening = Evening {
-    riders: riders + [asks(at(10, 0))],
-    visitors: drivers.map(class => Visitor { name: "", arrives: 0, class, heeds_advice: false }),
-  }
-
-  Shift(Frozen.of(evening), rules)
+fn without_flights(drivers: [Class], riders: [Rider], rules: Rules) -> Shift {
+  Shift(small_evening(drivers, riders + [asks(at(10, 0))], flights: []), rules)
 }
 
 fn call_at(edit shift: Shift, time: Int, classes: [Class]) {
   shift.go_to(time)
   for class in classes { expect shift.call(class) is not none }
 }
-
-fn standards(count: Int) -> List<Class> { List.filled(count, Class.standard) }
 
 fn drivers_in(shift: Shift, spot: Spot) -> List<Int> {
   shift.airport.fleet.cars.values().filter(car => car.spot == spot).map(car => car.driver).sorted()
@@ -59,7 +49,7 @@ test "the first Friday's first drivers wait in the lane until their riders ask" 
 }
 
 test "six cars are let through at once, and the rest as those are about to finish loading" {
-  var shift = small_shift(standards(8), List.filled(8, asks(at(5, 0))), with_places(8))
+  var shift = without_flights(standards(8), List.filled(8, asks(at(5, 0))), with_places(8))
   call_at(edit shift, at(4, 50), standards(8))
   shift.go_to(at(5, 0) - tick)
   expect drivers_in(shift, :in_lane).size == 8
@@ -82,14 +72,14 @@ test "the last room at the curb goes to the oldest rider, whatever their class" 
   drivers = standards(6) + [Class.premium]
   riders = List.filled(5, asks(at(5, 0)))
     + [asks(at(5, 0, seconds: 5), class: :premium), asks(at(5, 0, seconds: 10))]
-  var shift = small_shift(drivers, riders, with_places(8))
+  var shift = without_flights(drivers, riders, with_places(8))
   call_at(edit shift, at(4, 50), drivers)
   shift.go_to(at(5, 0, seconds: 15))
   expect drivers_in(shift, :in_lane) == [5]
 }
 
 test "opening the lane catches only the cars that have yet to reach it" {
-  var shift = small_shift(standards(3), [], with_places(0))
+  var shift = without_flights(standards(3), [], with_places(0))
   for driver in 0..3 { call_at(edit shift, at(4, 50) + driver * tick, [:standard]) }
   shift.go_to(at(4, 59, seconds: 15))
   shift.set_rules(with_places(8))
@@ -98,7 +88,7 @@ test "opening the lane catches only the cars that have yet to reach it" {
 }
 
 test "cars that passed while the lane was closed are busy if they have riders waiting" {
-  var shift = small_shift(standards(7), List.filled(7, asks(at(4, 59))), with_places(0))
+  var shift = without_flights(standards(7), List.filled(7, asks(at(4, 59))), with_places(0))
   call_at(edit shift, at(4, 50), standards(6))
   call_at(edit shift, at(4, 50, seconds: 15), [:standard])
   shift.go_to(at(4, 59))
@@ -108,7 +98,8 @@ test "cars that passed while the lane was closed are busy if they have riders wa
 }
 
 test "cars that were moved on and have no rider don't hold up another class" {
-  var shift = small_shift(standards(6) + [Class.xl], [asks(at(5, 2), class: :xl)], with_places(1))
+  var shift =
+    without_flights(standards(6) + [Class.xl], [asks(at(5, 2), class: :xl)], with_places(1))
   call_at(edit shift, at(4, 50), standards(6))
   call_at(edit shift, at(4, 51), [:xl])
   expect spot_at(edit shift, at(5, 2) - tick, 6) == :in_lane
@@ -120,7 +111,7 @@ test "cars that were moved on and have no rider don't hold up another class" {
 }
 
 test "a full lane moves on the car that's been there longest, and closing it moves on the rest" {
-  var shift = small_shift([:premium, :standard, :standard], [], with_places(2))
+  var shift = without_flights([:premium, :standard, :standard], [], with_places(2))
   call_at(edit shift, at(4, 51), [:premium])
   call_at(edit shift, at(4, 52), [:standard])
   call_at(edit shift, at(4, 53), [:standard])
@@ -145,7 +136,7 @@ test "a full lane moves on the car that's been there longest, and closing it mov
 
 test "cars that pulled in together are moved on by class, and then by place in line" {
   drivers: List<Class> = [:premium, :xl, :standard, :xl, :standard]
-  var shift = small_shift(drivers, [], with_places(5))
+  var shift = without_flights(drivers, [], with_places(5))
   call_at(edit shift, at(4, 51), drivers)
   shift.go_to(at(5, 0))
   for (places, left) in [(4, 2), (3, 4), (2, 1), (1, 3), (0, 0)] {
@@ -156,7 +147,7 @@ test "cars that pulled in together are moved on by class, and then by place in l
 }
 
 test "a car that's let through makes room for one that pulls in just then" {
-  var shift = small_shift([:xl, :standard], [asks(at(5, 1))], with_places(1))
+  var shift = without_flights([:xl, :standard], [asks(at(5, 1))], with_places(1))
   call_at(edit shift, at(4, 51), [:xl])
   call_at(edit shift, at(4, 52), [:standard])
   shift.go_to(at(5, 1))
@@ -164,7 +155,7 @@ test "a car that's let through makes room for one that pulls in just then" {
 }
 
 test "rewinding replays a lane that was made smaller, and applies the latest size at once" {
-  var shift = small_shift(standards(3), [], with_places(3))
+  var shift = without_flights(standards(3), [], with_places(3))
   call_at(edit shift, at(4, 51), standards(3))
   shift.go_to(at(5, 1))
   shift.set_rules(with_places(2))
@@ -184,7 +175,7 @@ fn sent_back_after(send_back_minutes: SendBackMinutes, places: LanePlaces) -> Ru
 
 // The only driver has earned a pass, and pulls into the lane at 6:00 with no rider to come.
 fn spare_with_pass() -> Shift {
-  var shift = small_shift([:standard], [asks(at(4, 30), miles: 2)], sent_back_after(3, 8))
+  var shift = without_flights([:standard], [asks(at(4, 30), miles: 2)], sent_back_after(3, 8))
   call_at(edit shift, at(5, 51), [:standard])
   expect spot_at(edit shift, at(6, 0), 0) == :in_lane
   expect spot_at(edit shift, at(6, 3) - tick, 0) == :in_lane
@@ -212,7 +203,7 @@ test "a car that's recalled two minutes from the lane is back in two, and its ti
 }
 
 test "a car that's recalled just as it's sent back pulls in again, even if that overfills the lane" {
-  var shift = small_shift([:standard, :xl], [], sent_back_after(3, 1))
+  var shift = without_flights([:standard, :xl], [], sent_back_after(3, 1))
   call_at(edit shift, at(5, 51), [:standard])
   call_at(edit shift, at(5, 54), [:xl])
 
@@ -224,7 +215,7 @@ test "a car that's recalled just as it's sent back pulls in again, even if that 
 
 // The only driver pulls into the lane at 6:00, and is moved on some minutes later.
 fn moved_on_after(minutes: Int) -> Shift {
-  var shift = small_shift([:standard], [], sent_back_after(5, 1))
+  var shift = without_flights([:standard], [], sent_back_after(5, 1))
   call_at(edit shift, at(5, 51), [:standard])
   shift.go_to(at(6, 0) + minutes * minute)
   shift.set_rules(sent_back_after(5, 0))
@@ -267,14 +258,14 @@ test "the lane adds a minute to a quote, which overlaps any lateness from callin
     (10, 0, 20), (10, 8, 21), (15, 8, 21), (9, 8, 21), (7, 0, 23), (7, 8, 23),
   ] {
     var shift =
-      small_shift([:standard], [], Rules { ..with_places(places), call_ahead_minutes: ahead })
+      without_flights([:standard], [], Rules { ..with_places(places), call_ahead_minutes: ahead })
     shift.go_to(at(5, 0))
     expect quoted(shift) == wait
   }
 }
 
 test "a called driver is quoted the lane's minute until they've passed it" {
-  var shift = small_shift(standards(2), [], Rules { ..with_places(1), call_ahead_minutes: 7 })
+  var shift = without_flights(standards(2), [], Rules { ..with_places(1), call_ahead_minutes: 7 })
   call_at(edit shift, at(4, 51), [:standard])
   expect quoted(shift) == 21
   call_at(edit shift, at(4, 52), [:standard])
@@ -284,7 +275,7 @@ test "a called driver is quoted the lane's minute until they've passed it" {
 }
 
 test "a driver who's loading a short fare has the lane to pass again" {
-  var shift = small_shift([:standard], [asks(at(4, 30), miles: 2)], with_places(8))
+  var shift = without_flights([:standard], [asks(at(4, 30), miles: 2)], with_places(8))
   expect spot_at(edit shift, at(4, 40), 0) is :loading(_)
   var airport = copy shift.airport
   airport.forecast.by_minute[40 + 59] = 1400
@@ -292,7 +283,7 @@ test "a driver who's loading a short fare has the lane to pass again" {
 }
 
 test "a driver in the lane whose rider is waiting is quoted a minute, and counted by those behind" {
-  var shift = small_shift(standards(9), List.filled(8, asks(at(5, 0))), with_places(8))
+  var shift = without_flights(standards(9), List.filled(8, asks(at(5, 0))), with_places(8))
   call_at(edit shift, at(4, 50), standards(8))
   expect spot_at(edit shift, at(5, 0), 7) == :in_lane
   expect quoted(shift, position: 7) == 1

@@ -1,45 +1,17 @@
 import ./cars { Car }
 import ./curb
 import ./evening { Evening, Rider, Scenario, Visitor }
-import ./flights { Flight }
 import ./helpers/evenings { shift_on }
 import ./helpers/playing { Meddling, each_change, each_step, is_step }
+import ./helpers/small { asks, on_request, small_evening, standards }
 import ./ledger { Earnings }
 import ./quotes
 import ./roster
 import ./rules { Rules }
 import ./vehicles { Class }
 
-// Its 300 passengers make for a forecast of 22 standard requests, from minute 27 to minute 50.
-const flight = Flight {
-  code: "KS 1",
-  origin: "Denver",
-  passengers: 300,
-  due: 20 * minute,
-  lands: 20 * minute,
-  bags_start: 38 * minute,
-}
-
-// Each trip is the minute of its request and its miles.
-fn small_airport(
-  drivers: Int,
-  trips: [(Int, Int)],
-  rules: Rules,
-  class: Class = :standard,
-) -> Airport {
-  evening = Evening {
-    flights: [flight],
-    riders: trips.map(((at, miles)) => Rider { requests: at * minute, class, miles, flight: 0 }),
-    visitors: List.filled(drivers, Visitor { name: "Ann", arrives: 0, class, heeds_advice: true }),
-  }
-
-  Airport(Frozen.of(evening), rules)
-}
-
-const on_request = Rules { call_ahead_minutes: 0, sends_advice: false }
-
 test "one fare, worked out by hand" {
-  var airport = small_airport(1, [(30, 10)], on_request)
+  var airport = Airport(small_evening(standards(1), [asks(30 * minute)]), on_request)
   run_until(edit airport, clock.closing)
 
   // The driver comes at the first tick, 15 seconds in. Loading takes 75 seconds, and the trip
@@ -51,27 +23,29 @@ test "one fare, worked out by hand" {
 }
 
 test "calling ahead has a car at the curb before its rider" {
-  var airport = small_airport(1, [(30, 10)], Rules {})
+  var airport = Airport(small_evening(standards(1), [asks(30 * minute)]), Rules {})
   run_until(edit airport, clock.closing)
   expect airport.ledger.rider_waits == [0]
 }
 
 test "a driver who's back from a short fare goes first only with a pass" {
   gives_passes = each(true, false)
-  var airport = small_airport(2, [(30, 2), (70, 10)], Rules { ..on_request, gives_passes })
+  evening = small_evening(standards(2), [asks(30 * minute, miles: 2), asks(70 * minute)])
+  var airport = Airport(evening, Rules { ..on_request, gives_passes })
   run_until(edit airport, 80 * minute)
   expect airport.fleet.cars[if gives_passes { 0 } else { 1 }].spot is :loading(_)
 }
 
 test "an unlucky driver's earnings have the top-up, the drive back and the next fare" {
-  var airport = small_airport(2, [(30, 2), (70, 10)], Rules { ..on_request, top_up_dollars: 3 })
+  evening = small_evening(standards(2), [asks(30 * minute, miles: 2), asks(70 * minute)])
+  var airport = Airport(evening, Rules { ..on_request, top_up_dollars: 3 })
   run_until(edit airport, clock.closing)
   expect airport.ledger.unlucky == Earnings { cents: 840 + 300 + 2200, seconds: 4785 + 75 + 1200 }
   expect airport.ledger.top_up_cents == 300 and airport.left_without_fare() == 1
 }
 
 test "an unlucky driver's earnings have the time that they then wait in vain" {
-  var airport = small_airport(1, [(30, 2)], on_request)
+  var airport = Airport(small_evening(standards(1), [asks(30 * minute, miles: 2)]), on_request)
   run_until(edit airport, clock.closing)
 
   // They come 15 seconds in, are back at the lot in minute 57, and give up in minute 60.
@@ -79,7 +53,8 @@ test "an unlucky driver's earnings have the time that they then wait in vain" {
 }
 
 test "drivers called for a crowd that doesn't come go back, and are first for the next rider" {
-  var airport = small_airport(3, [(90, 10)], Rules { sends_advice: false })
+  evening = small_evening(standards(3), [asks(90 * minute)])
+  var airport = Airport(evening, Rules { sends_advice: false })
   run_until(edit airport, 80 * minute)
 
   // The forecast has nine more called from town, six of them Standard.
@@ -91,7 +66,7 @@ test "drivers called for a crowd that doesn't come go back, and are first for th
 }
 
 test "advice sends away the drivers for whom no rider is forecast" {
-  var airport = small_airport(30, [(90, 10)], Rules {})
+  var airport = Airport(small_evening(standards(30), [asks(90 * minute)]), Rules {})
   step(edit airport)
 
   // A typical fare pays for a wait of 48 minutes, by when 72% of 27 requests are expected.
@@ -99,7 +74,8 @@ test "advice sends away the drivers for whom no rider is forecast" {
 }
 
 test "a top-up keeps the drivers whose wait it pays for" {
-  var airport = small_airport(30, [(90, 10)], Rules { top_up_dollars: 20 })
+  evening = small_evening(standards(30), [asks(90 * minute)])
+  var airport = Airport(evening, Rules { top_up_dollars: 20 })
   step(edit airport)
 
   // With $4.80 more, a fare pays for a wait of 62 minutes, by when 72% of all 30 are expected.
@@ -107,7 +83,8 @@ test "a top-up keeps the drivers whose wait it pays for" {
 }
 
 test "a rider who finds the lot empty gets a driver from town" {
-  var airport = small_airport(1, [(30, 10), (120, 10)], on_request)
+  evening = small_evening(standards(1), [asks(30 * minute), asks(120 * minute)])
+  var airport = Airport(evening, on_request)
   run_until(edit airport, 130 * minute)
   expect airport.mean_rider_wait() == 600
   run_until(edit airport, 134 * minute)
@@ -117,23 +94,27 @@ test "a rider who finds the lot empty gets a driver from town" {
 }
 
 test "a rider gets a driver from town, though nobody of their class has been to the airport" {
-  var airport = small_airport(0, [(120, 10)], on_request, class: each(Class.all))
+  rider = asks(120 * minute, class: each(Class.all))
+  var airport = Airport(small_evening([], [rider]), on_request)
   run_until(edit airport, clock.closing)
   expect airport.ledger.rider_waits == [1200] and airport.left_without_fare() == 0
 }
 
 test "a driver who's asked back from town still has the first fare that they had" {
-  var lucky = small_airport(1, [(30, 10), (120, 2)], on_request)
+  far_first = [asks(30 * minute), asks(120 * minute, miles: 2)]
+  var lucky = Airport(small_evening(standards(1), far_first), on_request)
   run_until(edit lucky, clock.closing)
   expect lucky.ledger.unlucky == Earnings {}
 
-  var unlucky = small_airport(1, [(30, 2), (70, 10), (160, 10)], on_request)
+  near_first = [asks(30 * minute, miles: 2), asks(70 * minute), asks(160 * minute)]
+  var unlucky = Airport(small_evening(standards(1), near_first), on_request)
   run_until(edit unlucky, clock.closing)
   expect unlucky.ledger.unlucky.cents == 840 + 2200 + 2200
 }
 
 test "a car that isn't needed is sent back when its time at the terminal is up" {
-  var airport = small_airport(1, [(90, 10)], Rules { ..on_request, send_back_minutes: 5 })
+  evening = small_evening(standards(1), [asks(90 * minute)])
+  var airport = Airport(evening, Rules { ..on_request, send_back_minutes: 5 })
   run_until(edit airport, minute)
   expect dispatch.call(edit airport, :standard) == 0
   run_until(edit airport, 16 * minute - clock.tick)
@@ -143,20 +124,21 @@ test "a car that isn't needed is sent back when its time at the terminal is up" 
 }
 
 test "quotes allow for passes yet to be earned, unless there are no passes" {
+  evening = small_evening(standards(1), [])
+
   // Of the 21.6 requests that are expected, 24% are short.
-  expect small_airport(1, [], Rules {}).turns(:standard, :queued).last() == 16
-  expect small_airport(1, [], Rules { gives_passes: false }).turns(:standard, :queued).last() == 22
+  expect Airport(evening, Rules {}).turns(:standard, :queued).last() == 16
+  expect Airport(evening, Rules { gives_passes: false }).turns(:standard, :queued).last() == 22
 
   // At up to 12 miles, 49% are.
-  expect small_airport(1, [], Rules { short_fare_miles: 12 }).turns(:standard, :queued).last() == 11
+  expect Airport(evening, Rules { short_fare_miles: 12 }).turns(:standard, :queued).last() == 11
 }
 
-fn rider_for(class: Class) -> Rider { Rider { requests: 0, class, miles: 10, flight: 0 } }
-
 test "a driver who's been called isn't quoted for passes that will go behind them" {
-  var airport = small_airport(30, [(90, 10)], Rules { sends_advice: false })
+  evening = small_evening(standards(30), [asks(90 * minute)])
+  var airport = Airport(evening, Rules { sends_advice: false })
   run_until(edit airport, minute)
-  airport.requests = List.filled(10, rider_for(:standard))
+  airport.requests = List.filled(10, asks(0))
   for _ in 0..30 { _ = dispatch.call(edit airport, :standard) }
 
   // Ten riders are waiting, and the next twenty are forecast by minute 49.
@@ -164,7 +146,8 @@ test "a driver who's been called isn't quoted for passes that will go behind the
 }
 
 test "a driver who's out on a short fare isn't promised a rider who'll be gone by their return" {
-  var airport = small_airport(30, [(28, 5), (200, 10)], Rules { sends_advice: false })
+  evening = small_evening(standards(30), [asks(28 * minute, miles: 5), asks(200 * minute)])
+  var airport = Airport(evening, Rules { sends_advice: false })
   run_until(edit airport, 30 * minute)
 
   // They'll be back at the lot in minute 54, and the last request is forecast for minute 50.
@@ -175,7 +158,9 @@ test "a driver who's out on a short fare isn't promised a rider who'll be gone b
 }
 
 test "those who'll be called while a driver is away are counted from their own class's forecast" {
-  var airport = small_airport(9, [(28, 5), (200, 10)], Rules { sends_advice: false }, class: :xl)
+  riders = [asks(28 * minute, class: :xl, miles: 5), asks(200 * minute, class: :xl)]
+  evening = small_evening(List.filled(9, Class.xl), riders)
+  var airport = Airport(evening, Rules { sends_advice: false })
   run_until(edit airport, 35 * minute)
   position = airport.fleet.lines[:xl].position_of(0) else panic("a pass holds a place")
 
@@ -184,9 +169,9 @@ test "those who'll be called while a driver is away are counted from their own c
 }
 
 test "a class's quotes and calls go by its own waiting riders, and its own share of the forecast" {
-  var airport = small_airport(0, [], Rules { gives_passes: false })
+  var airport = Airport(small_evening([], []), Rules { gives_passes: false })
   run_until(edit airport, 30 * minute)
-  airport.requests = [rider_for(:xl), rider_for(:standard), rider_for(:xl)]
+  airport.requests = [asks(0, class: :xl), asks(0), asks(0, class: :xl)]
   expect Class.all.map(class => airport.turns(class, :queued)[0]) == [1, 2, 0]
 
   // 27 requests are still to come, 12 of them in ten minutes. The shares are 72%, 17% and 11%.
@@ -195,18 +180,19 @@ test "a class's quotes and calls go by its own waiting riders, and its own share
 }
 
 test "a rider waits for their own class, even with another at the curb" {
-  var airport = small_airport(2, [(90, 10)], Rules {})
+  var airport = Airport(small_evening(standards(2), [asks(90 * minute)]), Rules {})
   run_until(edit airport, 29 * minute)
-  airport.requests = [rider_for(:xl), rider_for(:standard)]
+  airport.requests = [asks(0, class: :xl), asks(0)]
   step(edit airport)
-  expect airport.requests == [rider_for(:xl)]
-  expect airport.fleet.cars[0].rider == rider_for(:standard) and airport.fleet.cars[1].rider is none
+  expect airport.requests == [asks(0, class: :xl)]
+  expect airport.fleet.cars[0].rider == asks(0) and airport.fleet.cars[1].rider is none
 }
 
 test "drivers are advised from their own class's forecast, as they join or once they're parked" {
   is_advised_on_joining = each(true, false)
   rules = Rules { sends_advice: is_advised_on_joining }
-  var airport = small_airport(10, [(90, 10)], rules, class: :xl)
+  evening = small_evening(List.filled(10, Class.xl), [asks(90 * minute, class: :xl)])
+  var airport = Airport(evening, rules)
   step(edit airport)
 
   // A typical XL fare pays for a wait of 56 minutes, by when 17% of 30 requests are expected.
@@ -217,7 +203,8 @@ test "drivers are advised from their own class's forecast, as they join or once 
 }
 
 test "a call for the front of the line doesn't stop those at the back from taking advice" {
-  var airport = small_airport(30, [(10, 10), (90, 10)], Rules { sends_advice: false })
+  evening = small_evening(standards(30), [asks(10 * minute), asks(90 * minute)])
+  var airport = Airport(evening, Rules { sends_advice: false })
   run_until(edit airport, 10 * minute - clock.tick)
   airport.rules.sends_advice = true
   step(edit airport)
@@ -228,7 +215,8 @@ test "a call for the front of the line doesn't stop those at the back from takin
 }
 
 test "a driver stays for the last rider if those ahead are out on short fares" {
-  var airport = small_airport(2, [(30, 2), (45, 10)], on_request)
+  evening = small_evening(standards(2), [asks(30 * minute, miles: 2), asks(45 * minute)])
+  var airport = Airport(evening, on_request)
   run_until(edit airport, clock.closing)
   expect airport.ledger.rider_waits == [600, 600]
 }
@@ -241,7 +229,7 @@ test "advice goes by the evening's own typical fare" {
 
 test "a driver who's sent back stays in line, unless they get to the lot and take advice to leave" {
   sends_advice = each(true, false)
-  var airport = small_airport(1, [(120, 10)], on_request)
+  var airport = Airport(small_evening(standards(1), [asks(120 * minute)]), on_request)
   run_until(edit airport, 60 * minute)
   expect dispatch.call(edit airport, :standard) == 0
   airport.rules.sends_advice = sends_advice
@@ -254,7 +242,8 @@ test "a driver who's sent back stays in line, unless they get to the lot and tak
 }
 
 test "a car's time at the terminal runs on while it circles" {
-  var airport = small_airport(7, [(90, 10)], Rules { ..on_request, send_back_minutes: 5 })
+  evening = small_evening(standards(7), [asks(90 * minute)])
+  var airport = Airport(evening, Rules { ..on_request, send_back_minutes: 5 })
   run_until(edit airport, minute)
   for _ in 0..7 { _ = dispatch.call(edit airport, :standard) }
   run_until(edit airport, 16 * minute - clock.tick)
@@ -265,21 +254,23 @@ test "a car's time at the terminal runs on while it circles" {
 
 test "without a pass, a driver comes back only from nearby, and joins the back" {
   miles = each(5, 6)
-  var airport =
-    small_airport(2, [(30, miles), (120, 10)], Rules { ..on_request, gives_passes: false })
+  evening = small_evening(standards(2), [asks(30 * minute, miles: miles), asks(120 * minute)])
+  var airport = Airport(evening, Rules { ..on_request, gives_passes: false })
   run_until(edit airport, 90 * minute)
   drivers = airport.fleet.lines[:standard].places.map(place => place.driver)
   expect drivers[0] == 1 and drivers.has(0) == (miles == 5)
 }
 
 test "a fare that's reached with a pass isn't scored against the quote for the one before" {
-  var airport = small_airport(1, [(30, 2), (70, 10)], on_request)
+  evening = small_evening(standards(1), [asks(30 * minute, miles: 2), asks(70 * minute)])
+  var airport = Airport(evening, on_request)
   run_until(edit airport, clock.closing)
   expect airport.ledger.driver_waits.size == 2 and airport.ledger.quote_errors.size == 1
 }
 
 test "a quote is broken once its time has run out, whether the driver then stays or leaves" {
-  var airport = small_airport(1, [(200, 10)], Rules { sends_advice: each(true, false) })
+  evening = small_evening(standards(1), [asks(200 * minute)])
+  var airport = Airport(evening, Rules { sends_advice: each(true, false) })
 
   // The driver is told to expect a rider in minute 28, and none comes.
   run_until(edit airport, 38 * minute + clock.tick)
@@ -292,7 +283,7 @@ test "a quote is broken once its time has run out, whether the driver then stays
 }
 
 test "the first driver in the lot is quoted the drive, even in the thick of a crowd" {
-  var airport = small_airport(1, [(90, 10)], on_request)
+  var airport = Airport(small_evening(standards(1), [asks(90 * minute)]), on_request)
   run_until(edit airport, 35 * minute)
   expect airport.quote(:standard, 0).minutes == 1 + 10
   airport.rules.call_ahead_minutes = 10
@@ -300,7 +291,7 @@ test "the first driver in the lot is quoted the drive, even in the thick of a cr
 }
 
 test "a driver who won't be called until their rider asks is quoted the drive on top" {
-  var airport = small_airport(1, [(28, 10)], on_request)
+  var airport = Airport(small_evening(standards(1), [asks(28 * minute)]), on_request)
   run_until(edit airport, minute)
 
   // The first request is forecast for minute 28, and the curb is ten minutes from the lot.
@@ -310,7 +301,7 @@ test "a driver who won't be called until their rider asks is quoted the drive on
 }
 
 test "a driver who's been sent back is quoted for being called late again" {
-  var airport = small_airport(1, [(28, 10)], on_request)
+  var airport = Airport(small_evening(standards(1), [asks(28 * minute)]), on_request)
   run_until(edit airport, minute)
   expect dispatch.call(edit airport, :standard) == 0
   run_until(edit airport, 25 * minute)

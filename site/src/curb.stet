@@ -1,6 +1,6 @@
 // The curb has only a few spaces. A car that can't have one waits at the entrance if it has a
 // rider, and otherwise drives round the terminal.
-import ./cars { Car }
+import ./cars { Car, Spot }
 import ./clock { minute, tick }
 
 pub const spaces = 6
@@ -31,9 +31,40 @@ spec fn is_full_of_riders(cars: Map<Int, Car>) -> Bool {
   }
 }
 
+// Moves cars on from the entrance until the rest have to wait.
+pub fn fill(edit cars: Map<Int, Car>, now: Int) {
+  proved require every _, car in cars {
+    if car.spot is :loading(_) { car.rider is not none }
+  }
+
+  proved require every driver, car in cars { car.driver == driver }
+
+  claim has_no_needless_wait(cars)
+  claim if has_no_clash(old cars) { has_no_clash(cars) }
+  claim moves_only_at_curb(old cars, cars)
+
+  while next_to_leave_entrance(cars, now) is some(driver) {
+    invariant moves_only_at_curb(old cars, cars)
+
+    leave_entrance(edit cars, driver, now)
+  }
+}
+
+// The same cars are here. One that has moved was at the entrance or idling, and now either has a
+// space, or has no rider and is on a lap.
+spec fn moves_only_at_curb(before: Map<Int, Car>, after: Map<Int, Car>) -> Bool {
+  every driver: Int { after.has(driver) == before.has(driver) } and every driver, car in after {
+    was = before[driver]
+    car == was
+      or (car == Car { ..was, spot: car.spot, from: car.from, until: car.until }
+        and was.spot is :at_entrance | :idling(_)
+        and (car.spot is :idling(_) or (car.spot == :circling and car.rider is none)))
+  }
+}
+
 // The next car to leave the entrance. Those that were waiting there already go first, and then any
 // others with riders, each in the order that their riders asked.
-pub fn next_to_admit(cars: Map<Int, Car>, now: Int) -> Int? {
+fn next_to_leave_entrance(cars: Map<Int, Car>, now: Int) -> Int? {
   proved require every _, car in cars {
     if car.spot is :loading(_) { car.rider is not none }
   }
@@ -50,13 +81,16 @@ pub fn next_to_admit(cars: Map<Int, Car>, now: Int) -> Int? {
 
 // A car leaves the entrance. If the curb is full, one that has a rider takes the space of the car
 // that has idled longest, which is waved on, and one that has none drives a lap.
-pub fn admit(edit cars: Map<Int, Car>, driver: Int, now: Int) {
+fn leave_entrance(edit cars: Map<Int, Car>, driver: Int, now: Int) {
+  proved require cars.get(driver)?.spot == Spot.at_entrance
+  proved require every id, car in cars { car.driver == id }
   claim if has_no_clash(old cars) { has_no_clash(cars) }
   claim cars[driver].spot is :idling(_) | :circling
+  claim moves_only_at_curb(old cars, cars)
 
   if free_space(cars) is none {
     if cars[driver].rider is none { return start_lap(edit cars[driver], now) }
-    idler = longest_idle(cars) else panic("a car with a rider is admitted only if there's room")
+    idler = longest_idle(cars) else panic("a car with a rider goes on only if there's room")
     start_lap(edit cars[idler], now)
   }
 

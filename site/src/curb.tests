@@ -9,7 +9,7 @@ import ./rules { Rules }
 // These cars come to the entrance together, and go on as far as they can.
 fn arrive(edit cars: Map<Int, Car>, drivers: [Int], now: Int) {
   for driver in drivers { cars[driver].go(:at_entrance, now) }
-  while next_to_admit(cars, now) is some(driver) { admit(edit cars, driver, now) }
+  fill(edit cars, now)
 }
 
 // Seven cars come to the six spaces, a second apart.

@@ -244,19 +244,19 @@ pub fn Fleet.leave_lane(edit self, class: Class, now: Int) {
 }
 
 // A car comes up to the curb's entrance, from the road or from a lap of the terminal.
-pub fn Fleet.pull_in(edit self, driver: Int, now: Int) {
+pub fn Fleet.reach_entrance(edit self, driver: Int, now: Int) {
   require @cars[driver].spot is :to_curb | :from_lane | :circling
 
   if @cars[driver].spot == :to_curb { @cars[driver].waiting_since = now }
   @cars[driver].go(:at_entrance, now)
 }
 
-// It goes on from there to a space, or round the terminal.
-pub fn Fleet.admit(edit self, driver: Int, now: Int) {
-  require @cars[driver].spot == :at_entrance
+// The cars at the entrance go on to a space, or round the terminal, as curb.stet decides.
+pub fn Fleet.fill_curb(edit self, now: Int) {
+  claim curb.has_no_needless_wait(@cars)
   claim @cars_in_lane() == old @cars_in_lane()
 
-  curb.admit(edit @cars, driver, now)
+  curb.fill(edit @cars, now)
 }
 
 // Sends the last of a class's called drivers back to the lot, and returns who that is.

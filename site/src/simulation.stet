@@ -1,4 +1,5 @@
 import ./airport { Airport, fits_in_lane, is_sampled }
+import ./boarding
 import ./clock { minute }
 import ./curb
 import ./dispatch
@@ -28,7 +29,7 @@ pub fn step(edit airport: Airport) {
   claim before Fleet.add(_, driver, class) { (old airport.evening).driver(driver).class == class }
 
   // Riders are handed out before any car is sent on a lap, so none starts one as it gets its rider.
-  claim before Fleet.give_rider { Fleet.admit never called }
+  claim before Fleet.give_rider { Fleet.fill_curb never called }
   claim fits_in_lane(airport) and curb.has_no_needless_wait(airport.fleet.cars)
 
   // Every step is counted once, as it ends, and no earlier one is forgotten.
@@ -45,8 +46,8 @@ pub fn step(edit airport: Airport) {
   expire_quotes(edit airport)
   traffic.move(edit airport)
   dispatch.run(edit airport)
-  traffic.fill_curb(edit airport)
-  traffic.board(edit airport)
+  airport.fleet.fill_curb(airport.now)
+  boarding.run(edit airport)
 
   sample = Sample { cars: airport.cars_at_terminal(), riders: airport.waiting_riders().size }
   airport.ledger.samples.push(sample)

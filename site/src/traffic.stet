@@ -1,4 +1,4 @@
-// What riders and drivers do by themselves.
+// What riders and drivers do by themselves: turning up, driving, and choosing whether to stay.
 import ./airport { Airport }
 import ./clock { minute }
 import ./curb
@@ -12,7 +12,7 @@ const rethink_time = 5 * minute
 
 pub fn move(edit airport: Airport) {
   take_requests(edit airport)
-  admit_visitors(edit airport)
+  bring_visitors(edit airport)
 
   var due = List<Int>(), at_lane = List<Int>()
   for driver, car in airport.fleet.cars {
@@ -28,64 +28,6 @@ pub fn move(edit airport: Airport) {
   if airport.now % rethink_time == 0 { rethink(edit airport) }
 }
 
-// The cars at the entrance take what spaces there are.
-pub fn fill_curb(edit airport: Airport) {
-  claim curb.has_no_needless_wait(airport.fleet.cars)
-  claim airport.fleet.cars_in_lane() == old airport.fleet.cars_in_lane()
-  claim airport.rules == old airport.rules
-
-  while curb.next_to_admit(airport.fleet.cars, airport.now) is some(driver) {
-    airport.fleet.admit(driver, airport.now)
-  }
-}
-
-// Riders get into the cars that have a space.
-pub fn board(edit airport: Airport) {
-  claim if curb.has_no_needless_wait(old airport.fleet.cars) {
-    curb.has_no_needless_wait(airport.fleet.cars)
-  }
-
-  claim airport.fleet.cars_in_lane() == old airport.fleet.cars_in_lane()
-  claim airport.rules == old airport.rules
-
-  var ready = List<(Int, Rider)>()
-  for driver, car in airport.fleet.cars {
-    if car.spot is :idling(_) and car.rider is some(rider) { ready.push((driver, rider)) }
-  }
-
-  for (driver, rider) in ready {
-    invariant airport.fleet.cars_in_lane() == old airport.fleet.cars_in_lane()
-
-    airport.fleet.load(driver, airport.now)
-    airport.ledger.rider_waits.push(airport.now - rider.requests)
-    pay(edit airport, driver, rider.miles)
-  }
-}
-
-// A fare is booked as it starts, against all of the driver's time up to the drop-off.
-fn pay(edit airport: Airport, driver: Int, miles: Int) {
-  claim if curb.has_no_needless_wait(old airport.fleet.cars) {
-    curb.has_no_needless_wait(airport.fleet.cars)
-  }
-
-  // The top-up is the one that was settled, whatever the rules are by now.
-  spec settled = (old airport.fleet).cars[driver]
-  claim airport.ledger.top_up_cents == old airport.ledger.top_up_cents + settled.top_up_cents
-  claim airport.ledger.everyone.cents
-    == old airport.ledger.everyone.cents + settled.class.fare_cents(miles) + settled.top_up_cents
-
-  drop_off = airport.now + curb.loading_time + vehicles.trip_time(miles)
-  car = airport.fleet.cars[driver]
-  is_unlucky = copy airport.ledger.drew_nearby.get_or_insert(driver, miles <= evening.nearby_miles)
-  airport.ledger.record_work(
-    car.class.fare_cents(miles) + car.top_up_cents,
-    drop_off - car.unpaid_since,
-    is_unlucky,
-  )
-  airport.ledger.top_up_cents += car.top_up_cents
-  airport.fleet.set_paid(driver, drop_off)
-}
-
 fn take_requests(edit airport: Airport) {
   while airport.evening.riders.get(airport.riders_seen) is some(rider)
       and rider.requests <= airport.now {
@@ -94,7 +36,7 @@ fn take_requests(edit airport: Airport) {
   }
 }
 
-fn admit_visitors(edit airport: Airport) {
+fn bring_visitors(edit airport: Airport) {
   while airport.evening.visitors.get(airport.visitors_seen) is some(visitor)
       and visitor.arrives <= airport.now {
     driver = airport.visitors_seen
@@ -106,7 +48,7 @@ fn admit_visitors(edit airport: Airport) {
 
 fn finish_leg(edit airport: Airport, driver: Int) {
   match airport.fleet.cars[driver].spot {
-    :to_curb | :from_lane | :circling => airport.fleet.pull_in(driver, airport.now)
+    :to_curb | :from_lane | :circling => airport.fleet.reach_entrance(driver, airport.now)
     :loading(_) => airport.fleet.start_trip(driver, airport.now)
     :on_trip => drop_off(edit airport, driver)
     :returning => reach_lot(edit airport, driver)

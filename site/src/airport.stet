@@ -44,6 +44,7 @@ pub fn Airport.cars_wanted(self, class: Class) -> Int {
 
 // The riders who are standing at the curb, whether or not they have a driver yet.
 pub fn Airport.waiting_riders(self) -> List<Rider> {
+  // Stepping stone for is_sound.
   claim result.size == @requests.size + @fleet.cars.count((_, car) => car.is_picking_up())
 
   var waiting = copy @requests
@@ -59,19 +60,7 @@ pub fn Airport.mean_rider_wait(self) -> Int? {
   ledger.mean(@ledger.rider_waits + @waiting_riders().map(rider => @now - rider.requests))
 }
 
-pub spec fn fits_in_lane(airport: Airport) -> Bool {
-  airport.fleet.cars_in_lane() <= airport.rules.lane_places
-}
-
 pub fn Airport.cars_at_terminal(self) -> Int { @fleet.cars.count((_, car) => car.is_at_terminal()) }
-
-// The last sample is of this very moment. Before the first, the terminal is empty.
-pub spec fn is_sampled(airport: Airport) -> Bool {
-  last = airport.ledger.samples.last() else Sample { cars: 0, riders: 0 }
-  last.cars == airport.cars_at_terminal()
-    and last.riders
-      == airport.requests.size + airport.fleet.cars.count((_, car) => car.is_picking_up())
-}
 
 // The share of this kind of evening's fares that are short, under the rules in force.
 fn Airport.short_percent(self) -> Int { @evening.scenario.percent_within(@rules.short_fare_miles) }
@@ -174,6 +163,7 @@ pub fn Airport.advise(self, car: Car, quote: Quote) -> Advice {
 
 // Scores the quote that a driver was given on joining the line, unless that's been done.
 pub fn Airport.settle_quote(edit self, driver: Int) {
+  // Stepping stones for dispatch.assign_riders, which settles quotes as it hands out riders.
   claim @requests == old @requests
   claim every class: Class {
     next_to_serve(@fleet, class) == next_to_serve(old @fleet, class)

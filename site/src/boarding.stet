@@ -2,15 +2,13 @@
 import ./airport { Airport }
 import ./curb
 import ./evening { Rider }
+import ./soundness { is_settled }
 import ./vehicles
 
 pub fn run(edit airport: Airport) {
-  claim if curb.has_no_needless_wait(old airport.fleet.cars) {
-    curb.has_no_needless_wait(airport.fleet.cars)
-  }
-
-  claim airport.fleet.cars_in_lane() == old airport.fleet.cars_in_lane()
-  claim airport.rules == old airport.rules
+  // Stepping stone for is_sound. Boarding comes last in a step, so it has to leave the feeder lane
+  // and the entrance as the console and the curb have just settled them.
+  claim if is_settled(old airport) { is_settled(airport) }
 
   var ready = List<(Int, Rider)>()
   for driver, car in airport.fleet.cars {
@@ -18,8 +16,6 @@ pub fn run(edit airport: Airport) {
   }
 
   for (driver, rider) in ready {
-    invariant airport.fleet.cars_in_lane() == old airport.fleet.cars_in_lane()
-
     airport.fleet.load(driver, airport.now)
     airport.ledger.rider_waits.push(airport.now - rider.requests)
     pay(edit airport, driver, rider.miles)
@@ -28,10 +24,6 @@ pub fn run(edit airport: Airport) {
 
 // A fare is booked as it starts, against all of the driver's time up to the drop-off.
 fn pay(edit airport: Airport, driver: Int, miles: Int) {
-  claim if curb.has_no_needless_wait(old airport.fleet.cars) {
-    curb.has_no_needless_wait(airport.fleet.cars)
-  }
-
   // The top-up is the one that was settled, whatever the rules are by now.
   spec settled = (old airport.fleet).cars[driver]
   claim airport.ledger.top_up_cents == old airport.ledger.top_up_cents + settled.top_up_cents

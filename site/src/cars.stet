@@ -50,6 +50,7 @@ pub fn Car.head_for_curb(edit self, now: Int) {
 }
 
 pub fn Car.space(self) -> Int? {
+  // Stepping stone for the claims about the curb.
   claim every space: Int {
     (result == space) == (@spot == :idling(space) or @spot == :loading(space))
   }

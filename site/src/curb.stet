@@ -33,14 +33,12 @@ spec fn is_full_of_riders(cars: Map<Int, Car>) -> Bool {
 
 // Moves cars on from the entrance until the rest have to wait.
 pub fn fill(edit cars: Map<Int, Car>, now: Int) {
-  proved require every _, car in cars {
-    if car.spot is :loading(_) { car.rider is not none }
-  }
-
-  proved require every driver, car in cars { car.driver == driver }
-
   claim has_no_needless_wait(cars)
   claim if has_no_clash(old cars) { has_no_clash(cars) }
+
+  // Stepping stones for Fleet, which hands over its cars: what's needed of them, and enough about
+  // what happens to them for its own claims to hold.
+  proved require has_riders_to_load(cars) and is_by_driver(cars)
   claim moves_only_at_curb(old cars, cars)
 
   while next_to_leave_entrance(cars, now) is some(driver) {
@@ -50,25 +48,11 @@ pub fn fill(edit cars: Map<Int, Car>, now: Int) {
   }
 }
 
-// The same cars are here. One that has moved was at the entrance or idling, and now either has a
-// space, or has no rider and is on a lap.
-spec fn moves_only_at_curb(before: Map<Int, Car>, after: Map<Int, Car>) -> Bool {
-  every driver: Int { after.has(driver) == before.has(driver) } and every driver, car in after {
-    was = before[driver]
-    car == was
-      or (car == Car { ..was, spot: car.spot, from: car.from, until: car.until }
-        and was.spot is :at_entrance | :idling(_)
-        and (car.spot is :idling(_) or (car.spot == :circling and car.rider is none)))
-  }
-}
-
 // The next car to leave the entrance. Those that were waiting there already go first, and then any
 // others with riders, each in the order that their riders asked.
 fn next_to_leave_entrance(cars: Map<Int, Car>, now: Int) -> Int? {
-  proved require every _, car in cars {
-    if car.spot is :loading(_) { car.rider is not none }
-  }
-
+  // Stepping stones for fill.
+  proved require has_riders_to_load(cars)
   claim if result is none { has_no_needless_wait(cars) }
 
   here = cars.filter((_, car) => car.spot == :at_entrance).values()
@@ -82,8 +66,8 @@ fn next_to_leave_entrance(cars: Map<Int, Car>, now: Int) -> Int? {
 // A car leaves the entrance. If the curb is full, one that has a rider takes the space of the car
 // that has idled longest, which is waved on, and one that has none drives a lap.
 fn leave_entrance(edit cars: Map<Int, Car>, driver: Int, now: Int) {
-  proved require cars.get(driver)?.spot == Spot.at_entrance
-  proved require every id, car in cars { car.driver == id }
+  // Stepping stones for fill.
+  proved require cars.get(driver)?.spot == Spot.at_entrance and is_by_driver(cars)
   claim if has_no_clash(old cars) { has_no_clash(cars) }
   claim cars[driver].spot is :idling(_) | :circling
   claim moves_only_at_curb(old cars, cars)
@@ -104,6 +88,7 @@ fn start_lap(edit car: Car, now: Int) {
 }
 
 fn free_space(cars: Map<Int, Car>) -> Int? {
+  // Stepping stones for fill.
   claim if result is none {
     every space in 0..spaces {
       any _, car in cars { car.space() == space }
@@ -138,4 +123,28 @@ fn longest_idle(cars: Map<Int, Car>) -> Int? {
   cars.values()
     .filter(car => car.spot is :idling(_) and car.rider is none)
     .min_by(car => car.from)?.driver
+}
+
+// The rest of this file is words for fill's stepping stones.
+
+spec fn has_riders_to_load(cars: Map<Int, Car>) -> Bool {
+  every _, car in cars {
+    if car.spot is :loading(_) { car.rider is not none }
+  }
+}
+
+spec fn is_by_driver(cars: Map<Int, Car>) -> Bool {
+  every driver, car in cars { car.driver == driver }
+}
+
+// The same cars are here. One that has moved was at the entrance or idling, and now either has a
+// space, or has no rider and is on a lap.
+spec fn moves_only_at_curb(before: Map<Int, Car>, after: Map<Int, Car>) -> Bool {
+  every driver: Int { after.has(driver) == before.has(driver) } and every driver, car in after {
+    was = before[driver]
+    car == was
+      or (car == Car { ..was, spot: car.spot, from: car.from, until: car.until }
+        and was.spot is :at_entrance | :idling(_)
+        and (car.spot is :idling(_) or (car.spot == :circling and car.rider is none)))
+  }
 }

@@ -1,11 +1,11 @@
 // What the console does. It decides how many cars to have forward, and the line decides whose.
-import ./airport { Airport, fits_in_lane, is_sampled }
+import ./airport { Airport }
 import ./clock { minute }
-import ./curb
 import ./evening { Rider }
 import ./feeder
-import ./fleet { Fleet, cars_with, keeps_terminal, next_to_serve }
+import ./fleet { Fleet, cars_with, next_to_serve }
 import ./rules { Rules }
+import ./soundness { fits_in_lane, is_sound, keeps_terminal }
 import ./vehicles { Class }
 
 const drive_from_town = 10 * minute
@@ -14,6 +14,8 @@ pub fn run(edit airport: Airport) {
   // The console never puts a driver out of the line, and fares are settled by the rules in force.
   claim never uses Fleet.remove
   claim before Fleet.give_rider(_, _, rules) { rules == old airport.rules }
+
+  // Stepping stone for is_sound.
   claim fits_in_lane(airport)
 
   assign_riders(edit airport)
@@ -33,11 +35,11 @@ pub fn run(edit airport: Airport) {
 
 // A lane that's made smaller can't wait for the next step.
 pub fn set_rules(edit airport: Airport, rules: Rules) {
+  // No step's count is altered.
   claim airport.ledger.samples == old airport.ledger.samples
-  claim if is_sampled(old airport) { is_sampled(airport) }
-  claim if curb.has_no_needless_wait(old airport.fleet.cars) {
-    curb.has_no_needless_wait(airport.fleet.cars)
-  }
+
+  // Stepping stone for Shift's claim.
+  claim if is_sound(old airport) { is_sound(airport) }
 
   airport.rules = rules
   feeder.move_on(edit airport)
@@ -45,28 +47,30 @@ pub fn set_rules(edit airport: Airport, rules: Rules) {
 
 // Calls the next driver of a class forward by hand, and returns who that is.
 pub fn call(edit airport: Airport, class: Class) -> Int? {
+  // Nobody else is called, or loses their place or pass.
   claim every other: Class {
     every was in (old airport.fleet).lines[other].places {
       result == was.driver or airport.fleet.lines[other].places.has(was)
     }
   }
 
+  // No step's count is altered.
   claim airport.ledger.samples == old airport.ledger.samples
-  claim if is_sampled(old airport) { is_sampled(airport) }
-  claim if curb.has_no_needless_wait(old airport.fleet.cars) {
-    curb.has_no_needless_wait(airport.fleet.cars)
-  }
+
+  // Stepping stone for Shift's claim.
+  claim if is_sound(old airport) { is_sound(airport) }
 
   driver = call_next(edit airport, class)
   feeder.run(edit airport)
-  proof if curb.has_no_needless_wait(old airport.fleet.cars) {
-    fleet.same_terminal_waits_alike(old airport.fleet, airport.fleet)
+  proof if is_sound(old airport) {
+    soundness.same_terminal_waits_alike(old airport.fleet, airport.fleet)
   }
 
   driver
 }
 
 fn call_next(edit airport: Airport, class: Class) -> Int? {
+  // Stepping stone for is_sound.
   claim keeps_terminal(old airport.fleet, airport.fleet)
 
   driver = try airport.fleet.call(class, airport.now)
@@ -103,14 +107,15 @@ spec fn count_rider(airport: Airport, rider: Rider) -> Int {
 
 // Returns false if the rider has to go on waiting.
 fn assign(edit airport: Airport, rider: Rider) -> Bool {
+  // Stepping stones for assign_riders, which say the same of one rider.
   claim result == (next_to_serve(old airport.fleet, rider.class) is not none)
+  claim airport.requests == old airport.requests
   claim every class: Class {
     if not result or class != rider.class {
       next_to_serve(airport.fleet, class) == next_to_serve(old airport.fleet, class)
     }
   }
 
-  claim airport.requests == old airport.requests
   claim every one: Rider {
     count_rider(airport, one)
       == count_rider(old airport, one) + (if result and one == rider { 1 } else { 0 })

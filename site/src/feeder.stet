@@ -1,8 +1,9 @@
 // The feeder lane, where called cars wait until they have a rider and the curb has room for them.
-import ./airport { Airport, fits_in_lane }
+import ./airport { Airport }
 import ./cars { Car }
 import ./curb
-import ./fleet { Fleet, keeps_terminal }
+import ./fleet { Fleet }
+import ./soundness { fits_in_lane, keeps_terminal }
 import ./vehicles { Class }
 
 // A car pulls in if it has just reached the lane, and that's open.
@@ -14,8 +15,11 @@ pub fn pull_in(edit airport: Airport, driver: Int) {
 
 // The cars that can be let through go first, so that no other is moved on for their sake.
 pub fn run(edit airport: Airport) {
-  claim keeps_terminal(old airport.fleet, airport.fleet)
+  // The lane isn't left too full, and changes nobody's place or pass.
   claim fits_in_lane(airport) and identical(airport.fleet.lines, old airport.fleet.lines)
+
+  // Stepping stone for is_sound.
+  claim keeps_terminal(old airport.fleet, airport.fleet)
 
   if airport.rules.is_lane_open() {
     airport.ledger.was_lane_open = true
@@ -27,12 +31,13 @@ pub fn run(edit airport: Airport) {
 
 // Takes the riders oldest first, and lets each one's driver through while there's room.
 fn let_through(edit airport: Airport) {
-  claim keeps_terminal(old airport.fleet, airport.fleet)
-
   // Nobody is let through without a rider who's waiting for them.
   claim before Fleet.leave_lane(cars, class, _) {
     cars.first_in_lane(class) is some(first) and first < old airport.requests_for(class)
   }
+
+  // Stepping stone for is_sound.
+  claim keeps_terminal(old airport.fleet, airport.fleet)
 
   for at, rider in copy airport.requests {
     position = airport.requests[..at].count(older => older.class == rider.class)
@@ -58,13 +63,14 @@ fn is_busy(airport: Airport, car: Car) -> Bool {
 
 // Moves cars on to the terminal, room or no room, until the rest fit.
 pub fn move_on(edit airport: Airport) {
-  claim keeps_terminal(old airport.fleet, airport.fleet)
-
   // No more are moved on than have to be, and each is counted.
   spec too_many = max(old airport.fleet.cars_in_lane() - old airport.rules.lane_places, 0)
   claim airport.fleet.cars_in_lane() == old airport.fleet.cars_in_lane() - too_many
   claim airport.ledger.moved_on == old airport.ledger.moved_on + too_many
   claim fits_in_lane(airport) and airport.rules == old airport.rules
+
+  // Stepping stone for is_sound.
+  claim keeps_terminal(old airport.fleet, airport.fleet)
 
   while airport.fleet.cars_in_lane() > airport.rules.lane_places {
     airport.fleet.leave_lane(longest_in_lane(airport), airport.now)

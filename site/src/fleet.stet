@@ -5,12 +5,14 @@ import ./curb
 import ./evening { Rider }
 import ./line { Line, Standing, is_nobody_overtaken }
 import ./rules { Rules }
+import ./soundness { keeps_terminal }
 import ./vehicles { Class }
 
 pub type Fleet {
   pub readonly lines: Map<Class, Line> = Map.of(Class.all, class => (class, Line())),
   pub readonly cars: Map<Int, Car> = Map(),
 }
+  // Stepping stones for the claims below, which look up lines and cars.
   claim every class: Class { @lines.has(class) }
   claim every driver, car in @cars { car.driver == driver }
   // Everyone in a line has a car of that class, which is doing what the line says.
@@ -34,6 +36,7 @@ pub type Fleet {
       car.spot is not :loading(_) | :on_trip
     }
   }
+  // No two cars share a space at the curb.
   claim curb.has_no_clash(@cars)
   // Each line either stays as it is, or changes in a way that overtakes nobody.
   claim every method {
@@ -83,6 +86,14 @@ pub type Fleet {
   }
   // A driver keeps their place and any pass until they get a rider or leave.
   claim every method except [give_rider, remove] { keeps_places(old self, self, but: none) }
+  // Stepping stones for is_settled: only these moves can change the number in the feeder lane, or
+  // leave a car waiting needlessly at the entrance.
+  claim every method except [enter_lane, leave_lane, send_back, remove] {
+    @cars_in_lane() == old @cars_in_lane()
+  }
+  claim every method except [reach_entrance, send_back, start_trip, remove] {
+    if curb.has_no_needless_wait(old @cars) { curb.has_no_needless_wait(@cars) }
+  }
 
 spec fn keeps_places(before: Fleet, after: Fleet, but: Int?) -> Bool {
   every class, line in before.lines {
@@ -105,25 +116,6 @@ spec fn changes_only(before: Fleet, after: Fleet, driver: Int, class: Class) -> 
   }
 
   are_cars_same and are_lines_same
-}
-
-// The same cars are at the terminal, and each is as it was.
-pub spec fn keeps_terminal(before: Fleet, after: Fleet) -> Bool {
-  every driver: Int { at_terminal(after, driver) == at_terminal(before, driver) }
-    and after.cars.count((_, car) => car.is_at_terminal())
-      == before.cars.count((_, car) => car.is_at_terminal())
-    and after.cars.count((_, car) => car.is_picking_up())
-      == before.cars.count((_, car) => car.is_picking_up())
-}
-
-spec fn at_terminal(fleet: Fleet, driver: Int) -> Car? {
-  car = try fleet.cars.get(driver)
-  if car.is_at_terminal() { car } else { none }
-}
-
-pub proof fn same_terminal_waits_alike(before: Fleet, after: Fleet) {
-  require keeps_terminal(before, after) and curb.has_no_needless_wait(before.cars)
-  claim curb.has_no_needless_wait(after.cars)
 }
 
 // The car is at the terminal, in the feeder lane or on its way, and has no rider yet.
@@ -156,6 +148,8 @@ pub fn Fleet.has_place(self, driver: Int) -> Bool {
 // A driver sets out from town, and takes `drive` seconds to reach the lot.
 pub fn Fleet.add(edit self, driver: Int, class: Class, now: Int, drive: Int = 0) {
   require not @cars.has(driver)
+
+  // Stepping stone for traffic.join_line, which needs a driver who has no place yet.
   claim @cars.has(driver) and not @has_place(driver)
 
   var car = Car { driver, class, unpaid_since: now }
@@ -200,7 +194,6 @@ pub fn Fleet.is_next(self, driver: Int) -> Bool {
 
 // Calls the next driver of a class forward, and returns who that is.
 pub fn Fleet.call(edit self, class: Class, now: Int) -> Int? {
-  claim keeps_terminal(old self, self)
   claim result
     == (old @lines)[class].places.first_where(place => place.standing.can_be_called)?.driver
   claim if result is some(driver) {
@@ -213,6 +206,9 @@ pub fn Fleet.call(edit self, class: Class, now: Int) -> Int? {
     result == was.driver or @lines[class].places.has(was)
   }
 
+  // Stepping stone for is_sound.
+  claim keeps_terminal(old self, self)
+
   place = try @lines[class].call_next()
   @cars[place.driver].head_for_curb(now)
   place.driver
@@ -220,7 +216,10 @@ pub fn Fleet.call(edit self, class: Class, now: Int) -> Int? {
 
 pub fn Fleet.enter_lane(edit self, driver: Int, now: Int) {
   require @cars[driver].spot == :to_curb
-  claim identical(@lines, old @lines) and keeps_terminal(old self, self)
+  claim identical(@lines, old @lines)
+
+  // Stepping stone for is_sound.
+  claim keeps_terminal(old self, self)
 
   @cars[driver].go(:in_lane, now)
   @cars[driver].waiting_since = now
@@ -236,6 +235,8 @@ pub fn Fleet.first_in_lane(self, class: Class) -> Int? {
 // That driver sets off for the curb.
 pub fn Fleet.leave_lane(edit self, class: Class, now: Int) {
   claim identical(@lines, old @lines) and @cars_in_lane() == old @cars_in_lane() - 1
+
+  // Stepping stone for is_sound.
   claim keeps_terminal(old self, self)
 
   position = @first_in_lane(class) else panic("only a car that's in the lane can leave it")
@@ -254,7 +255,6 @@ pub fn Fleet.reach_entrance(edit self, driver: Int, now: Int) {
 // The cars at the entrance go on to a space, or round the terminal, as curb.stet decides.
 pub fn Fleet.fill_curb(edit self, now: Int) {
   claim curb.has_no_needless_wait(@cars)
-  claim @cars_in_lane() == old @cars_in_lane()
 
   curb.fill(edit @cars, now)
 }
@@ -308,10 +308,6 @@ pub fn Fleet.give_rider(edit self, rider: Rider, rules: Rules) -> Int? {
   }
 
   claim keeps_places(old self, self, but: result)
-  claim every one: Rider {
-    cars_with(self, one)
-      == cars_with(old self, one) + (if result is not none and one == rider { 1 } else { 0 })
-  }
 
   // The driver stays in line only if this rider's own trip earns a pass.
   claim if result is some(driver) {
@@ -323,6 +319,12 @@ pub fn Fleet.give_rider(edit self, rider: Rider, rules: Rules) -> Int? {
   claim if result is some(driver) {
     @cars[driver].top_up_cents
       == if rider.miles <= rules.short_fare_miles { rules.top_up_dollars * 100 } else { 0 }
+  }
+
+  // Stepping stone for dispatch.assign_riders, which loses no rider.
+  claim every one: Rider {
+    cars_with(self, one)
+      == cars_with(old self, one) + (if result is not none and one == rider { 1 } else { 0 })
   }
 
   front = copy (try @lines[rider.class].places.first())
@@ -337,8 +339,6 @@ pub fn Fleet.give_rider(edit self, rider: Rider, rules: Rules) -> Int? {
 // A rider starts to get into a car that has a space.
 pub fn Fleet.load(edit self, driver: Int, now: Int) {
   require @cars[driver].spot is :idling(_) and @cars[driver].rider is not none
-  claim @cars_in_lane() == old @cars_in_lane()
-  claim if curb.has_no_needless_wait(old @cars) { curb.has_no_needless_wait(@cars) }
 
   space = @cars[driver].space() else panic("a car that's idling has a space")
   @cars[driver].go(:loading(space), now, duration: curb.loading_time)
@@ -370,6 +370,7 @@ pub fn Fleet.remove(edit self, driver: Int) -> Car {
 }
 
 pub fn Fleet.set_promise(edit self, driver: Int, time: Int?) {
+  // Stepping stones for dispatch.assign_riders, which settles quotes as it hands out riders.
   claim every class: Class { next_to_serve(self, class) == next_to_serve(old self, class) }
   claim every rider: Rider { cars_with(self, rider) == cars_with(old self, rider) }
   claim identical(@lines, old @lines)
@@ -378,8 +379,4 @@ pub fn Fleet.set_promise(edit self, driver: Int, time: Int?) {
   @cars[driver].promised = time
 }
 
-pub fn Fleet.set_paid(edit self, driver: Int, until: Int) {
-  claim if curb.has_no_needless_wait(old @cars) { curb.has_no_needless_wait(@cars) }
-
-  @cars[driver].unpaid_since = until
-}
+pub fn Fleet.set_paid(edit self, driver: Int, until: Int) { @cars[driver].unpaid_since = until }

@@ -49,9 +49,10 @@ pub type Line {
   // A pass is used only when it gets its holder a fare, and given up only when they leave.
   claim every method except [give_fare] { @passes_used == old @passes_used }
   claim every method except [leave] { @passes_given_up == old @passes_given_up }
-  claim every place in @places { place.ticket < @next_ticket }
   // Whatever happens to the line, nobody new gets ahead of a driver who's at the airport.
   claim every method { is_nobody_overtaken(old @places, @places) }
+  // Stepping stone for the order: a new ticket is later than all the others.
+  claim every place in @places { place.ticket < @next_ticket }
 
 // Whoever is ahead of a driver was ahead of them before, unless that driver is out on a short fare.
 pub spec fn is_nobody_overtaken(before: [Place], after: [Place]) -> Bool {

@@ -73,6 +73,7 @@ spec fn is_tally_of(ahead: Ahead, places: [Place]) -> Bool {
 }
 
 fn count_ahead(places: [Place]) -> Ahead {
+  // Stepping stone for quote.
   claim result.total() == places.size and is_tally_of(result, places)
 
   var ahead = Ahead {}

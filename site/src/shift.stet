@@ -1,26 +1,21 @@
 // The manager's evening: the airport, and what she has done to it, so that it can be rewound.
-import ./airport { Airport, fits_in_lane, is_sampled }
+import ./airport { Airport }
 import ./curb
 import ./dispatch
 import ./evening { Evening }
 import ./rules { Rules }
 import ./simulation
+import ./soundness { is_sound }
 import ./vehicles { Class }
 
 type Order = set_rules(Rules) | call(Class)
 
 pub type Shift { pub readonly airport: Airport, orders: List<(Int, Order)> }
-  // The feeder lane never has more cars than places, even after a change of rules or a rewind.
-  claim fits_in_lane(@airport)
-  // No car waits at the entrance while a space is empty, or held by a car without a rider.
-  claim curb.has_no_needless_wait(@airport.fleet.cars)
-  // Whatever moment is being watched has been counted toward the peaks and the overflow.
-  claim is_sampled(@airport)
-
-// What those claims ask of an airport that's being replayed.
-spec fn is_sound(airport: Airport) -> Bool {
-  fits_in_lane(airport) and curb.has_no_needless_wait(airport.fleet.cars) and is_sampled(airport)
-}
+  // Whatever moment is being watched, even after a call by hand, a change of rules or a rewind:
+  // - The feeder lane has no more cars than places.
+  // - No car waits at the entrance while a space is empty, or held by a car without a rider.
+  // - The moment has been counted toward the peaks and the overflow.
+  claim is_sound(@airport)
 
 pub fn Shift.new(evening: Frozen<Evening>, rules: Rules) -> Shift {
   Shift { airport: Airport(evening, rules), orders: [(0, :set_rules(rules))] }
@@ -77,6 +72,7 @@ pub fn Shift.go_to(edit self, time: Int) {
 }
 
 fn replay(take airport: Airport, orders: [(Int, Order)]) -> Airport {
+  // Stepping stone for Shift's claim.
   proved require is_sound(airport)
   claim is_sound(result)
 

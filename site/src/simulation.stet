@@ -1,20 +1,17 @@
-import ./airport { Airport, fits_in_lane, is_sampled }
+import ./airport { Airport }
 import ./boarding
 import ./clock { minute }
-import ./curb
 import ./dispatch
 import ./fleet { Fleet }
 import ./forecast { Forecast }
 import ./ledger { Sample }
+import ./soundness { is_sound }
 import ./traffic
 
 // Runs the airport up to a time, or to closing if that's sooner.
 pub fn run_until(edit airport: Airport, time: Int) {
-  claim if fits_in_lane(old airport) { fits_in_lane(airport) }
-  claim if is_sampled(old airport) { is_sampled(airport) }
-  claim if curb.has_no_needless_wait(old airport.fleet.cars) {
-    curb.has_no_needless_wait(airport.fleet.cars)
-  }
+  // Stepping stone for Shift's claim.
+  claim if is_sound(old airport) { is_sound(airport) }
 
   while airport.now < min(time, clock.closing) { step(edit airport) }
 }
@@ -30,13 +27,17 @@ pub fn step(edit airport: Airport) {
 
   // Riders are handed out before any car is sent on a lap, so none starts one as it gets its rider.
   claim before Fleet.give_rider { Fleet.fill_curb never called }
-  claim fits_in_lane(airport) and curb.has_no_needless_wait(airport.fleet.cars)
 
   // Every step is counted once, as it ends, and no earlier one is forgotten.
   spec earlier = old airport.ledger.samples
-  claim is_sampled(airport)
   claim airport.ledger.samples.size == earlier.size + 1
     and airport.ledger.samples[..earlier.size] == earlier
+
+  // Only the manager changes the rules.
+  claim airport.rules == old airport.rules
+
+  // Stepping stone for Shift's claim.
+  claim is_sound(airport)
 
   airport.now += clock.tick
   if airport.now % minute == 0 {

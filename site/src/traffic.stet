@@ -70,6 +70,7 @@ fn reach_lot(edit airport: Airport, driver: Int) {
 }
 
 fn join_line(edit airport: Airport, driver: Int) {
+  // Stepping stone for gives_up, since a driver who has no place joins the back.
   proved require airport.fleet.cars.has(driver) and not airport.fleet.has_place(driver)
 
   class = airport.fleet.cars[driver].class

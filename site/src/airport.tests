@@ -1,5 +1,5 @@
 // If the riders come just as they were forecast to, a quote has no excuse for being wrong.
-import ./evening { Scenario, Visitor }
+import ./evening { Driver, Scenario, Visitor }
 import ./flights { Flight }
 import ./helpers/playing { each_step }
 import ./roster { Entry }
@@ -32,13 +32,8 @@ fn punctual_evening(gaps: (Gap, Gap), trips: [Int]) -> Evening {
     }
   }
 
-  visitors = List.filled_by(500, i => Visitor {
-    name: "",
-    arrives: max(i - 64, 0) * 30,
-    class: :standard,
-    heeds_advice: false,
-  })
-
+  driver = Driver { name: "", class: :standard, heeds_advice: false }
+  visitors = List.filled_by(500, i => Visitor { driver, arrives: max(i - 64, 0) * 30 })
   Evening { flights: schedule, riders, visitors }
 }
 

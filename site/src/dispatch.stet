@@ -153,18 +153,8 @@ fn cover_shortage(edit airport: Airport, class: Class, shortage: Int) {
     return
   }
 
-  var driver = 0
-  while not is_in_town(airport, driver) or airport.evening.driver(driver).class != class {
-    driver += 1
-  }
-
+  driver = airport.evening.driver_to_ask(class, airport.visitors_seen, airport.fleet.cars)
   airport.fleet.add(driver, class, airport.now, drive: drive_from_town)
-}
-
-// A visitor who has yet to turn up can't be asked, so that they keep their time.
-fn is_in_town(airport: Airport, driver: Int) -> Bool {
-  is_yet_to_come = airport.visitors_seen <= driver < airport.evening.visitors.size
-  not is_yet_to_come and not airport.fleet.cars.has(driver)
 }
 
 spec fn cars_coming(fleet: Fleet, class: Class) -> Int {

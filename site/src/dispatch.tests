@@ -1,6 +1,8 @@
+import ./cars { Car }
 import ./evening { Evening, Scenario }
 import ./helpers/evenings { at, driver_named, shift_on, spot_at }
 import ./helpers/playing { each_step }
+import ./helpers/small { small_evening }
 import ./shift { Shift }
 
 test "drivers come from town for the first Premium crowd, and nobody in it waits over 25 minutes" {
@@ -26,6 +28,25 @@ test "drivers come from town for the first Premium crowd, and nobody in it waits
 
   expect longest <= 25 * minute
   expect from_town > 0
+}
+
+test "the town is asked for those who've been and gone, and then for new drivers" {
+  evening = small_evening([:standard, :xl, :xl, :xl], [])
+  var cars = Map<Int, Car>()
+
+  // Driver 3 has yet to turn up, and every third id from 4 is an XL's.
+  for driver in [1, 2, 4, 7] {
+    expect evening.driver_to_ask(:xl, 3, cars) == driver
+    cars[driver] = Car { driver, class: :xl }
+  }
+}
+
+test "a new driver from town joins their class's line, under a name of their own" {
+  var shift = shift_on(:convention, 1 + 9)
+  shift.go_to(at(4, 48))
+  minh = driver_named(shift, "Minh G.B.")
+  expect minh >= shift.airport.evening.visitors.size
+  expect shift.airport.fleet.lines[:premium].position_of(minh) is not none
 }
 
 test "a full line turns away drivers from town, so a rider can wait over half an hour" {

@@ -1,9 +1,12 @@
 // Everything that's left to chance is drawn here, before the evening starts. So two sets of rules
 // meet the same flights, riders and drivers, and any difference between them is the rules' doing.
 import random { Rng }
+import ./cars { Car }
 import ./clock { hour, minute }
 import ./flights { Flight }
 import ./vehicles { Class }
+
+part drivers
 
 // The three chances are percentages: of a delay, of late bags, and of a trip to somewhere nearby.
 pub table Scenario | label: Str         | flights: Int | delays: Int | late_bags: Int | nearby: Int {
@@ -14,10 +17,8 @@ pub table Scenario | label: Str         | flights: Int | delays: Int | late_bags
 }
 
 pub data Rider { requests: Int, class: Class, miles: Int, flight: Int }
-pub data Visitor { name: Text, arrives: Int, class: Class, heeds_advice: Bool }
-pub data Driver { name: Text, class: Class, heeds_advice: Bool }
 
-// Each list is in order of time. The visitors are the drivers who turn up by themselves.
+// Each list is in order of time.
 pub data Evening {
   scenario: Scenario = :friday,
   flights: List<Flight> = [],
@@ -34,24 +35,12 @@ const longest_miles = 26
 const banks = [28, 120, 220, 316]
 const last_landing = 345 * minute
 
-const drivers_at_opening = 58
-const later_drivers = 430
-const last_arrival = 6 * hour
-
 const airlines = ["KS", "NW", "TR", "PA", "BL"]
 
 const origins = [
   "Denver", "Chicago", "Atlanta", "Seattle", "Boston", "Dallas", "Miami", "Phoenix", "Toronto",
   "Newark", "Austin", "Detroit", "Orlando", "Portland", "Nashville", "San Diego", "Cancún",
 ]
-
-const first_names = [
-  "Amara", "Ben", "Carlos", "Dawit", "Elena", "Farid", "Grace", "Hassan", "Imani", "Jorge", "Kiran",
-  "Lucia", "Minh", "Nadia", "Omar", "Priya", "Quinn", "Rosa", "Samir", "Tenzin", "Uma", "Victor",
-  "Wei", "Ximena", "Yusuf", "Zoe", "Marta", "Andre", "Joy",
-]
-
-const initials = "ABCDFGHJKLMNOPRST"
 
 pub fn Evening.new(scenario: Scenario, seed: Int) -> Evening {
   var rng = random.new(seed)
@@ -72,23 +61,12 @@ pub fn Evening.new(scenario: Scenario, seed: Int) -> Evening {
     }
   }
 
-  visitors = List.filled_by(drivers_at_opening + later_drivers, i => draw_visitor(edit rng, i))
   Evening {
     scenario,
     flights: schedule,
     riders: riders.sorted_by(rider => rider.requests),
-    visitors: visitors.sorted_by(visitor => visitor.arrives),
+    visitors: draw_visitors(edit rng),
   }
-}
-
-// A visitor's id is their position among the visitors. Every later id is that of a driver in town,
-// who comes only when asked. Those take the classes in turn, and four in five heed advice.
-pub fn Evening.driver(self, id: Int) -> Driver {
-  if @visitors.get(id) is some(visitor) {
-    return Driver { name: visitor.name, class: visitor.class, heeds_advice: visitor.heeds_advice }
-  }
-
-  Driver { name: name_for(id), class: Class.all[id % Class.all.size], heeds_advice: id % 5 != 0 }
 }
 
 // The mean length of a trip, to the nearest mile.
@@ -144,27 +122,3 @@ fn draw_class(edit rng: Rng) -> Class {
     rng.weighted(Class.all.map(class => F64(class.share))) else panic("no class has a share")
   ]
 }
-
-fn draw_visitor(edit rng: Rng, number: Int) -> Visitor {
-  Visitor {
-    name: name_for(number),
-    arrives: if number < drivers_at_opening { 0 } else { rng.below(last_arrival) },
-    class: draw_class(edit rng),
-    heeds_advice: happens(edit rng, 80),
-  }
-}
-
-// No two numbers have the same name. The two lists' sizes have no common factor, so every pair
-// comes up before any does again, and further initials then count how often they all have.
-fn name_for(number: Int) -> Text {
-  var name = "{first_names[number * 12 % first_names.size]} {initial(number * 5)}"
-  var rounds = number / (first_names.size * initials.size)
-  while rounds > 0 {
-    name.add(initial(rounds))
-    rounds /= initials.size
-  }
-
-  name
-}
-
-fn initial(number: Int) -> Text { "{Char(initials[number % initials.size])}." }

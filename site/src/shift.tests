@@ -118,10 +118,12 @@ test "of all an evening's drivers, just each line's next can be called, as by an
   var shift = shift_on(scenario, 1, rules: rules)
   each_step(edit shift, meddling, until: until * minute, (_, _) => {})
   var by_class = copy shift
-  for driver, visitor in copy shift.airport.evening.visitors {
-    is_next = first_in_lot_or_sent_back(shift.airport, visitor.class) == driver
+  last = max(shift.airport.evening.visitors.size, shift.airport.fleet.cars.keys().max() else 0)
+  for driver in 0..=last {
+    class = copy shift.airport.evening.driver(driver).class
+    is_next = first_in_lot_or_sent_back(shift.airport, class) == driver
     expect shift.call_driver(driver) == is_next
-    if is_next { expect by_class.call(visitor.class) == driver }
+    if is_next { expect by_class.call(class) == driver }
   }
 
   expect shift == by_class

@@ -37,10 +37,8 @@ fn take_requests(edit airport: Airport) {
 }
 
 fn bring_visitors(edit airport: Airport) {
-  while airport.evening.visitors.get(airport.visitors_seen) is some(visitor)
-      and visitor.arrives <= airport.now {
-    driver = airport.visitors_seen
-    airport.fleet.add(driver, visitor.class, airport.now)
+  while airport.evening.visitor_due(airport.visitors_seen, airport.now) is some(driver) {
+    airport.fleet.add(driver, airport.evening.driver(driver).class, airport.now)
     airport.visitors_seen += 1
     join_line(edit airport, driver)
   }

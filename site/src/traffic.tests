@@ -1,6 +1,6 @@
 import ./cars { Car }
 import ./evening { Evening, Scenario }
-import ./helpers/evenings { at, friday, shift_on }
+import ./helpers/evenings { at, driver_named, friday, shift_on }
 import ./helpers/playing { Meddling, each_step, restless }
 import ./rules { Rules }
 import ./simulation
@@ -24,9 +24,9 @@ fn circling_with(airport: Airport, miles: Int) -> Car? {
 }
 
 test "a switch to cash doesn't add a top-up to a fare that has earned a pass" {
-  var airport = friday(at(4, 45)).airport
-  (nadia, tenzin) = (18, 33)
-  expect [nadia, tenzin].map(id => airport.evening.visitors[id].name) == ["Nadia G.", "Tenzin O."]
+  shift = friday(at(4, 45))
+  (nadia, tenzin) = (driver_named(shift, "Nadia G."), driver_named(shift, "Tenzin O."))
+  var airport = copy shift.airport
   expect circling_with(airport, 3)?.driver == nadia and airport.fleet.has_place(nadia)
   airport.rules = cash
 

@@ -1,9 +1,10 @@
 // Setting up an evening without the page, and finding things in it.
 import ../cars { Spot }
-import ../clock { hour, minute }
+import ../clock { closing, hour, minute, tick }
 import ../evening { Evening, Scenario }
 import ../rules { Rules }
 import ../shift { Shift }
+import ../vehicles { Class }
 
 // A time on the evening's clock.
 pub fn at(hours: Int, minutes: Int, seconds: Int = 0) -> Int {
@@ -22,8 +23,14 @@ pub fn friday(until: Int, rules: Rules = Rules {}) -> Shift {
   shift
 }
 
+// This finds drivers from town too. No evening asks for more than one of each class at each step.
 pub fn driver_named(shift: Shift, name: Str) -> Int {
-  shift.airport.evening.visitors.find_where(visitor => visitor.name == name) else panic("no driver")
+  evening = shift.airport.evening
+  for id in 0..evening.visitors.size + Class.all.size * closing / tick {
+    if evening.driver(id).name == name { return id }
+  }
+
+  panic("no driver has that name")
 }
 
 pub fn spot_at(edit shift: Shift, time: Int, driver: Int) -> Spot {

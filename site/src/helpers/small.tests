@@ -1,6 +1,6 @@
 // Evenings that are small enough to work out by hand.
 import ../clock { minute }
-import ../evening { Evening, Rider, Visitor }
+import ../evening { Driver, Evening, Rider, Visitor }
 import ../flights { Flight }
 import ../rules { Rules }
 import ../vehicles { Class }
@@ -25,7 +25,11 @@ pub fn small_evening(
   riders: [Rider],
   flights: [Flight] = [denver],
 ) -> Frozen<Evening> {
-  visitors = drivers.map(class => Visitor { name: "Ann", arrives: 0, class, heeds_advice: true })
+  visitors = drivers.map(class => Visitor {
+    driver: Driver { name: "Ann", class, heeds_advice: true },
+    arrives: 0,
+  })
+
   Frozen.of(Evening { flights, riders, visitors })
 }
 

@@ -13,7 +13,7 @@ test "a line is listed in order, and each quote has a rider for everyone above i
   expect tab.texts(css(".lines td:nth-child(1)")).filter(text => not text.is_empty())
     == List.filled_by(line.places.size, ahead => "{ahead + 1}")
   expect tab.texts(css(".lines td:nth-child(2)")) == line.places.map(place => {
-    airport.evening.visitors[place.driver].name + (if place.has_pass { "Pass" } else { "" })
+    airport.evening.driver(place.driver).name + (if place.has_pass { "Pass" } else { "" })
   })
 
   expect tab.texts(css(".tally")) == [
@@ -63,7 +63,7 @@ test "calling by hand takes the next driver who's there, until nobody is left" {
   tab = open_paused()
   tab.click("Premium")
   tab.click("Call next driver")
-  expect tab.is_visible("{airport.evening.visitors[callable[0].driver].name} is called to the curb")
+  expect tab.is_visible("{airport.evening.driver(callable[0].driver).name} is called to the curb")
   for _ in 1..callable.size { tab.click("Call next driver") }
   expect tab.is_disabled("Call next driver")
 }

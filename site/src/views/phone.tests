@@ -10,7 +10,7 @@ with test_tabs
 test "the phone counts everyone who goes first, and works out what the wait pays" {
   airport = friday(at(4, 48)).airport
   places = airport.fleet.lines[:standard].places
-  (before, name) = (places[..30], airport.evening.visitors[places[30].driver].name)
+  (before, name) = (places[..30], airport.evening.driver(places[30].driver).name)
   counts = [Standing.called, Standing.priority, Standing.returning, Standing.queued].map(
     standing => before.count(place => place.standing == standing)
   )
@@ -72,7 +72,7 @@ test "a driver who's out on a short fare is told how many will be called meanwhi
 
 test "a driver is followed from the table until the manager stops, or changes the evening" {
   airport = friday(at(4, 48)).airport
-  name = airport.evening.visitors[airport.fleet.lines[:standard].places[0].driver].name
+  name = airport.evening.driver(airport.fleet.lines[:standard].places[0].driver).name
   tab = open_paused()
   newest = tab.texts(css(".phone h2"))
   tab.click(name)
@@ -219,7 +219,7 @@ test "there's no button for a driver who's called, on a fare, on the way back or
 test "the newest arrival has no button until they're picked, even if they're next" {
   airport = friday(at(4, 1)).airport
   places = airport.fleet.lines[:standard].places
-  name = airport.evening.visitors[places[places.size - 1].driver].name
+  name = airport.evening.driver(places[places.size - 1].driver).name
   tab = open_paused()
   tab.type("Time", "1")
   for _ in 1..places.size { tab.click("Call next driver") }

@@ -1,13 +1,11 @@
 // Plays one evening under several sets of rules, to see what each would do.
-import fields
 import json { Json }
 import ./airport { Airport }
 import ./clock
 import ./evening { Evening }
-import ./ledger { Sample }
+import ./metrics { Outcome }
 import ./rules { Rules }
 import ./simulation
-import ./wording
 
 pub data Plan { key name: Text, rules: Rules }
 pub Plan is Json
@@ -25,75 +23,24 @@ pub const presets: List<Plan> = [
   Plan { name: "Feeder lane", rules: Rules { lane_places: 8 } },
 ]
 
-// Waits are in seconds, overflow is in minutes, and money is in cents.
-pub data Outcome {
-  rider_wait: Int?,
-  overflow: Int,
-  driver_wait: Int?,
-  hourly: Int?,
-  unlucky_hourly: Int?,
-  top_ups: Int,
-}
+// How many cars, or riders, there were at each step, and at most.
+pub data Crowd { by_step: List<Int>, peak: Int }
 
-pub Outcome is fields.Fields
-
-pub data Trial { plan: Plan, outcome: Outcome, samples: List<Sample> }
+pub data Trial { plan: Plan, outcome: Outcome, cars: Crowd, riders: Crowd }
 
 pub fn Trial.new(evening: Frozen<Evening>, plan: Plan) -> Trial {
   var airport = Airport(evening, plan.rules)
   simulation.run_until(edit airport, clock.closing)
   books = airport.ledger
-  outcome = Outcome {
-    rider_wait: airport.mean_rider_wait(),
-    overflow: books.overflow_minutes(),
-    driver_wait: ledger.mean(books.driver_waits),
-    hourly: books.everyone.hourly_cents(),
-    unlucky_hourly: books.unlucky.hourly_cents(),
-    top_ups: books.top_up_cents,
+  Trial {
+    plan,
+    outcome: Outcome(airport),
+    cars: Crowd { by_step: books.samples.map(sample => sample.cars), peak: books.peak_cars() },
+    riders: Crowd {
+      by_step: books.samples.map(sample => sample.riders),
+      peak: books.peak_riders(),
+    },
   }
-
-  Trial { plan, outcome, samples: books.samples }
-}
-
-// Each is named after its field in Outcome.
-pub table Metric | label: Str         | more_is_better: Bool {
-  rider_wait     | "Rider wait"       | false
-  overflow       | "Curb overflow"    | false
-  driver_wait    | "Driver wait"      | false
-  hourly         | "Hourly pay"       | true
-  unlucky_hourly | "After short fare" | true
-  top_ups        | "Top-ups"          | false
-}
-
-pub fn Metric.of(self, outcome: Outcome) -> Int? {
-  match self {
-    :rider_wait => outcome.rider_wait
-    :overflow => outcome.overflow
-    :driver_wait => outcome.driver_wait
-    :hourly => outcome.hourly
-    :unlucky_hourly => outcome.unlucky_hourly
-    :top_ups => outcome.top_ups
-  }
-}
-
-pub fn Metric.write(self, amount: Int?) -> Text {
-  match self {
-    :rider_wait | :driver_wait => wording.minutes(amount)
-    :overflow => "{amount else 0} min"
-    :hourly | :unlucky_hourly | :top_ups => wording.dollars(amount)
-  }
-}
-
-pub type Trend = better | worse | same
-
-// Says how one outcome differs from another. A difference that's too small to show is none at all.
-pub fn Metric.compare(self, ours: Outcome, theirs: Outcome) -> (Trend, Text) {
-  (some(our_amount), some(their_amount)) = (@of(ours), @of(theirs)) else return (:same, "")
-  gap = @write((our_amount - their_amount).abs())
-  if gap == @write(0) { return (:same, "The same") }
-  is_more = our_amount > their_amount
-  trend: Trend = if is_more == @more_is_better { :better } else { :worse }
-  (trend, if is_more { "{gap} more" } else { "{gap} less" })
 }
 
 // Lists how a set of rules differs from the house rules.

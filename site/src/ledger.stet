@@ -56,6 +56,13 @@ pub fn Ledger.peak_cars(self) -> Int {
   @samples.map(sample => sample.cars).max() else 0
 }
 
+pub fn Ledger.peak_riders(self) -> Int {
+  claim every sample in @samples { sample.riders <= result }
+  claim result == 0 or any sample in @samples { sample.riders == result }
+
+  @samples.map(sample => sample.riders).max() else 0
+}
+
 pub fn Ledger.quotes_kept_percent(self) -> Int? {
   mean(@quote_errors.map(error => if error <= quote_grace { 100 } else { 0 }))
 }

@@ -1,7 +1,7 @@
 test "an empty ledger has no averages" {
   ledger = Ledger {}
   expect ledger.everyone.hourly_cents() is none and ledger.quotes_kept_percent() is none
-  expect ledger.peak_cars() == 0
+  expect ledger.peak_cars() == 0 and ledger.peak_riders() == 0
 }
 
 test "hourly earnings count the time of drivers who got no fare" {
@@ -14,7 +14,7 @@ test "hourly earnings count the time of drivers who got no fare" {
 
 test "a curb that's exactly full hasn't overflowed" {
   ledger = Ledger { samples: [6, 6, 6, 7, 11, 2].map(cars => Sample { cars, riders: 20 }) }
-  expect ledger.overflow_minutes() == 1 and ledger.peak_cars() == 11
+  expect ledger.overflow_minutes() == 1 and ledger.peak_cars() == 11 and ledger.peak_riders() == 20
 }
 
 test "a crowded step is a quarter of a minute, and the total is rounded up" {

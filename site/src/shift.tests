@@ -154,5 +154,5 @@ test "no moment that's watched is more crowded than is reported, whatever the ma
   })
 
   expect shift.airport.ledger.peak_cars() == cars
-  expect shift.airport.ledger.samples.map(sample => sample.riders).max() == riders
+  expect shift.airport.ledger.peak_riders() == riders
 }

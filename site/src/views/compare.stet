@@ -1,8 +1,9 @@
 // The manager's rules beside others, over the whole of the same evening.
 import ../clock
-import ../comparison { Metric, Plan, Trial }
+import ../comparison { Crowd, Plan, Trial }
 import ../console
 import ../curb
+import ../metrics { Metric }
 import ../plans
 import ./charts
 import ./plan_table { PlanTable }
@@ -28,15 +29,11 @@ pub view Compare() {
     <Differences ours={@ours} rival={@rival}/>
     <Overlay
       title="Cars at the terminal"
-      ours={@ours.samples.map(sample => sample.cars)}
-      rival={@rival.samples.map(sample => sample.cars)}
+      ours={@ours.cars}
+      rival={@rival.cars}
       limit={curb.spaces}
     />
-    <Overlay
-      title="Riders waiting"
-      ours={@ours.samples.map(sample => sample.riders)}
-      rival={@rival.samples.map(sample => sample.riders)}
-    />
+    <Overlay title="Riders waiting" ours={@ours.riders} rival={@rival.riders}/>
     <ul class="legend">
       <li class="ours">"Your rules"</li>
       <li class="rival">{@rival.plan.name}</li>
@@ -52,20 +49,20 @@ view Differences(ours: Trial, rival: Trial) {
       (trend, words) = metric.compare(ours.outcome, rival.outcome)
       <div>
         <dt>{metric.label}</dt>
-        <dd class="amount">{metric.write(metric.of(ours.outcome))}</dd>
+        <dd class="amount">{metric.shown(ours.outcome)}</dd>
         <dd class="gap toned trend-{trend.name}">{words}</dd>
       </div>
     }
   </dl>
 }
 
-view Overlay(title: Str, ours: List<Int>, rival: List<Int>, limit: Int? = none) {
-  live top = max((ours + rival).max() else 0, 10) + 1
+view Overlay(title: Str, ours: Crowd, rival: Crowd, limit: Int? = none) {
+  live top = max(max(ours.peak, rival.peak), 10) + 1
 
   <figure>
     <figcaption>
       <strong>{title}</strong>
-      " Peak of {ours.max() else 0}, against {rival.max() else 0}"
+      " Peak of {ours.peak}, against {rival.peak}"
     </figcaption>
     <svg
       viewBox="0 {-@top} {clock.closing / clock.tick} {@top}"
@@ -73,9 +70,9 @@ view Overlay(title: Str, ours: List<Int>, rival: List<Int>, limit: Int? = none) 
       role="img"
       aria-label={title}
     >
-      <path class="rival" d={charts.steps_path(rival)}/>
-      <path class="ours" d={charts.steps_path(ours)}/>
-      if limit is some(level) { <path class="limit" d="M0 {-level} H{ours.size}"/> }
+      <path class="rival" d={charts.steps_path(rival.by_step)}/>
+      <path class="ours" d={charts.steps_path(ours.by_step)}/>
+      if limit is some(level) { <path class="limit" d="M0 {-level} H{ours.by_step.size}"/> }
     </svg>
     <HourAxis/>
   </figure>

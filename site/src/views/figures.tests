@@ -12,6 +12,8 @@ test "the figures match the evening's records" with test_tabs {
   standing = airport.waiting_riders().map(rider => 48 * 60 - rider.requests)
   kept = 100 * books.quote_errors.count(error => error <= 600) / books.quote_errors.size
   tab = open_paused()
+  expect tab.texts(css(".figures dt"))
+    == ["Rider wait", "Curb overflow", "Driver wait", "Hourly pay"]
   expect tab.texts(css(".figure")) == [
     mean_minutes(books.rider_waits + standing),
     "{(books.samples.count(sample => sample.cars >= 7) + 3) / 4} min",

@@ -2,8 +2,9 @@
 import fields
 import icons { Icon }
 import extra/data_table { column }
-import ../comparison { Metric, Outcome, Plan, Trial }
+import ../comparison { Plan, Trial }
 import ../console
+import ../metrics { Metric, Outcome }
 import ../plans
 
 pub data PlanRow { position: Int, name: Text, outcome: Outcome }

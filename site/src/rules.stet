@@ -1,11 +1,20 @@
 // The rules that the operations manager can change.
 import json { Json }
 
-pub type ShortFareMiles = Int where 0 <= it <= 12
-pub type TopUpDollars = Int where 0 <= it <= 20
-pub type CallAheadMinutes = Int where 0 <= it <= 20
-pub type SendBackMinutes = Int where 1 <= it <= 15
-pub type LanePlaces = Int where 0 <= it <= 16
+// The values that a rule can take, which are also the ends of its slider.
+pub data Bounds { least: Int, most: Int }
+
+pub const short_fare_bounds = Bounds { least: 0, most: 12 }
+pub const top_up_bounds = Bounds { least: 0, most: 20 }
+pub const call_ahead_bounds = Bounds { least: 0, most: 20 }
+pub const send_back_bounds = Bounds { least: 1, most: 15 }
+pub const lane_bounds = Bounds { least: 0, most: 16 }
+
+pub type ShortFareMiles = Int where short_fare_bounds.least <= it <= short_fare_bounds.most
+pub type TopUpDollars = Int where top_up_bounds.least <= it <= top_up_bounds.most
+pub type CallAheadMinutes = Int where call_ahead_bounds.least <= it <= call_ahead_bounds.most
+pub type SendBackMinutes = Int where send_back_bounds.least <= it <= send_back_bounds.most
+pub type LanePlaces = Int where lane_bounds.least <= it <= lane_bounds.most
 
 pub data Rules {
   // A fare of this many miles or fewer is short.
@@ -17,7 +26,8 @@ pub data Rules {
   top_up_dollars: TopUpDollars = 0,
   // A car is called for each request that's forecast this far ahead.
   call_ahead_minutes: CallAheadMinutes = 10,
-  // How long a car that isn't needed may stay at the terminal.
+  // How long a car that isn't needed may stay in the feeder lane or at the terminal, counting from
+  // when it reached the first of them.
   send_back_minutes: SendBackMinutes = 3,
   // Whether drivers are told if their wait is worthwhile.
   sends_advice: Bool = true,

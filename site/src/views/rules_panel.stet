@@ -1,6 +1,6 @@
 // The controls for the rules. A change takes effect at once.
 import ../console
-import ../rules { Rules }
+import ../rules { Bounds, Rules }
 import ./slider { Slider }
 
 pub view RulesPanel() {
@@ -13,15 +13,10 @@ pub view RulesPanel() {
         label="A fare is short up to"
         shown={@current.short_fare_miles.with_noun("mile", "miles")}
         hint="The hotels are 2 to 5 miles away."
-      >
-        <Slider
-          aria-label="A fare is short up to"
-          min="0"
-          max="12"
-          at={@current.short_fare_miles}
-          on.slide={console.set_rules(Rules { ..@current, short_fare_miles: value })}
-        />
-      </Setting>
+        bounds={rules.short_fare_bounds}
+        at={@current.short_fare_miles}
+        on.slide={console.set_rules(Rules { ..@current, short_fare_miles: value })}
+      />
       <Switch
         label="A short fare earns a pass"
         is_on={@current.gives_passes}
@@ -37,15 +32,10 @@ pub view RulesPanel() {
         label="Top up short fares by"
         shown="${@current.top_up_dollars}"
         hint="The company pays, and nobody moves up."
-      >
-        <Slider
-          aria-label="Top up short fares by"
-          min="0"
-          max="20"
-          at={@current.top_up_dollars}
-          on.slide={console.set_rules(Rules { ..@current, top_up_dollars: value })}
-        />
-      </Setting>
+        bounds={rules.top_up_bounds}
+        at={@current.top_up_dollars}
+        on.slide={console.set_rules(Rules { ..@current, top_up_dollars: value })}
+      />
       <Switch
         label="Tell drivers if waiting pays"
         is_on={@current.sends_advice}
@@ -58,41 +48,26 @@ pub view RulesPanel() {
         label="Call ahead by"
         shown="{@current.call_ahead_minutes} min"
         hint="The curb is a 10 minute drive away."
-      >
-        <Slider
-          aria-label="Call ahead by"
-          min="0"
-          max="20"
-          at={@current.call_ahead_minutes}
-          on.slide={console.set_rules(Rules { ..@current, call_ahead_minutes: value })}
-        />
-      </Setting>
+        bounds={rules.call_ahead_bounds}
+        at={@current.call_ahead_minutes}
+        on.slide={console.set_rules(Rules { ..@current, call_ahead_minutes: value })}
+      />
       <Setting
         label="Send spare cars back after"
         shown="{@current.send_back_minutes} min"
         hint="They keep their place in line."
-      >
-        <Slider
-          aria-label="Send spare cars back after"
-          min="1"
-          max="15"
-          at={@current.send_back_minutes}
-          on.slide={console.set_rules(Rules { ..@current, send_back_minutes: value })}
-        />
-      </Setting>
+        bounds={rules.send_back_bounds}
+        at={@current.send_back_minutes}
+        on.slide={console.set_rules(Rules { ..@current, send_back_minutes: value })}
+      />
       <Setting
         label="Places in the feeder lane"
         shown={if @current.is_lane_open() { "{@current.lane_places}" } else { "Closed" }}
         hint="Cars wait there, a minute from the curb."
-      >
-        <Slider
-          aria-label="Places in the feeder lane"
-          min="0"
-          max="16"
-          at={@current.lane_places}
-          on.slide={console.set_rules(Rules { ..@current, lane_places: value })}
-        />
-      </Setting>
+        bounds={rules.lane_bounds}
+        at={@current.lane_places}
+        on.slide={console.set_rules(Rules { ..@current, lane_places: value })}
+      />
     </div>
     <button disabled={@current == Rules {}} on.click={console.set_rules(Rules {})}>
       "Back to the house rules"
@@ -105,11 +80,19 @@ pub view RulesPanel() {
   </aside>
 }
 
-view Setting(label: Str, shown: Str, hint: Str, children: view()) {
+view Setting(label: Str, shown: Str, hint: Str, bounds: Bounds, at: Int, on.slide: Int) {
   <div class="setting">
     <span>{label}</span>
     <strong>{shown}</strong>
-    <div class="slider">children()</div>
+    <div class="slider">
+      <Slider
+        aria-label={label}
+        min={bounds.least}
+        max={bounds.most}
+        at={at}
+        on.slide={on.slide(value)}
+      />
+    </div>
     <small class="muted">{hint}</small>
   </div>
 }

@@ -31,6 +31,8 @@ pub data Car {
   reached_lot: Int = 0,
   // When this call brought the car to the feeder lane, or to the terminal if it didn't pull in.
   waiting_since: Int = 0,
+  // Whether the car was last sent back from the feeder lane, rather than from the terminal.
+  was_sent_from_lane: Bool = false,
   // The time since this moment is charged against the driver's next fare.
   unpaid_since: Int = 0,
   // When the driver was told to expect a rider, on joining the line, until that quote is settled.
@@ -74,7 +76,8 @@ pub fn Car.is_picking_up(self) -> Bool {
 
 // The drive back is shorter from the feeder lane than from the terminal.
 pub fn Car.head_for_lot(edit self, now: Int) {
-  saved = if @spot == :in_lane { vehicles.lane_drive } else { 0 }
+  @was_sent_from_lane = @spot == :in_lane
+  saved = if @was_sent_from_lane { vehicles.lane_drive } else { 0 }
   @go(:to_lot, now, duration: vehicles.curb_drive - saved)
 }
 

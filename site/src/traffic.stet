@@ -55,11 +55,15 @@ fn finish_leg(edit airport: Airport, driver: Int) {
   }
 }
 
-// A driver comes back for a pass, or if the trip ended so near the airport that the town is no use.
 fn drop_off(edit airport: Airport, driver: Int) {
-  is_nearby = airport.fleet.cars[driver].trip_miles() <= evening.nearby_miles
-  if not airport.fleet.has_place(driver) and not is_nearby { return airport.depart(driver) }
+  if not will_come_back(airport, driver) { return airport.depart(driver) }
   airport.fleet.end_trip(driver, airport.now)
+}
+
+// A driver who's on a trip comes back for a pass, or if it ends so near the airport that the town
+// is no use.
+pub fn will_come_back(airport: Airport, driver: Int) -> Bool {
+  airport.fleet.has_place(driver) or airport.fleet.cars[driver].trip_miles() <= evening.nearby_miles
 }
 
 fn reach_lot(edit airport: Airport, driver: Int) {

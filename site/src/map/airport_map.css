@@ -6,10 +6,10 @@
 svg { display: block; width: 100%; min-width: 760px; user-select: none }
 .placed { transition: transform var(--glide) linear }
 
-.verge, .road, .lane-line, .windows { fill: none; stroke-linejoin: round }
+.verge, .road, .center-line, .windows { fill: none; stroke-linejoin: round }
 .verge { stroke: #34425a; stroke-width: 26 }
 .road { stroke: #1e2939; stroke-width: 23 }
-.lane-line { stroke: #46566f; stroke-dasharray: 6 9 }
+.center-line { stroke: #46566f; stroke-dasharray: 6 9 }
 .pavement { fill: #1e2939 }
 .windows { stroke: #f5d68c; stroke-width: 4; stroke-dasharray: 5 4 5 13 5 4; opacity: 0.55 }
 .space { fill: none; stroke: #8494ad }

@@ -57,7 +57,7 @@ view Roads() {
 
   <path class="verge" d={@roads}/>
   <path class="road" d={@roads}/>
-  <path class="lane-line" d={layout.to_curb.path()}/>
+  <path class="center-line" d={layout.to_curb.path()}/>
   <text class="place-name" x="12" y="314">"← CITY"</text>
   <text class="place-name" x="634" y="169">"10 MIN DRIVE"</text>
   <text class="place-name" x="580" y="460">"BACK TO THE LOT →"</text>
@@ -107,7 +107,7 @@ view Lot() {
   <text class="place-name" x="752" y="95">"HOLDING LOT"</text>
   for class in Class.all {
     entries = console.rosters[class]
-    <text class="caption lane-name" x="752" y={layout.lane_top(class) - 6.0}>
+    <text class="caption line-name" x="752" y={layout.stalls_top(class) - 6.0}>
       "{class.label} · {entries.size} in line, {entries.count(entry => entry.is_forward())} called"
     </text>
     for number in 0..class.stalls { <Stall pose={layout.stall(class, number)} class="vacant"/> }

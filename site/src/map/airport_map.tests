@@ -21,9 +21,9 @@ test "each car is drawn where it is, and no two share a stall or a space" {
     if car.spot is :on_trip | :returning | :to_lot { continue }
     (x, y) = center(tab, driver)
     expect match car.spot {
-      :lot => x > 750.0 and layout.lane_top(car.class) < y < 350.0
+      :lot => x > 750.0 and layout.stalls_top(car.class) < y < 350.0
       :to_curb => 469.0 < x < 750.0
-      // A lane is 5.5 to either side of the middle of the road.
+      // Cars drive 5.5 to either side of the middle of the road.
       :circling => x <= 515.5 and y >= 330.5
       :at_entrance => 450.0 < x < 590.0 and 292.0 < y < 324.0
       else => y == 307.0
@@ -39,7 +39,7 @@ test "the map counts the lines, the passes and the circling cars" {
   airport = friday(at(4, 48)).airport
   places = airport.fleet.lines.values().flat_map(line => line.places)
   tab = open_paused()
-  expect tab.texts(css(".lane-name")) == airport.fleet.lines.map(
+  expect tab.texts(css(".line-name")) == airport.fleet.lines.map(
     (class, line) => "{class.label} · {line.places.size} in line, {line.called_count()} called"
   )
   expect tab.count(css(".car.with-pass")) == places.count(place => place.has_pass)

@@ -1,9 +1,9 @@
-// Where the roads, the stalls and the cars are on the map.
+// Where the roads, the stalls and the cars are on the map. "The lane" is always the feeder lane.
 import ../airport { Airport }
 import ../cars { Car }
 import ../clock { minute }
-import ../evening
 import ../roster { Entry }
+import ../traffic
 import ../vehicles { Class }
 import ./route { Pose, Route, progress }
 
@@ -25,7 +25,8 @@ pub const lane_to_lot = Route([(714, 372), (714, 430), (790, 430), (790, 356)])
 const time_to_leave_map = 2 * minute
 const stalls_in_row = 16
 
-pub table lane_top(class: Class) -> F64 {
+// Where each class's rows of stalls begin.
+pub table stalls_top(class: Class) -> F64 {
   :standard => 120.0
   :xl       => 266.0
   :premium  => 320.0
@@ -35,7 +36,12 @@ pub table lane_top(class: Class) -> F64 {
 pub fn stall(class: Class, number: Int) -> Pose {
   (row, along) = (number / stalls_in_row, number % stalls_in_row)
   column = if row % 2 == 0 { along } else { stalls_in_row - 1 - along }
-  Pose { x: 762.0 + 20.0 * F64(column), y: lane_top(class) + 14.0 + 31.0 * F64(row), dx: 0, dy: -1 }
+  Pose {
+    x: 762.0 + 20.0 * F64(column),
+    y: stalls_top(class) + 14.0 + 31.0 * F64(row),
+    dx: 0,
+    dy: -1,
+  }
 }
 
 pub fn curb_space(number: Int) -> Pose {
@@ -47,11 +53,26 @@ pub fn lane_place(number: Int) -> Pose {
   Pose { x: 547.0 + 24.0 * F64(number / 2), y: 366.0 + 16.0 * F64(number % 2), dx: -1, dy: 0 }
 }
 
-// Cars wait two abreast at the curb's entrance, and close up if there are more than it has room
-// for.
+// The entrance is the pavement that's left beyond the curb's last space. These are the middles of
+// its first car and of its last, and of the row that's nearer the terminal.
+const entrance_front_x = 460.0
+const entrance_back_x = 580.0
+const entrance_y = 301.0
+
+// How far apart cars stand there, side by side, and nose to tail while there's room.
+const entrance_row_gap = 14.0
+const entrance_car_gap = 24.0
+
+// Cars wait two abreast, and close up if the last pair would be off the pavement.
 fn entrance_place(number: Int, cars: Int) -> Pose {
-  gap = 120.0 / F64(max((cars - 1) / 2, 5))
-  Pose { x: 460.0 + gap * F64(number / 2), y: 301.0 + 14.0 * F64(number % 2), dx: -1, dy: 0 }
+  gaps = max((cars - 1) / 2, 1)
+  gap = min(entrance_car_gap, (entrance_back_x - entrance_front_x) / F64(gaps))
+  Pose {
+    x: entrance_front_x + gap * F64(number / 2),
+    y: entrance_y + entrance_row_gap * F64(number % 2),
+    dx: -1,
+    dy: 0,
+  }
 }
 
 // A stall is kept for everyone in line who isn't called, even while they're away.
@@ -64,53 +85,62 @@ pub data Marker { key driver: Int, class: Class, pose: Pose, has_pass: Bool, has
 // These are in a steady order, since moving an element in the page would cut its animation short.
 pub fn markers(airport: Airport, rosters: Map<Class, List<Entry>>) -> List<Marker> {
   cars = airport.fleet.cars.values().sorted_by(car => car.driver)
-  in_lane =
-    cars.filter(car => car.spot == :in_lane).sorted_by(car => car.from).map(car => car.driver)
-  at_entrance = cars
-    .filter(car => car.spot == :at_entrance)
-    .sorted_by(car => car.rider?.requests else 0)
-    .map(car => car.driver)
-  cars.filter_map(car => {
-    entries = rosters[car.class]
-    has_pass = entries.any(entry => entry.driver == car.driver and entry.has_pass)
-    pose =
-      (try pose_of(car, airport.now, entries, in_lane, at_entrance)).moved_right(lane_offset(car))
-    Marker {
-      driver: car.driver,
-      class: car.class,
-      pose,
-      has_pass,
-      has_rider: car.spot is :loading(_) | :on_trip,
-    }
+  places = waiting_places(cars, rosters)
+  cars.filter_map(car => Marker {
+    driver: car.driver,
+    class: car.class,
+    pose: try pose_of(car, airport, places),
+    has_pass: rosters[car.class].any(entry => entry.driver == car.driver and entry.has_pass),
+    has_rider: car.spot is :loading(_) | :on_trip,
   })
 }
 
-// The roads have two lanes, so that cars that set off together are less likely to hide each other.
-fn lane_offset(car: Car) -> F64 {
-  if car.spot is :lot | :in_lane | :at_entrance or car.space() is not none { return 0.0 }
-  if car.driver % 2 == 0 { 5.5 } else { -5.5 }
+// Where each driver waits, wherever that depends on who else is waiting there.
+fn waiting_places(cars: [Car], rosters: Map<Class, List<Entry>>) -> Map<Int, Pose> {
+  var places = Map<Int, Pose>()
+  for class, entries in rosters {
+    for number, entry in stall_holders(entries) { places[entry.driver] = stall(class, number) }
+  }
+
+  for number, car in cars.filter(car => car.spot == :in_lane).sorted_by(car => car.from) {
+    places[car.driver] = lane_place(number)
+  }
+
+  // A driver who's here with a short fare has a stall too, but this is where their car is.
+  at_entrance =
+    cars.filter(car => car.spot == :at_entrance).sorted_by(car => car.rider?.requests else 0)
+  for number, car in at_entrance {
+    places[car.driver] = entrance_place(number, at_entrance.size)
+  }
+
+  places
 }
 
-fn pose_of(car: Car, now: Int, entries: [Entry], in_lane: [Int], at_entrance: [Int]) -> Pose? {
+// This is none once a car has driven off the map.
+fn pose_of(car: Car, airport: Airport, waiting: Map<Int, Pose>) -> Pose? {
+  now = airport.now
   part = progress(now, car.from, car.until)
-  position = entries.find_where(entry => entry.driver == car.driver)
-  is_coming_back = position is not none or (car.rider?.miles else 0) <= evening.nearby_miles
-  match car.spot {
-    :lot => stall(car.class, entries[..try position].count(entry => not entry.is_forward()))
+  on_road = match car.spot {
+    :lot | :in_lane | :at_entrance => return waiting[car.driver]
+    :idling(space) | :loading(space) => return curb_space(space)
     :to_curb => to_curb.pose_at(part)
-    :in_lane => lane_place(try in_lane.find(car.driver))
     :from_lane => from_lane.pose_at(part)
-    // Only the drive from the feeder lane is this short.
-    :to_lot if car.until - car.from < vehicles.curb_drive => lane_to_lot.pose_at(part)
+    :to_lot if car.was_sent_from_lane => lane_to_lot.pose_at(part)
     :to_lot => to_lot.pose_at(part)
-    :at_entrance => entrance_place(try at_entrance.find(car.driver), at_entrance.size)
     :circling => lap.pose_at(part)
-    :idling(space) | :loading(space) => curb_space(space)
-    :on_trip if is_coming_back => to_hotels.pose_at(part)
-    :on_trip if now > car.from + time_to_leave_map => none
+    :on_trip if traffic.will_come_back(airport, car.driver) => to_hotels.pose_at(part)
+    :on_trip if now > car.from + time_to_leave_map => return none
     :on_trip => to_city.pose_at(progress(now, car.from, car.from + time_to_leave_map))
     :returning => from_hotels.pose_at(part)
   }
+
+  on_road.moved_right(side_of_road(car))
+}
+
+// Cars keep to one side or the other, so that those that set off together are less likely to hide
+// each other.
+fn side_of_road(car: Car) -> F64 {
+  if car.driver % 2 == 0 { 5.5 } else { -5.5 }
 }
 
 test "however many cars wait at the entrance, each has a place of its own on its pavement" {

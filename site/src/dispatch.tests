@@ -1,9 +1,87 @@
+// Calling cars, handing out riders, sending cars back, and asking the town.
 import ./cars { Car }
 import ./evening { Evening, Scenario }
 import ./helpers/evenings { at, driver_named, shift_on, spot_at }
 import ./helpers/playing { each_step }
-import ./helpers/small { small_evening }
+import ./helpers/small { asks, on_request, small_evening, standards }
 import ./shift { Shift }
+import ./simulation { run_until, step }
+
+test "calling ahead has a car at the curb before its rider" {
+  var airport = Airport(small_evening(standards(1), [asks(30 * minute)]), Rules {})
+  run_until(edit airport, clock.closing)
+  expect airport.ledger.rider_waits == [0]
+}
+
+test "a driver who's back from a short fare goes first only with a pass" {
+  gives_passes = each(true, false)
+  evening = small_evening(standards(2), [asks(30 * minute, miles: 2), asks(70 * minute)])
+  var airport = Airport(evening, Rules { ..on_request, gives_passes })
+  run_until(edit airport, 80 * minute)
+  expect airport.fleet.cars[if gives_passes { 0 } else { 1 }].spot is :loading(_)
+}
+
+test "a rider waits for their own class, even with another at the curb" {
+  var airport = Airport(small_evening(standards(2), [asks(90 * minute)]), Rules {})
+  run_until(edit airport, 29 * minute)
+  airport.requests = [asks(0, class: :xl), asks(0)]
+  step(edit airport)
+  expect airport.requests == [asks(0, class: :xl)]
+  expect airport.fleet.cars[0].rider == asks(0) and airport.fleet.cars[1].rider is none
+}
+
+test "drivers called for a crowd that doesn't come go back, and are first for the next rider" {
+  evening = small_evening(standards(3), [asks(90 * minute)])
+  var airport = Airport(evening, Rules { sends_advice: false })
+  run_until(edit airport, 80 * minute)
+
+  // The forecast has nine more called from town, six of them Standard.
+  expect airport.ledger.sent_back == 3 + 9 and airport.fleet.cars.all((_, car) => car.spot == :lot)
+  places = airport.fleet.lines[:standard].places.filter(place => place.standing == :sent_back)
+  expect places.map(place => place.driver) == [0, 1, 2, 3, 6, 9, 12, 15, 18]
+  run_until(edit airport, 100 * minute)
+  expect airport.fleet.cars[0].spot is :loading(_)
+}
+
+test "a car that isn't needed is sent back when its time at the terminal is up" {
+  evening = small_evening(standards(1), [asks(90 * minute)])
+  var airport = Airport(evening, Rules { ..on_request, send_back_minutes: 5 })
+  run_until(edit airport, minute)
+  expect call(edit airport, :standard) == 0
+  run_until(edit airport, 16 * minute - clock.tick)
+  expect airport.fleet.cars[0].spot == :idling(0)
+  step(edit airport)
+  expect airport.fleet.cars[0].spot == :to_lot
+}
+
+test "a car's time at the terminal runs on while it circles" {
+  evening = small_evening(standards(7), [asks(90 * minute)])
+  var airport = Airport(evening, Rules { ..on_request, send_back_minutes: 5 })
+  run_until(edit airport, minute)
+  for _ in 0..7 { _ = call(edit airport, :standard) }
+  run_until(edit airport, 16 * minute - clock.tick)
+  expect airport.fleet.cars[6].spot == :circling and airport.ledger.sent_back == 0
+  step(edit airport)
+  expect airport.ledger.sent_back == 7
+}
+
+test "a rider who finds the lot empty gets a driver from town" {
+  evening = small_evening(standards(1), [asks(30 * minute), asks(120 * minute)])
+  var airport = Airport(evening, on_request)
+  run_until(edit airport, 130 * minute)
+  expect airport.mean_rider_wait() == 600
+  run_until(edit airport, 134 * minute)
+  expect airport.mean_rider_wait() == 720
+  run_until(edit airport, clock.closing)
+  expect airport.ledger.rider_waits == [600, 1200]
+}
+
+test "a rider gets a driver from town, though nobody of their class has been to the airport" {
+  rider = asks(120 * minute, class: each(Class.all))
+  var airport = Airport(small_evening([], [rider]), on_request)
+  run_until(edit airport, clock.closing)
+  expect airport.ledger.rider_waits == [1200] and airport.left_without_fare() == 0
+}
 
 test "drivers come from town for the first Premium crowd, and nobody in it waits over 25 minutes" {
   (scenario, presses, rules) =

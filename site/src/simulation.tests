@@ -4,66 +4,10 @@ import ./evening { Evening, Rider, Scenario, Visitor }
 import ./helpers/evenings { shift_on }
 import ./helpers/playing { Meddling, each_change, each_step, is_step }
 import ./helpers/small { asks, on_request, small_evening, standards }
-import ./ledger { Earnings }
 import ./quotes
 import ./roster
 import ./rules { Rules }
 import ./vehicles { Class }
-
-test "one fare, worked out by hand" {
-  var airport = Airport(small_evening(standards(1), [asks(30 * minute)]), on_request)
-  run_until(edit airport, clock.closing)
-
-  // The driver comes at the first tick, 15 seconds in. Loading takes 75 seconds, and the trip
-  // 1,200.
-  expect airport.ledger.rider_waits == [600] and airport.ledger.driver_waits == [2385]
-  expect airport.ledger.everyone == Earnings { cents: 2200, seconds: 2385 + 75 + 1200 }
-  expect airport.ledger.quote_errors == [2385 - 38 * minute]
-  expect airport.left_without_fare() == 0 and airport.fleet.cars.size == 0
-}
-
-test "calling ahead has a car at the curb before its rider" {
-  var airport = Airport(small_evening(standards(1), [asks(30 * minute)]), Rules {})
-  run_until(edit airport, clock.closing)
-  expect airport.ledger.rider_waits == [0]
-}
-
-test "a driver who's back from a short fare goes first only with a pass" {
-  gives_passes = each(true, false)
-  evening = small_evening(standards(2), [asks(30 * minute, miles: 2), asks(70 * minute)])
-  var airport = Airport(evening, Rules { ..on_request, gives_passes })
-  run_until(edit airport, 80 * minute)
-  expect airport.fleet.cars[if gives_passes { 0 } else { 1 }].spot is :loading(_)
-}
-
-test "an unlucky driver's earnings have the top-up, the drive back and the next fare" {
-  evening = small_evening(standards(2), [asks(30 * minute, miles: 2), asks(70 * minute)])
-  var airport = Airport(evening, Rules { ..on_request, top_up_dollars: 3 })
-  run_until(edit airport, clock.closing)
-  expect airport.ledger.unlucky == Earnings { cents: 840 + 300 + 2200, seconds: 4785 + 75 + 1200 }
-  expect airport.ledger.top_up_cents == 300 and airport.left_without_fare() == 1
-}
-
-test "an unlucky driver's earnings have the time that they then wait in vain" {
-  var airport = Airport(small_evening(standards(1), [asks(30 * minute, miles: 2)]), on_request)
-  run_until(edit airport, clock.closing)
-
-  // They come 15 seconds in, are back at the lot in minute 57, and give up in minute 60.
-  expect airport.ledger.unlucky == Earnings { cents: 840, seconds: 60 * minute - 15 }
-}
-
-test "drivers called for a crowd that doesn't come go back, and are first for the next rider" {
-  evening = small_evening(standards(3), [asks(90 * minute)])
-  var airport = Airport(evening, Rules { sends_advice: false })
-  run_until(edit airport, 80 * minute)
-
-  // The forecast has nine more called from town, six of them Standard.
-  expect airport.ledger.sent_back == 3 + 9 and airport.fleet.cars.all((_, car) => car.spot == :lot)
-  places = airport.fleet.lines[:standard].places.filter(place => place.standing == :sent_back)
-  expect places.map(place => place.driver) == [0, 1, 2, 3, 6, 9, 12, 15, 18]
-  run_until(edit airport, 100 * minute)
-  expect airport.fleet.cars[0].spot is :loading(_)
-}
 
 test "advice sends away the drivers for whom no rider is forecast" {
   var airport = Airport(small_evening(standards(30), [asks(90 * minute)]), Rules {})
@@ -80,47 +24,6 @@ test "a top-up keeps the drivers whose wait it pays for" {
 
   // With $4.80 more, a fare pays for a wait of 62 minutes, by when 72% of all 30 are expected.
   expect airport.fleet.lines[:standard].places.size == 22 and airport.left_without_fare() == 8
-}
-
-test "a rider who finds the lot empty gets a driver from town" {
-  evening = small_evening(standards(1), [asks(30 * minute), asks(120 * minute)])
-  var airport = Airport(evening, on_request)
-  run_until(edit airport, 130 * minute)
-  expect airport.mean_rider_wait() == 600
-  run_until(edit airport, 134 * minute)
-  expect airport.mean_rider_wait() == 720
-  run_until(edit airport, clock.closing)
-  expect airport.ledger.rider_waits == [600, 1200]
-}
-
-test "a rider gets a driver from town, though nobody of their class has been to the airport" {
-  rider = asks(120 * minute, class: each(Class.all))
-  var airport = Airport(small_evening([], [rider]), on_request)
-  run_until(edit airport, clock.closing)
-  expect airport.ledger.rider_waits == [1200] and airport.left_without_fare() == 0
-}
-
-test "a driver who's asked back from town still has the first fare that they had" {
-  far_first = [asks(30 * minute), asks(120 * minute, miles: 2)]
-  var lucky = Airport(small_evening(standards(1), far_first), on_request)
-  run_until(edit lucky, clock.closing)
-  expect lucky.ledger.unlucky == Earnings {}
-
-  near_first = [asks(30 * minute, miles: 2), asks(70 * minute), asks(160 * minute)]
-  var unlucky = Airport(small_evening(standards(1), near_first), on_request)
-  run_until(edit unlucky, clock.closing)
-  expect unlucky.ledger.unlucky.cents == 840 + 2200 + 2200
-}
-
-test "a car that isn't needed is sent back when its time at the terminal is up" {
-  evening = small_evening(standards(1), [asks(90 * minute)])
-  var airport = Airport(evening, Rules { ..on_request, send_back_minutes: 5 })
-  run_until(edit airport, minute)
-  expect dispatch.call(edit airport, :standard) == 0
-  run_until(edit airport, 16 * minute - clock.tick)
-  expect airport.fleet.cars[0].spot == :idling(0)
-  step(edit airport)
-  expect airport.fleet.cars[0].spot == :to_lot
 }
 
 test "quotes allow for passes yet to be earned, unless there are no passes" {
@@ -179,15 +82,6 @@ test "a class's quotes and calls go by its own waiting riders, and its own share
   expect Class.all.map(class => airport.cars_wanted(class)) == [1 + 9, 2 + 2, 1]
 }
 
-test "a rider waits for their own class, even with another at the curb" {
-  var airport = Airport(small_evening(standards(2), [asks(90 * minute)]), Rules {})
-  run_until(edit airport, 29 * minute)
-  airport.requests = [asks(0, class: :xl), asks(0)]
-  step(edit airport)
-  expect airport.requests == [asks(0, class: :xl)]
-  expect airport.fleet.cars[0].rider == asks(0) and airport.fleet.cars[1].rider is none
-}
-
 test "drivers are advised from their own class's forecast, as they join or once they're parked" {
   is_advised_on_joining = each(true, false)
   rules = Rules { sends_advice: is_advised_on_joining }
@@ -214,51 +108,10 @@ test "a call for the front of the line doesn't stop those at the back from takin
   expect drivers == List.filled_by(22, driver => driver)
 }
 
-test "a driver stays for the last rider if those ahead are out on short fares" {
-  evening = small_evening(standards(2), [asks(30 * minute, miles: 2), asks(45 * minute)])
-  var airport = Airport(evening, on_request)
-  run_until(edit airport, clock.closing)
-  expect airport.ledger.rider_waits == [600, 600]
-}
-
 test "advice goes by the evening's own typical fare" {
   airport = Airport(Frozen.of(Evening { scenario: :convention }), Rules {})
   quote = quotes.Quote { ahead: quotes.Ahead {}, minutes: 10 }
   expect airport.advise(Car { driver: 0, class: :standard }, quote).fare_cents == 2200
-}
-
-test "a driver who's sent back stays in line, unless they get to the lot and take advice to leave" {
-  sends_advice = each(true, false)
-  var airport = Airport(small_evening(standards(1), [asks(120 * minute)]), on_request)
-  run_until(edit airport, 60 * minute)
-  expect dispatch.call(edit airport, :standard) == 0
-  airport.rules.sends_advice = sends_advice
-
-  // They're sent back at minute 73, reach the lot at 83, and next look at their advice at 85.
-  run_until(edit airport, 85 * minute - clock.tick)
-  expect airport.ledger.sent_back == 1 and airport.fleet.has_place(0)
-  run_until(edit airport, 110 * minute)
-  expect airport.fleet.lines[:standard].places.size == if sends_advice { 0 } else { 1 }
-}
-
-test "a car's time at the terminal runs on while it circles" {
-  evening = small_evening(standards(7), [asks(90 * minute)])
-  var airport = Airport(evening, Rules { ..on_request, send_back_minutes: 5 })
-  run_until(edit airport, minute)
-  for _ in 0..7 { _ = dispatch.call(edit airport, :standard) }
-  run_until(edit airport, 16 * minute - clock.tick)
-  expect airport.fleet.cars[6].spot == :circling and airport.ledger.sent_back == 0
-  step(edit airport)
-  expect airport.ledger.sent_back == 7
-}
-
-test "without a pass, a driver comes back only from nearby, and joins the back" {
-  miles = each(5, 6)
-  evening = small_evening(standards(2), [asks(30 * minute, miles: miles), asks(120 * minute)])
-  var airport = Airport(evening, Rules { ..on_request, gives_passes: false })
-  run_until(edit airport, 90 * minute)
-  drivers = airport.fleet.lines[:standard].places.map(place => place.driver)
-  expect drivers[0] == 1 and drivers.has(0) == (miles == 5)
 }
 
 test "a fare that's reached with a pass isn't scored against the quote for the one before" {
@@ -405,30 +258,4 @@ test "the share of quotes kept is what the drivers would say, at every moment" (
     expect airport.ledger.quotes_kept_percent()
       == if kept + broken == 0 { none } else { some(100 * kept / (kept + broken)) }
   })
-}
-
-test "the figures about drivers go by each one's whole evening" (
-  scenario: Scenario,
-  seed: u16,
-  rules: Rules,
-) {
-  set_time_limit(120s)
-  var shift = shift_on(scenario, seed, rules: rules), fares = Map<Int, List<Rider>>()
-  var came = Set.of(List.filled_by(shift.airport.evening.visitors.size, driver => driver))
-  each_step(edit shift, [], (_, airport) => {
-    for driver, car in airport.fleet.cars {
-      came.add(driver)
-      if car.spot is :loading(_) and car.from == airport.now and car.rider is some(rider) {
-        fares.get_or_insert(driver, []).push(rider)
-      }
-    }
-  })
-
-  airport = shift.airport
-  unlucky_fares = fares.values().filter(riders => riders[0].miles <= 5).flatten()
-  expect airport.ledger.unlucky.cents == unlucky_fares.sum(
-    rider => rider.class.fare_cents(rider.miles) + rules.top_up_cents(rider.miles)
-  )
-  still_hoping = airport.fleet.cars.count((driver, _) => not fares.has(driver))
-  expect airport.left_without_fare() == came.size - fares.size - still_hoping
 }

@@ -1,87 +1,35 @@
-import ./cars { Car }
-import ./evening { Evening, Scenario }
-import ./helpers/evenings { at, driver_named, friday, shift_on }
-import ./helpers/playing { Meddling, each_step, restless }
+// Who stays, and who comes back. Leaving on advice is in advice.tests.
+import ./dispatch
+import ./helpers/small { asks, on_request, small_evening, standards }
 import ./rules { Rules }
-import ./simulation
+import ./simulation { run_until }
 
-const cash = Rules { gives_passes: false, top_up_dollars: 8 }
-
-// Plays on until this driver's rider gets in, and returns the top-ups that are booked just then.
-fn top_up_on_boarding(edit airport: Airport, driver: Int) -> Int {
-  loop {
-    booked = copy airport.ledger.top_up_cents
-    simulation.step(edit airport)
-    if airport.fleet.cars[driver].spot is :loading(_) {
-      return airport.ledger.top_up_cents - booked
-    }
-  }
+test "a driver stays for the last rider if those ahead are out on short fares" {
+  evening = small_evening(standards(2), [asks(30 * minute, miles: 2), asks(45 * minute)])
+  var airport = Airport(evening, on_request)
+  run_until(edit airport, clock.closing)
+  expect airport.ledger.rider_waits == [600, 600]
 }
 
-fn circling_with(airport: Airport, miles: Int) -> Car? {
-  airport.fleet.cars.values()
-    .first_where(car => car.spot == :circling and car.rider?.miles == miles)
+test "a driver who's sent back stays in line, unless they get to the lot and take advice to leave" {
+  sends_advice = each(true, false)
+  var airport = Airport(small_evening(standards(1), [asks(120 * minute)]), on_request)
+  run_until(edit airport, 60 * minute)
+  expect dispatch.call(edit airport, :standard) == 0
+  airport.rules.sends_advice = sends_advice
+
+  // They're sent back at minute 73, reach the lot at 83, and next look at their advice at 85.
+  run_until(edit airport, 85 * minute - clock.tick)
+  expect airport.ledger.sent_back == 1 and airport.fleet.has_place(0)
+  run_until(edit airport, 110 * minute)
+  expect airport.fleet.lines[:standard].places.size == if sends_advice { 0 } else { 1 }
 }
 
-test "a switch to cash doesn't add a top-up to a fare that has earned a pass" {
-  shift = friday(at(4, 45))
-  (nadia, tenzin) = (driver_named(shift, "Nadia G."), driver_named(shift, "Tenzin O."))
-  var airport = copy shift.airport
-  expect circling_with(airport, 3)?.driver == nadia and airport.fleet.has_place(nadia)
-  airport.rules = cash
-
-  var for_nadia = copy airport
-  expect top_up_on_boarding(edit for_nadia, nadia) == 0 and for_nadia.fleet.has_place(nadia)
-
-  // His fare is assigned after the switch.
-  expect airport.fleet.cars[tenzin].rider is none
-  expect top_up_on_boarding(edit airport, tenzin) == 800 and not airport.fleet.has_place(tenzin)
-  expect airport.fleet.cars[tenzin].trip_miles() == 2
-}
-
-test "a fare that was assigned for cash gets it, though the rules change before its rider gets in" {
-  var airport = friday(0, rules: cash).airport
-  while circling_with(airport, 3) is none { simulation.step(edit airport) }
-  driver = circling_with(airport, 3)?.driver else panic("a car is circling")
-  airport.rules = each(Rules {}, Rules { ..cash, short_fare_miles: 2 })
-  expect top_up_on_boarding(edit airport, driver) == 800 and not airport.fleet.has_place(driver)
-}
-
-// What a driver is due for a fare, by the rules that they took it under.
-data Due { has_pass: Bool, top_up_cents: Int }
-
-fn due_for(car: Car, before: Airport) -> Due {
-  rules = before.rules
-  is_short = car.trip_miles() <= rules.short_fare_miles
-  used_pass =
-    before.fleet.lines[car.class].places.any(place => place.driver == car.driver and place.has_pass)
-  Due {
-    has_pass: is_short and rules.gives_passes and (rules.repeats_passes or not used_pass),
-    top_up_cents: if is_short { 100 * rules.top_up_dollars } else { 0 },
-  }
-}
-
-test "each fare gets the pass and the cash that were due as it was assigned, whatever changes" (
-  scenario: Scenario,
-  seed: u16,
-  meddling: List<Meddling>,
-) {
-  set_time_limit(120s)
-  var shift = shift_on(scenario, seed)
-  var dues = Map<Int, Due>(), fares = 0, top_ups = 0
-  each_step(edit shift, meddling + restless, (before, after) => {
-    for driver, car in after.fleet.cars {
-      rider = car.rider else continue
-      if before.fleet.cars[driver].rider is none { dues[driver] = due_for(car, before) }
-      expect after.fleet.has_place(driver) == dues[driver].has_pass
-      if car.spot is :loading(_) and car.from == after.now {
-        fares += rider.class.fare_cents(rider.miles)
-        top_ups += dues[driver].top_up_cents
-      }
-    }
-
-    // The money is booked as each rider gets in, and no sooner.
-    expect after.ledger.top_up_cents == top_ups
-    expect after.ledger.everyone.cents == fares + top_ups
-  })
+test "without a pass, a driver comes back only from nearby, and joins the back" {
+  miles = each(5, 6)
+  evening = small_evening(standards(2), [asks(30 * minute, miles: miles), asks(120 * minute)])
+  var airport = Airport(evening, Rules { ..on_request, gives_passes: false })
+  run_until(edit airport, 90 * minute)
+  drivers = airport.fleet.lines[:standard].places.map(place => place.driver)
+  expect drivers[0] == 1 and drivers.has(0) == (miles == 5)
 }

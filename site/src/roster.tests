@@ -55,7 +55,7 @@ fn newly_served(before: Airport, after: Airport) -> List<Car> {
 }
 
 // The line doesn't stop for a driver who's out on a short fare, so whoever is called meanwhile may
-// go first too. A quote can't say who they'll be, and airport.tests checks how many it expects.
+// go first too. A quote can't say who they'll be, and quotes.tests checks how many it expects.
 fn allow_for_absence(edit promise: Promise, airport: Airport) {
   if promise.entry.status != :returning { return }
   places = airport.fleet.lines[promise.class].places

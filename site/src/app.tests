@@ -36,6 +36,31 @@ test "each evening has its own figures, and coming back to one repeats it" {
   expect tab.texts(css(".figure")) != friday
 }
 
+test "README.md's first evening runs as shown" {
+  set_time_limit(120s)
+  tab = open_paused()
+  tab.type("Time", "46")
+  tab.press_in("Time", "left")
+  expect tab.texts(css("time")) == ["4:45"]
+  expect tab.is_visible("8 cars for 6 spaces now") and tab.is_visible("2 circling")
+
+  tab.click("Ben K.")
+  expect tab.texts(css("dd.total")) == ["25"] and tab.texts(css(".quote strong")) == ["16 min"]
+  expect tab.has_text(css(".advice"), "makes $39.65 an hour. Town pays $22.00 an hour.")
+  expect tab.texts(css(".advice strong")) == ["Worth waiting"]
+
+  tab.type("Places in the feeder lane", "8")
+  tab.type("Time", "0")
+  tab.type("Time", "45")
+  expect tab.is_visible("8 of 8") and tab.is_visible("0 circling")
+
+  tab.click("Compare rules")
+  tab.type("Compare against", "House rules")
+  gaps = tab.texts(css(".gap"))
+  expect tab.texts(css(".amount"))[1] == "5 min"
+  expect [gaps[1], gaps[0], gaps[3]] == ["102 min less", "0.2 min more", "$0.31 more"]
+}
+
 test "the guide opens and closes" {
   tab = open_paused()
   tab.click("How it works")

@@ -11,7 +11,7 @@ const drivers_at_opening = 58
 const later_drivers = 430
 const last_arrival = 6 * hour
 
-// One driver in this many ignores advice. Visitors are drawn so, and those from town take turns.
+// One driver in this many ignores advice: by chance among the visitors, and in turn among the rest.
 const ignoring_one_in = 5
 
 const first_names = [

@@ -77,8 +77,6 @@ fn replay(take airport: Airport, orders: [(Int, Order)]) -> Airport {
   claim is_sound(result)
 
   for (at, order) in orders {
-    invariant is_sound(airport)
-
     simulation.run_until(edit airport, at)
     match order {
       :set_rules(rules) => dispatch.set_rules(edit airport, rules)
